@@ -61,11 +61,15 @@ pub fn holes_in(bubbles: [Bubble], face: Face) -> List<Hole> {
 pub fn Hole.looks_like(self, other: Hole) -> Bool {
   claim if self == other { result }
 
-  apart = (@angle - other.angle).abs()
   (@distance - other.distance).abs() <= 50
-    and min(apart, 360 - apart) <= notch_degrees / 2
+    and degrees_apart(@angle, other.angle) <= notch_degrees / 2
     and 2 * @radius_squared <= 3 * other.radius_squared
     and 2 * other.radius_squared <= 3 * @radius_squared
+}
+
+pub fn degrees_apart(a: Angle, b: Angle) -> Int {
+  apart = (a - b).abs()
+  min(apart, 360 - apart)
 }
 
 // How many of these holes plainly have no partner among the others.
