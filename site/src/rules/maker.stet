@@ -1,9 +1,10 @@
 // The cheese maker, who blows bubbles at random until they make a cheese that passes the check.
 import random { Rng }
+import ./arrangement { Arrangement }
 import ./bubble { Bubble, cheese_radius, cut_height, holes_in }
 import ./cheese { Cheese, min_shared_holes }
 import ./level { Label }
-import ./piece { Cut, Face, SliceCount }
+import ./piece { Cut, Face, Piece, SliceCount, notches }
 
 // The smallest bubble is over two slices tall, so every bubble can be followed from cut to cut.
 const min_radius = 130
@@ -32,6 +33,19 @@ pub fn make(label: Label) -> Cheese {
   }
 
   panic("no cheese of this batch passed the check")
+}
+
+// The slices as they come to rest at the foot of the hill: in any order, at any turn, either way
+// up.
+pub fn scatter(label: Label) -> Arrangement {
+  var rng = random.stream(label.seed(), 1)
+  var pieces = List<Piece>()
+  for slice in 0..label.level.slice_count {
+    pieces.push(Piece { slice, turn: rng.below(notches), is_flipped: rng.chance(0.5) })
+  }
+
+  rng.shuffle(edit pieces)
+  Arrangement.loose(pieces) else panic("shuffling lost a slice")
 }
 
 fn blow_bubbles(slice_count: SliceCount, edit rng: Rng) -> List<Bubble> {

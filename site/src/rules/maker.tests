@@ -57,3 +57,10 @@ test "a label always gives the same cheese, and the next gives another" {
   expect make(label).bubbles == make(label).bubbles
   expect make(label).bubbles != make(Label { ..label, batch: 42 }).bubbles
 }
+
+test "every slice of the cheese lands on the grass" (label: Label) {
+  scattered = scatter(label)
+  expect scattered.stacked.is_empty()
+  expect scattered.pieces.map(piece => Int(piece.slice)).sorted()
+    == List.filled_by(label.level.slice_count, at => at)
+}
