@@ -9,8 +9,6 @@
   --ink: #3a2a14;
 }
 
-body { background: #79ad4c; color: var(--ink) }
-
 /* The tag that names a slice. */
 .letter {
   display: grid;
@@ -24,4 +22,15 @@ body { background: #79ad4c; color: var(--ink) }
   box-shadow: 0 1px 3px rgb(0 0 0 / 0.35);
 }
 
-.play { max-width: 30rem; padding: 1rem }
+/* The bench has a caption, then a round picture that's as large as there's room for, then buttons. */
+.caption { min-height: 3.4rem; text-align: center }
+.caption h2 { margin: 0; font-size: 1.45rem }
+.caption p { margin: 0; font-size: 0.95rem }
+
+.stage { display: grid; flex: 1; place-items: center; width: 100%; min-height: 0; container-type: size }
+.stage canvas { width: 100cqmin; height: 100cqmin; border-radius: 50% }
+
+.controls { display: flex; flex-wrap: wrap; justify-content: center; gap: 0.4rem }
+.controls button { min-height: 2.75rem; box-shadow: 0 2px 4px rgb(20 50 10 / 0.3) }
+.controls .icon { min-width: 2.75rem }
+.controls .primary { min-width: 6rem }

@@ -1,8 +1,12 @@
+import ./bench { Bench }
 import ./grass { Grass }
 
 view Page() {
-  <main class="light play">
-    <h1>"Put the Cheese Back"</h1>
-    <Grass/>
-  </main>
+  <div class="light play">
+    <header><h1>"Put the Cheese Back"</h1></header>
+    <main>
+      <Grass/>
+      <Bench/>
+    </main>
+  </div>
 }

@@ -3,19 +3,38 @@ import browser
 import ./paint/pen { fresh_pen }
 import ./paint/slice { paint_slice, rind }
 import ./play
+import ./rules/arrangement { Spot }
 import ./rules/piece { Piece }
 
 pub view Grass() {
   <section class="grass" aria-label="On the grass">
-    <ul>
+    <ul class.crowded={play.arrangement.slice_count() > 8}>
       for spot, piece in play.arrangement.pieces key spot {
         <li>
-          <canvas key={piece} width="320" height="320" on.mount={paint(element, piece)}></canvas>
-          <span class="letter">{play.letter(spot)}</span>
+          if not play.arrangement.stacked.has(spot) {
+            <LooseSlice spot={spot} piece={piece}/>
+          }
         </li>
       }
     </ul>
   </section>
+}
+
+view LooseSlice(spot: Spot, piece: Piece) {
+  <button
+    class="plain"
+    aria-label="Slice {play.letter(spot)}"
+    aria-pressed={play.held == spot}
+    on.click={play.pick_up(spot)}
+  >
+    <canvas
+      key={(play.label, piece)}
+      width="360"
+      height="360"
+      on.mount={paint(element, piece)}
+    ></canvas>
+    <span class="letter">{play.letter(spot)}</span>
+  </button>
 }
 
 fn paint(canvas: HTMLCanvasElement, piece: Piece) {

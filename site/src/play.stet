@@ -8,7 +8,47 @@ const first_label = Label { level: :mild, batch: 1 }
 
 pub live label = Label.from_code(router.query("cheese") else "") else first_label
 pub live cheese = maker.make(@label)
-pub live arrangement = maker.scatter(@label)
+pub var arrangement = maker.scatter(first_label)
+
+// The slice that's on the board. It may be from the grass or in the stack.
+pub var held: Spot? = none
+
+pub live is_held_stacked = @held is some(spot) and @arrangement.stacked.has(spot)
+
+// The slice that's under the held one, or the top of the stack if none is held.
+pub live below = if @held is some(spot) { @arrangement.neighbor_below(spot) } else { @arrangement.stacked.last() }
+
+task follow_address {
+  restart on @label
+
+  @arrangement = maker.scatter(@label)
+  @held = none
+}
 
 // The slices go by the letters of their spots, which say nothing about their order.
 pub fn letter(spot: Spot) -> Text { "{Char(u8('A' + spot))}" }
+
+pub fn pick_up(spot: Spot) { @held = spot }
+
+pub fn turn(steps: Int) {
+  spot = @held else return
+  @arrangement.turn(spot, steps)
+}
+
+pub fn flip() {
+  spot = @held else return
+  @arrangement.flip(spot)
+}
+
+// Lets go of the held slice, which goes on top of the stack unless it's in the stack already.
+pub fn lay_down() {
+  spot = @held else return
+  if not @is_held_stacked { @arrangement.put(spot, @arrangement.stacked.size) }
+  @held = none
+}
+
+pub fn put_back() {
+  spot = @held else return
+  @arrangement.take_off(spot)
+  @held = none
+}

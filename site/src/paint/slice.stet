@@ -4,7 +4,7 @@ import ../rules/bubble { cheese_radius }
 import ../rules/cheese { Cheese }
 import ../rules/level { Level }
 import ../rules/piece { Face, Piece, notch_degrees }
-import ./pen { Circle, Pen, fill_circle, isolated, paint_disc, paint_ring, round_gradient, trace_circle }
+import ./pen { Circle, Pen, fill_circle, isolated, paint_disc, paint_ring, round_gradient }
 
 pub const paste = Circle { radius: F64(cheese_radius) }
 pub const rind = Circle { radius: paste.radius + 45.0 }
@@ -23,37 +23,25 @@ pub fn is_rind(cheese: Cheese, face: Face) -> Bool { face.cut == 0 or face.cut =
 pub fn paint_slice(pen: Pen, cheese: Cheese, level: Level, piece: Piece) {
   wax = wax_of(level)
   pen.fill_style = round_gradient(pen, rind, -0.5, wax.light, wax.dark)
-  if is_rind(cheese, piece.top()) {
-    fill_circle(pen, rind)
-    paint_label(pen, level, piece)
-    return
+  fill_circle(pen, rind)
+  if is_rind(cheese, piece.top()) { return paint_label(pen, level, piece) }
+
+  pen.fill_style = round_gradient(pen, paste, -0.35, "#fff0ad", "#f8d25e")
+  fill_circle(pen, paste)
+  for hole in cheese.holes(piece.top()) { paint_hollow(pen, Circle.of(hole)) }
+  for opening in openings(cheese, piece) {
+    pen.fill_style = round_gradient(pen, opening, 0.4, "#a05e12", "#6e3a08")
+    fill_circle(pen, opening)
   }
-
-  paint_ring(pen, Circle { radius: paste.radius + 20.0 }, wax.light, 50.0)
-  isolated(pen, () => {
-    clip_openings(pen, cheese, piece)
-    pen.fill_style = round_gradient(pen, paste, -0.35, "#fff0ad", "#f8d25e")
-    fill_circle(pen, paste)
-    for hole in cheese.holes(piece.top()) { paint_hollow(pen, Circle.of(hole)) }
-  })
-
-  for opening in openings(cheese, piece) { paint_disc(pen, opening, "rgb(92 52 6 / 0.8)") }
 }
 
-// Where a bubble goes right through a slice, one can see through the smaller of its two holes.
+// Where a bubble goes right through a slice, the smaller of its two holes opens into shadow.
 fn openings(cheese: Cheese, piece: Piece) -> List<Circle> {
   cheese.bubbles.filter_map(bubble => {
     above = try bubble.hole_in(piece.top())
     below = try bubble.hole_in(piece.underside())
     Circle.of(if above.radius_squared < below.radius_squared { above } else { below })
   })
-}
-
-fn clip_openings(pen: Pen, cheese: Cheese, piece: Piece) {
-  pen.begin_path()
-  trace_circle(pen, rind)
-  for opening in openings(cheese, piece) { trace_circle(pen, opening) }
-  pen.clip(fill_rule: :evenodd)
 }
 
 // The light comes from the top left, so a hollow is brightest at its bottom right.

@@ -72,7 +72,9 @@ pub fn degrees_apart(a: Angle, b: Angle) -> Int {
   min(apart, 360 - apart)
 }
 
+pub fn Hole.has_partner(self, others: [Hole]) -> Bool { others.any(other => @looks_like(other)) }
+
 // How many of these holes plainly have no partner among the others.
 pub fn stray_count(holes: [Hole], others: [Hole]) -> Int {
-  holes.count(hole => not others.any(other => hole.looks_like(other)))
+  holes.count(hole => not hole.has_partner(others))
 }

@@ -40,7 +40,7 @@ pub proof fn strays_move_together(
 
 spec fn has_partner(bubble: Bubble, face: Face, bubbles: [Bubble], other: Face) -> Bool {
   hole = bubble.hole_in(face) else return false
-  holes_in(bubbles, other).any(partner => hole.looks_like(partner))
+  hole.has_partner(holes_in(bubbles, other))
 }
 
 proof fn partners_move_together(bubble: Bubble, bubbles: [Bubble], face: Face, other: Face) {

@@ -1,0 +1,21 @@
+.bench { display: flex; flex-direction: column; align-items: center; gap: 0.6rem; min-height: 0 }
+
+.legend {
+  display: flex;
+  gap: 1rem;
+  margin: 0;
+  padding: 0.2rem 0.9rem;
+  border-radius: 1rem;
+  background: var(--cream);
+  font-size: 0.8rem;
+  list-style: none;
+}
+
+.legend.unneeded { visibility: hidden }
+.legend li { display: flex; align-items: center; gap: 0.35rem; margin: 0 }
+.legend i { width: 0.9rem; height: 0.9rem; border-radius: 50% }
+.legend .below { background: #4f96d6 }
+.legend .underside { border: 2.5px solid var(--ink) }
+.legend .top { border: 1px solid #d9a441; background: #fbe6ae }
+
+canvas { filter: drop-shadow(0 8px 6px rgb(20 50 10 / 0.4)) }

@@ -1,0 +1,123 @@
+// The middle of the page: the board with the held slice on it, and the buttons that move the slice.
+import browser
+import icons { Icon }
+import ./motion { Motion, Scene }
+import ./paint/board { board_width, paint_board }
+import ./paint/pen { fresh_pen }
+import ./paint/slice { is_rind }
+import ./play { letter }
+import ./rules/arrangement { Spot }
+import ./rules/bubble { stray_count }
+import ./rules/piece { Piece }
+
+live scene = Scene { below: piece_at(play.below), held: piece_at(play.held) }
+
+fn piece_at(spot: Spot?) -> Piece? { play.arrangement.pieces[try spot] }
+
+live heading = match (play.held, play.below) {
+  (some(held), some(below)) => "Slice {letter(held)} over slice {letter(below)}"
+  (some(held), none) => "Slice {letter(held)} on the board"
+  (none, some(top)) => "Slice {letter(top)} is on top"
+  (none, none) => "Pick up a slice"
+}
+
+live advice = match (@scene.held, @scene.below) {
+  (none, none) => "Any slice can go first. The easiest start is an end, with its wax down."
+  (some(_), none) => "This one goes at the bottom. Flip it if you like, so that holes face up."
+  (_, some(below)) if is_rind(play.cheese, below.top()) =>
+    "Nothing fits on wax. Flip that slice, or turn the stack over."
+  (none, some(_)) => "Look for a slice with the same holes, a little larger or smaller."
+  (some(held), some(below)) => describe_join(below, held)
+}
+
+fn describe_join(below: Piece, held: Piece) -> Text {
+  underside = play.cheese.holes(held.underside())
+  if underside.is_empty() { return "Its underside is wax. Flip it over." }
+  if not play.label.level.has_lights {
+    return "Turn or flip it until each dark ring fits a blue hole exactly."
+  }
+
+  holes = play.cheese.holes(below.top())
+  met = holes.size - stray_count(holes, underside)
+  if met == holes.size {
+    "All {met} holes meet. It fits!"
+  } else {
+    "{met} of {holes.size} holes meet. Turn it, flip it or try another."
+  }
+}
+
+fn animate(canvas: HTMLCanvasElement) {
+  var motion = Motion { scene: @scene }
+  var last_frame = 0.0
+  loop {
+    paint_board(fresh_pen(canvas, board_width) else return, play.cheese, play.label.level, motion)
+    await until not motion.has_reached(@scene)
+    now = await Window.next_frame()
+    motion.advance(@scene, min(now - last_frame, 34.0) / 1000.0)
+    last_frame = now
+    if Window.matches_media("(prefers-reduced-motion: reduce)") {
+      motion = Motion { scene: @scene }
+    }
+  }
+}
+
+pub view Bench() {
+  <section class="bench" aria-label="The board">
+    <div class="caption" role="status">
+      <h2>{@heading}</h2>
+      <p>{@advice}</p>
+    </div>
+    <div class="stage">
+      <canvas
+        key={play.label}
+        width="1220"
+        height="1220"
+        role="img"
+        aria-label="The board"
+        on.mount={await animate(element)}
+      ></canvas>
+    </div>
+    <Legend/>
+    <Controls/>
+  </section>
+}
+
+view Legend() {
+  <ul class="legend" class.unneeded={play.held is none or play.below is none}>
+    <li><i class="below"></i>"Holes below"</li>
+    <li><i class="underside"></i>"Its underside"</li>
+    <li><i class="top"></i>"Its top"</li>
+  </ul>
+}
+
+view Controls() {
+  live is_empty_handed = play.held is none
+
+  <div class="controls">
+    <button
+      class="icon"
+      aria-label="Turn left"
+      disabled={@is_empty_handed}
+      on.click={play.turn(-1)}
+    >
+      <Icon name={icons.rotate_ccw}/>
+    </button>
+    <button
+      class="icon"
+      aria-label="Turn right"
+      disabled={@is_empty_handed}
+      on.click={play.turn(1)}
+    >
+      <Icon name={icons.rotate_cw}/>
+    </button>
+    <button disabled={@is_empty_handed} on.click={play.flip()}>
+      <Icon name={icons.flip_horizontal_2}/>"Flip"
+    </button>
+    <button disabled={@is_empty_handed} on.click={play.put_back()}>
+      if play.is_held_stacked { "Take off" } else { "Put back" }
+    </button>
+    <button class="primary" disabled={@is_empty_handed} on.click={play.lay_down()}>
+      if play.is_held_stacked { "Done" } else { "Stack it" }
+    </button>
+  </div>
+}

@@ -1,0 +1,79 @@
+import test_tabs { BrowserTab, TestColor, css, wait }
+import ./helpers {
+  advice, color_in, expected_holes, heading, letter_of, mature, mild, open_cheese, pick_and_align,
+  stack_slices,
+}
+
+with test_tabs
+
+fn board_color(tab: BrowserTab, x: F64, y: F64) -> TestColor {
+  color_in(tab, css(".stage canvas"), 2440.0, x, y)
+}
+
+fn is_blue(color: TestColor) -> Bool { color.b > color.r + 30 and color.b > color.g }
+fn is_green(color: TestColor) -> Bool { color.g > color.r + 30 and color.g > color.b + 30 }
+fn is_dark(color: TestColor) -> Bool { color.r < 110 and color.g < 110 and color.b < 110 }
+
+test "the buttons wait for a slice to be picked up" {
+  tab = open_cheese(mild)
+  expect heading(tab) == "Pick up a slice"
+    and tab.is_disabled("Flip")
+    and tab.is_disabled("Stack it")
+  tab.click("Slice C")
+  expect heading(tab) == "Slice C on the board" and tab.is_enabled("Flip")
+  tab.click("Slice D")
+  expect heading(tab) == "Slice D on the board"
+  tab.click("Put back")
+  expect heading(tab) == "Pick up a slice" and tab.count(css(".grass button")) == 5
+}
+
+test "every hole lights up when the right slice lies the right way" {
+  tab = open_cheese(mild)
+  stack_slices(tab, mild, [0])
+  pick_and_align(tab, mild, 1)
+  wait(1s)
+  holes = expected_holes(mild, 1)
+  expect heading(tab) == "Slice {letter_of(mild, 1)} over slice {letter_of(mild, 0)}"
+  expect advice(tab) == "All {holes.size} holes meet. It fits!"
+  for hole in holes { expect is_green(board_color(tab, hole.x, hole.y)) }
+
+  tab.click("Turn right")
+  expect advice(tab) == "0 of {holes.size} holes meet. Turn it, flip it or try another."
+}
+
+test "the view through a slice shows the holes below in blue, and its underside's as dark rings" {
+  tab = open_cheese(mature)
+  stack_slices(tab, mature, [2])
+  pick_and_align(tab, mature, 5, is_flipped: true)
+  tab.click("Turn right")
+  wait(1s)
+  rings = expected_holes(mature, 6, turn: 1, is_mirrored: true)
+  for ring in rings {
+    expect is_dark(board_color(tab, ring.x, ring.y - ring.radius))
+  }
+
+  for hole in expected_holes(mature, 3) {
+    is_under_a_ring =
+      rings.any(ring => ((ring.x - hole.x).hypot(ring.y - hole.y) - ring.radius).abs() < 20.0)
+    expect is_under_a_ring or is_blue(board_color(tab, hole.x, hole.y))
+  }
+}
+
+test "an older cheese doesn't say when a slice fits" {
+  tab = open_cheese(mature)
+  stack_slices(tab, mature, [0])
+  pick_and_align(tab, mature, 1)
+  wait(1s)
+  expect advice(tab) == "Turn or flip it until each dark ring fits a blue hole exactly."
+  for hole in expected_holes(mature, 1) { expect is_blue(board_color(tab, hole.x, hole.y)) }
+}
+
+test "the page says so when wax is in the way" {
+  tab = open_cheese(mild)
+  stack_slices(tab, mild, [3])
+  pick_and_align(tab, mild, 4, is_flipped: true)
+  expect advice(tab) == "Its underside is wax. Flip it over."
+  tab.click("Flip")
+  tab.click("Stack it")
+  expect advice(tab) == "Nothing fits on wax. Flip that slice, or turn the stack over."
+}

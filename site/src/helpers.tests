@@ -1,0 +1,65 @@
+// What the page's tests share: a player who knows the answer, and a way to read a canvas.
+import test_tabs { BrowserTab, TestColor, css, open_tab }
+import ./rules/bubble { Bubble }
+import ./rules/level { Label }
+import ./rules/maker
+import ./rules/piece { Piece }
+
+pub const mild = Label { level: :mild, batch: 7 }
+pub const mature = Label { level: :mature, batch: 7 }
+
+pub fn open_cheese(label: Label) -> BrowserTab { open_tab("/?cheese={label.code()}") }
+
+// How a slice lay when it was scattered, and the letter that it goes by.
+pub fn find_slice(label: Label, slice: Int) -> (Piece, Text) {
+  for spot, piece in maker.scatter(label).pieces {
+    if piece.slice == slice { return (piece, "ABCDEFGHIJKL"[spot..spot + 1]) }
+  }
+
+  panic("there's no such slice")
+}
+
+pub fn letter_of(label: Label, slice: Int) -> Text { find_slice(label, slice).1 }
+
+// Picks up a slice that hasn't been touched yet, and makes it lie as it was cut, or upside down.
+pub fn pick_and_align(tab: BrowserTab, label: Label, slice: Int, is_flipped: Bool = false) {
+  (piece, letter) = find_slice(label, slice)
+  tab.click("Slice {letter}")
+  for _ in 0..min(piece.turn, 24 - piece.turn) {
+    tab.click(if piece.turn <= 12 { "Turn left" } else { "Turn right" })
+  }
+
+  if piece.is_flipped != is_flipped { tab.click("Flip") }
+}
+
+pub fn stack_slices(tab: BrowserTab, label: Label, slices: [Int], is_flipped: Bool = false) {
+  for slice in slices {
+    pick_and_align(tab, label, slice, is_flipped: is_flipped)
+    tab.click("Stack it")
+  }
+}
+
+pub fn heading(tab: BrowserTab) -> Text { tab.texts(css(".caption h2")).join("") }
+pub fn advice(tab: BrowserTab) -> Text { tab.texts(css(".caption p")).join("") }
+
+pub data Disc { x: F64, y: F64, radius: F64 }
+
+// The holes of a cut that has been mirrored and then turned. It shares no geometry with the page.
+pub fn expected_holes(label: Label, cut: Int, turn: Int = 0, is_mirrored: Bool = false) -> List<Disc> {
+  maker.make(label).bubbles.filter_map(bubble => cross_section(bubble, cut, turn, is_mirrored))
+}
+
+fn cross_section(bubble: Bubble, cut: Int, turn: Int, is_mirrored: Bool) -> Disc? {
+  squared = F64(bubble.radius).powi(2) - (120.0 * F64(cut) - F64(bubble.height)).powi(2)
+  if squared <= 0.0 { return none }
+  x = F64(bubble.distance) * F64(bubble.angle).to_radians().cos()
+  y = F64(bubble.distance) * F64(bubble.angle).to_radians().sin() * (if is_mirrored { -1.0 } else { 1.0 })
+  by = (15.0 * F64(turn)).to_radians()
+  Disc { x: x * by.cos() - y * by.sin(), y: x * by.sin() + y * by.cos(), radius: squared.sqrt() }
+}
+
+// The color at a point of a canvas that's `units` across, measured from its middle.
+pub fn color_in(tab: BrowserTab, canvas: Str, units: F64, x: F64, y: F64) -> TestColor {
+  box = tab.bounding_box(canvas)
+  tab.color_at(canvas, box.width * (0.5 + x / units), box.height / 2.0 + box.width * y / units)
+}
