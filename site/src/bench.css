@@ -19,3 +19,5 @@
 .legend .top { border: 1px solid #d9a441; background: #fbe6ae }
 
 canvas { filter: drop-shadow(0 8px 6px rgb(20 50 10 / 0.4)) }
+canvas.holding { cursor: grab; touch-action: none }
+canvas.holding:active { cursor: grabbing }

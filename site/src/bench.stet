@@ -1,6 +1,7 @@
 // The middle of the page: the board with the held slice on it, and the buttons that move the slice.
 import browser
 import icons { Icon }
+import ./grip { Grip }
 import ./motion { Motion, Scene }
 import ./paint/board { board_width, paint_board }
 import ./paint/pen { fresh_pen }
@@ -10,7 +11,13 @@ import ./rules/arrangement { Spot }
 import ./rules/bubble { stray_count }
 import ./rules/piece { Piece }
 
-live scene = Scene { below: piece_at(play.below), held: piece_at(play.held) }
+var grip: Grip? = none
+
+live scene = Scene {
+  below: piece_at(play.below),
+  held: piece_at(play.held),
+  slack: (@grip?.slack else 0.0),
+}
 
 fn piece_at(spot: Spot?) -> Piece? { play.arrangement.pieces[try spot] }
 
@@ -42,11 +49,32 @@ fn describe_join(below: Piece, held: Piece) -> Text {
   if met == holes.size {
     "All {met} holes meet. It fits!"
   } else {
-    "{met} of {holes.size} holes meet. Turn it, flip it or try another."
+    "{met} of {holes.size} holes meet. Drag to turn it, flip it, or try another."
   }
 }
 
+// With nothing in hand, a press takes hold of the slice that's showing, which is the top one.
+fn take_hold(event: PointerEvent) {
+  if event.button != 0 or @grip is not none { return }
+  play.pick_up(play.held else play.below else return)
+  @grip = Grip(event)
+}
+
+fn drag(event: PointerEvent) {
+  var moved = copy @grip else return
+  if moved.pointer != event.id { return }
+  steps = moved.follow(event)
+  @grip = moved
+  if steps != 0 { play.turn(steps) }
+}
+
+fn let_go(event: PointerEvent) {
+  if @grip?.pointer == event.id { @grip = none }
+}
+
 fn animate(canvas: HTMLCanvasElement) {
+  // A grip on an earlier board would never hear that it was let go.
+  @grip = none
   var motion = Motion { scene: @scene }
   var last_frame = 0.0
   loop {
@@ -74,7 +102,13 @@ pub view Bench() {
         height="1220"
         role="img"
         aria-label="The board"
+        class.holding={@scene.held is not none or @scene.below is not none}
         on.mount={await animate(element)}
+        on.pointerdown={take_hold(event)}
+        on.pointermove={drag(event)}
+        on.pointerup={let_go(event)}
+        on.pointercancel={let_go(event)}
+        on.dblclick={play.flip()}
       ></canvas>
     </div>
     <Legend/>

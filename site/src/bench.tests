@@ -6,8 +6,10 @@ import ./helpers {
 
 with test_tabs
 
+const board_canvas = css(".stage canvas")
+
 fn board_color(tab: BrowserTab, x: F64, y: F64) -> TestColor {
-  color_in(tab, css(".stage canvas"), 2440.0, x, y)
+  color_in(tab, board_canvas, 2440.0, x, y)
 }
 
 fn is_blue(color: TestColor) -> Bool { color.b > color.r + 30 and color.b > color.g }
@@ -38,7 +40,7 @@ test "every hole lights up when the right slice lies the right way" {
   for hole in holes { expect is_green(board_color(tab, hole.x, hole.y)) }
 
   tab.click("Turn right")
-  expect advice(tab) == "0 of {holes.size} holes meet. Turn it, flip it or try another."
+  expect advice(tab) == "0 of {holes.size} holes meet. Drag to turn it, flip it, or try another."
 }
 
 test "the view through a slice shows the holes below in blue, and its underside's as dark rings" {
@@ -76,4 +78,67 @@ test "the page says so when wax is in the way" {
   tab.click("Flip")
   tab.click("Stack it")
   expect advice(tab) == "Nothing fits on wax. Flip that slice, or turn the stack over."
+}
+
+// A point of the board, at a bearing in degrees clockwise from three o'clock.
+fn point_on_board(tab: BrowserTab, degrees: F64) -> (F64, F64) {
+  half = tab.bounding_box(board_canvas).width / 2.0
+  (half + 0.7 * half * degrees.to_radians().cos(), half + 0.7 * half * degrees.to_radians().sin())
+}
+
+fn drag_round(tab: BrowserTab, from: F64, to: F64) {
+  (start, end) = (point_on_board(tab, from), point_on_board(tab, to))
+  tab.point_at(board_canvas, start.0, start.1)
+  tab.pointer_down()
+  tab.point_at(board_canvas, end.0, end.1)
+  tab.pointer_up()
+}
+
+fn open_with_a_fit() -> BrowserTab {
+  tab = open_cheese(mild)
+  stack_slices(tab, mild, [0])
+  pick_and_align(tab, mild, 1)
+  tab
+}
+
+fn says_it_fits(tab: BrowserTab) -> Bool { advice(tab).ends_with("It fits!") }
+
+test "dragging turns the slice with the pointer, to the nearest notch, until it's let go" {
+  tab = open_with_a_fit()
+  for _ in 0..3 { tab.click("Turn left") }
+  expect not says_it_fits(tab)
+  drag_round(tab, 160.0, 209.0)
+  expect says_it_fits(tab)
+  (x, y) = point_on_board(tab, 20.0)
+  tab.point_at(board_canvas, x, y)
+  expect says_it_fits(tab)
+}
+
+test "a second finger is ignored, and an interrupted touch leaves the board usable" {
+  tab = open_with_a_fit()
+  (first, second, far) =
+    (point_on_board(tab, 0.0), point_on_board(tab, 90.0), point_on_board(tab, 150.0))
+  tab.finger_down(board_canvas, first.0, first.1)
+  tab.finger_down(board_canvas, second.0, second.1, finger: 2)
+  tab.finger_move(board_canvas, far.0, far.1, finger: 2)
+  expect says_it_fits(tab)
+  tab.cancel_touch()
+  drag_round(tab, 0.0, 30.0)
+  expect not says_it_fits(tab)
+}
+
+test "a double click flips the slice" {
+  tab = open_with_a_fit()
+  tab.click("Flip")
+  tab.double_click(board_canvas)
+  expect says_it_fits(tab)
+}
+
+test "with nothing in hand, a press on the board takes hold of the top slice" {
+  tab = open_with_a_fit()
+  tab.click("Stack it")
+  tab.click(board_canvas)
+  expect heading(tab) == "Slice {letter_of(mild, 1)} over slice {letter_of(mild, 0)}"
+  tab.click("Take off")
+  expect heading(tab) == "Slice {letter_of(mild, 0)} is on top"
 }

@@ -1,8 +1,9 @@
 // How the slice on the board moves from one position to the next.
 import ./rules/piece { Piece, notch_degrees }
 
-// What the board should show, once everything has come to rest.
-pub data Scene { below: Piece? = none, held: Piece? = none }
+// What the board should show, once everything has come to rest. `slack` is the degrees by which a
+// pointer is holding the slice off its notch.
+pub data Scene { below: Piece? = none, held: Piece? = none, slack: F64 = 0.0 }
 
 // `swing` is the degrees that the held slice still has to turn. `flip` and `drop` run from 1 down
 // to 0, as it goes over and as it's lowered on to the board.
@@ -27,7 +28,7 @@ fn Motion.head_for(edit self, scene: Scene) {
     (some(was), some(now)) if was.slice == now.slice => if was.is_flipped != now.is_flipped {
       Motion { scene, flip: 1.0 - @flip }
     } else {
-      turned = F64((now.turn - was.turn) * notch_degrees)
+      turned = F64((now.turn - was.turn) * notch_degrees) + scene.slack - @scene.slack
       Motion { ..self, scene, swing: shortest(@swing - turned) }
     }
     else => Motion { scene, drop: 1.0 }

@@ -31,7 +31,7 @@ pub fn paint_board(pen: Pen, cheese: Cheese, level: Level, motion: Motion) {
     size = 1.0 + 0.14 * motion.drop
     pen.global_alpha = 1.0 - motion.drop
     pen.scale(size, size * (motion.flip * pi).cos().abs())
-    pen.rotate(motion.swing.to_radians())
+    pen.rotate((motion.scene.slack + motion.swing).to_radians())
     if below is none { paint_slice(pen, cheese, level, shown) } else { paint_see_through(pen, cheese, level, shown) }
   })
 }
