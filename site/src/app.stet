@@ -1,5 +1,6 @@
 import ./bench { Bench }
 import ./grass { Grass }
+import ./stack { Stack }
 
 view Page() {
   <div class="light play">
@@ -7,6 +8,7 @@ view Page() {
     <main>
       <Grass/>
       <Bench/>
+      <Stack/>
     </main>
   </div>
 }

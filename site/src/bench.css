@@ -18,6 +18,6 @@
 .legend .underside { border: 2.5px solid var(--ink) }
 .legend .top { border: 1px solid #d9a441; background: #fbe6ae }
 
-canvas { filter: drop-shadow(0 8px 6px rgb(20 50 10 / 0.4)) }
+canvas { box-shadow: 0 8px 12px rgb(20 50 10 / 0.45) }
 canvas.holding { cursor: grab; touch-action: none }
 canvas.holding:active { cursor: grabbing }

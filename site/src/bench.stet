@@ -79,9 +79,10 @@ fn animate(canvas: HTMLCanvasElement) {
   var last_frame = 0.0
   loop {
     paint_board(fresh_pen(canvas, board_width) else return, play.cheese, play.label.level, motion)
+    was_still = motion.has_reached(@scene)
     await until not motion.has_reached(@scene)
     now = await Window.next_frame()
-    motion.advance(@scene, min(now - last_frame, 34.0) / 1000.0)
+    motion.advance(@scene, if was_still { 1.0 / 60.0 } else { (now - last_frame) / 1000.0 })
     last_frame = now
     if Window.matches_media("(prefers-reduced-motion: reduce)") {
       motion = Motion { scene: @scene }
@@ -98,8 +99,8 @@ pub view Bench() {
     <div class="stage">
       <canvas
         key={play.label}
-        width="1220"
-        height="1220"
+        width="1200"
+        height="1200"
         role="img"
         aria-label="The board"
         class.holding={@scene.held is not none or @scene.below is not none}

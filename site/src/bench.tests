@@ -9,7 +9,7 @@ with test_tabs
 const board_canvas = css(".stage canvas")
 
 fn board_color(tab: BrowserTab, x: F64, y: F64) -> TestColor {
-  color_in(tab, board_canvas, 2440.0, x, y)
+  color_in(tab, board_canvas, 2400.0, x, y)
 }
 
 fn is_blue(color: TestColor) -> Bool { color.b > color.r + 30 and color.b > color.g }

@@ -8,7 +8,11 @@ import ./rules/piece { Piece }
 pub const mild = Label { level: :mild, batch: 7 }
 pub const mature = Label { level: :mature, batch: 7 }
 
-pub fn open_cheese(label: Label) -> BrowserTab { open_tab("/?cheese={label.code()}") }
+pub fn open_cheese(label: Label) -> BrowserTab {
+  tab = open_tab("/?cheese={label.code()}")
+  tab.set_frame_rate(5)
+  tab
+}
 
 // How a slice lay when it was scattered, and the letter that it goes by.
 pub fn find_slice(label: Label, slice: Int) -> (Piece, Text) {
@@ -39,13 +43,19 @@ pub fn stack_slices(tab: BrowserTab, label: Label, slices: [Int], is_flipped: Bo
   }
 }
 
+pub fn stack_letters(tab: BrowserTab) -> Text { tab.texts(css(".pile .letter")).join("") }
 pub fn heading(tab: BrowserTab) -> Text { tab.texts(css(".caption h2")).join("") }
 pub fn advice(tab: BrowserTab) -> Text { tab.texts(css(".caption p")).join("") }
 
 pub data Disc { x: F64, y: F64, radius: F64 }
 
 // The holes of a cut that has been mirrored and then turned. It shares no geometry with the page.
-pub fn expected_holes(label: Label, cut: Int, turn: Int = 0, is_mirrored: Bool = false) -> List<Disc> {
+pub fn expected_holes(
+  label: Label,
+  cut: Int,
+  turn: Int = 0,
+  is_mirrored: Bool = false,
+) -> List<Disc> {
   maker.make(label).bubbles.filter_map(bubble => cross_section(bubble, cut, turn, is_mirrored))
 }
 
@@ -53,7 +63,8 @@ fn cross_section(bubble: Bubble, cut: Int, turn: Int, is_mirrored: Bool) -> Disc
   squared = F64(bubble.radius).powi(2) - (120.0 * F64(cut) - F64(bubble.height)).powi(2)
   if squared <= 0.0 { return none }
   x = F64(bubble.distance) * F64(bubble.angle).to_radians().cos()
-  y = F64(bubble.distance) * F64(bubble.angle).to_radians().sin() * (if is_mirrored { -1.0 } else { 1.0 })
+  y = F64(bubble.distance) * F64(bubble.angle).to_radians().sin()
+    * (if is_mirrored { -1.0 } else { 1.0 })
   by = (15.0 * F64(turn)).to_radians()
   Disc { x: x * by.cos() - y * by.sin(), y: x * by.sin() + y * by.cos(), radius: squared.sqrt() }
 }

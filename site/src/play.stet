@@ -16,7 +16,11 @@ pub var held: Spot? = none
 pub live is_held_stacked = @held is some(spot) and @arrangement.stacked.has(spot)
 
 // The slice that's under the held one, or the top of the stack if none is held.
-pub live below = if @held is some(spot) { @arrangement.neighbor_below(spot) } else { @arrangement.stacked.last() }
+pub live below = if @held is some(spot) {
+  @arrangement.neighbor_below(spot)
+} else {
+  @arrangement.stacked.last()
+}
 
 task follow_address {
   restart on @label
@@ -52,3 +56,7 @@ pub fn put_back() {
   @arrangement.take_off(spot)
   @held = none
 }
+
+pub fn move(spot: Spot, place: Size) { @arrangement.put(spot, place) }
+
+pub fn turn_over() { @arrangement.turn_over() }

@@ -8,7 +8,7 @@ import ../rules/piece { Piece, notches }
 import ./pen { Circle, Pen, fill_circle, isolated, paint_disc, paint_ring, round_gradient }
 import ./slice { is_rind, paint_label, paint_slice, paste, rind, wax_of }
 
-pub const board_width = 2440.0
+pub const board_width = 2400.0
 
 const board = Circle { radius: 1200.0 }
 const blue = "#2277dd"
@@ -32,7 +32,11 @@ pub fn paint_board(pen: Pen, cheese: Cheese, level: Level, motion: Motion) {
     pen.global_alpha = 1.0 - motion.drop
     pen.scale(size, size * (motion.flip * pi).cos().abs())
     pen.rotate((motion.scene.slack + motion.swing).to_radians())
-    if below is none { paint_slice(pen, cheese, level, shown) } else { paint_see_through(pen, cheese, level, shown) }
+    if below is none {
+      paint_slice(pen, cheese, level, shown)
+    } else {
+      paint_see_through(pen, cheese, level, shown)
+    }
   })
 }
 
@@ -42,14 +46,23 @@ fn paint_wood(pen: Pen) {
   for ring in 1..12 {
     // The growth rings wander a little, as a tree's do.
     wander = F64(ring)
-    grain = Circle { x: 30.0 * (wander * 1.3).sin(), y: 24.0 * (wander * 0.9).cos(), radius: 92.0 * wander }
+    grain = Circle {
+      x: 30.0 * (wander * 1.3).sin(),
+      y: 24.0 * (wander * 0.9).cos(),
+      radius: 92.0 * wander,
+    }
+
     paint_ring(pen, grain, "rgb(120 70 25 / 0.13)", 8.0 + 6.0 * F64(ring % 3))
   }
 
-  paint_ring(pen, board, "#7d4e24", 30.0)
+  paint_ring(pen, Circle { radius: board.radius - 15.0 }, "#7d4e24", 30.0)
   for notch in 0..notches {
     angle = tau * F64(notch) / F64(notches)
-    paint_disc(pen, Circle { x: 1140.0 * angle.cos(), y: 1140.0 * angle.sin(), radius: 11.0 }, "#7d4e24")
+    paint_disc(
+      pen,
+      Circle { x: 1115.0 * angle.cos(), y: 1115.0 * angle.sin(), radius: 11.0 },
+      "#7d4e24",
+    )
   }
 }
 
@@ -79,7 +92,12 @@ fn paint_neighbor(pen: Pen, cheese: Cheese, level: Level, neighbor: Piece, held:
 // The holes in the top are faint, and those in the underside, which have to match, are bold.
 fn paint_see_through(pen: Pen, cheese: Cheese, level: Level, piece: Piece) {
   paint_disc(pen, paste, "rgb(255 214 80 / 0.18)")
-  paint_ring(pen, Circle { radius: (paste.radius + rind.radius) / 2.0 }, wax_of(level).light, rind.radius - paste.radius)
+  paint_ring(
+    pen,
+    Circle { radius: (paste.radius + rind.radius) / 2.0 },
+    wax_of(level).light,
+    rind.radius - paste.radius,
+  )
   if is_rind(cheese, piece.top()) {
     isolated(pen, () => {
       pen.global_alpha *= 0.16

@@ -53,7 +53,13 @@ pub fn paint_ring(pen: Pen, circle: Circle, color: Str, width: F64) {
 }
 
 // A gradient that fills a circle, from a point that's `lean` radii down and right of its middle.
-pub fn round_gradient(pen: Pen, circle: Circle, lean: F64, inner: Str, outer: Str) -> CanvasGradient {
+pub fn round_gradient(
+  pen: Pen,
+  circle: Circle,
+  lean: F64,
+  inner: Str,
+  outer: Str,
+) -> CanvasGradient {
   Circle { x, y, radius } = circle
   gradient = pen.create_radial_gradient(x + lean * radius, y + lean * radius, 0, x, y, radius)
   gradient.add_color_stop(0, inner)

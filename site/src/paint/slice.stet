@@ -12,13 +12,15 @@ pub const rind = Circle { radius: paste.radius + 45.0 }
 pub data Wax { light: Literal, dark: Literal }
 
 pub table wax_of(level: Level) -> Wax {
-  :mild => Wax { light: "#e4483a", dark: "#a8231f" }
-  :nutty => Wax { light: "#ec8a2a", dark: "#b25512" }
-  :mature => Wax { light: "#9a4a86", dark: "#622558" }
+  :mild    => Wax { light: "#e4483a", dark: "#a8231f" }
+  :nutty   => Wax { light: "#ec8a2a", dark: "#b25512" }
+  :mature  => Wax { light: "#9a4a86", dark: "#622558" }
   :vintage => Wax { light: "#4d4743", dark: "#211d1c" }
 }
 
-pub fn is_rind(cheese: Cheese, face: Face) -> Bool { face.cut == 0 or face.cut == cheese.slice_count }
+pub fn is_rind(cheese: Cheese, face: Face) -> Bool {
+  face.cut == 0 or face.cut == cheese.slice_count
+}
 
 pub fn paint_slice(pen: Pen, cheese: Cheese, level: Level, piece: Piece) {
   wax = wax_of(level)

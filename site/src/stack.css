@@ -1,0 +1,58 @@
+.panel {
+  display: flex;
+  flex-direction: column;
+  gap: 0.5rem;
+  min-height: 0;
+  padding: 1rem;
+  border-radius: 1.1rem;
+  background: var(--cream);
+  box-shadow: 0 6px 14px rgb(20 50 10 / 0.3);
+}
+
+header { display: flex; align-items: baseline; justify-content: space-between }
+header > * { margin: 0 }
+
+.pile {
+  --row: clamp(1.5rem, (100cqh - 4.5rem) / var(--slices), 3.6rem);
+  --slab: min(100cqw - 4rem, 13rem);
+  display: flex;
+  flex: 1;
+  flex-direction: column;
+  justify-content: center;
+  min-height: calc(var(--slices) * 1.5rem + 4.5rem);
+  container-type: size;
+  isolation: isolate;
+}
+
+.pile :global(.sortable) { gap: 0; min-height: 0; margin: 0; padding: 0 }
+.pile :global(.sortable-row) { gap: 0; min-height: 0; height: var(--row); padding: 0; border: 0; background: none }
+.pile :global(.sortable-handle) { width: 2rem; min-width: 0; height: min(100%, 2rem); min-height: 0; margin: 0 }
+
+/* A slice's picture is taller than its row, and overlaps the one below as a real slice would. */
+.slab { position: relative; display: flex; flex: 1; align-items: center; justify-content: end; height: 100%; min-height: 0; padding: 0 }
+.slab canvas { position: absolute; left: calc(50cqw - 2rem - var(--slab) / 2); width: var(--slab); max-width: none; pointer-events: none }
+.slab[aria-pressed=true] canvas { filter: drop-shadow(0 0 3px #2277dd) drop-shadow(0 0 2px #2277dd) }
+.slab[aria-pressed=true] .letter { background: #1c64bd; color: white }
+
+.missing, .plate { position: relative; flex: none }
+.missing { height: var(--row) }
+.plate { z-index: -1; height: 1rem }
+
+.missing::before, .plate::before {
+  content: "";
+  position: absolute;
+  top: 50%;
+  left: 50%;
+  border-radius: 50%;
+  translate: -50% -50%;
+}
+
+.missing::before { width: var(--slab); height: calc(var(--slab) * 0.28); max-height: calc(var(--row) * 1.5); border: 1.5px dashed #dccb9f }
+
+.plate::before {
+  top: calc(1rem - var(--row) / 2);
+  width: calc(var(--slab) + 1rem);
+  height: calc(var(--slab) * 0.36);
+  background: radial-gradient(closest-side, #e2b77e 84%, #cf9a5c 86%);
+  box-shadow: 0 6px 0 #9a6532, 0 10px 8px rgb(0 0 0 / 0.2);
+}

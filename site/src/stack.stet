@@ -1,0 +1,65 @@
+// The stack seen from the side, where its slices can be chosen and dragged into another order.
+import browser
+import icons { Icon }
+import extra/sortable { Sortable }
+import ./paint/pen { fresh_pen }
+import ./paint/slab { paint_slab }
+import ./paint/slice { rind }
+import ./play { letter }
+import ./rules/arrangement { Spot }
+import ./rules/piece { Piece }
+
+pub view Stack() {
+  live top_first = play.arrangement.stacked.reversed()
+
+  <section class="panel" aria-label="The stack">
+    <header>
+      <h2>"The stack"</h2>
+      <p>"{@top_first.size} of {play.arrangement.slice_count()}"</p>
+    </header>
+    <div class="pile" style.--slices={play.arrangement.slice_count()}>
+      for _ in @top_first.size..play.arrangement.slice_count() { <div class="missing"></div> }
+      <Sortable
+        items={@top_first}
+        id={spot => spot}
+        name={spot => "slice {letter(spot)}"}
+        label="Slices, from the top down"
+        on.move={play.move(value.id, Size(@top_first.size - 1 - value.to.index))}
+      >
+        view row(spot) { <StackedSlice spot={spot}/> }
+      </Sortable>
+      <div class="plate"></div>
+    </div>
+    <button disabled={@top_first.is_empty()} on.click={play.turn_over()}>
+      <Icon name={icons.arrow_down_up}/>"Turn the stack over"
+    </button>
+  </section>
+}
+
+view StackedSlice(spot: Spot) {
+  piece = play.arrangement.pieces.get(spot) else return
+  place = play.arrangement.stacked.find(spot) else return
+
+  <button
+    class="plain slab"
+    aria-label="Slice {letter(spot)}"
+    aria-pressed={play.held == spot}
+    on.click={play.pick_up(spot)}
+  >
+    <canvas
+      key={(play.label, piece)}
+      width="420"
+      height="160"
+      style.z-index={place + 1}
+      on.mount={paint(element, piece)}
+    ></canvas>
+    <span class="letter">{letter(spot)}</span>
+  </button>
+}
+
+fn paint(canvas: HTMLCanvasElement, piece: Piece) {
+  pen = fresh_pen(canvas, 2.0 * rind.radius + 10.0) else return
+  depth = 190.0
+  pen.translate(0, -depth / 2.0)
+  paint_slab(pen, play.cheese, play.label.level, piece, 0.28, depth)
+}
