@@ -23,12 +23,16 @@
 }
 
 /* The bench has a caption, then a round picture that's as large as there's room for, then buttons. */
+.bench { display: flex; flex-direction: column; align-items: center; gap: 0.6rem; min-height: 0 }
+
 .caption { min-height: 3.4rem; text-align: center }
-.caption h2 { margin: 0; font-size: 1.45rem }
+.caption h2 { margin: 0; color: inherit; font-size: 1.45rem }
 .caption p { margin: 0; font-size: 0.95rem }
 
 .stage { display: grid; flex: 1; place-items: center; width: 100%; min-height: 0; container-type: size }
 .stage canvas { width: 100cqmin; height: 100cqmin; border-radius: 50% }
+.stage .holding { cursor: grab; touch-action: none }
+.stage .holding:active { cursor: grabbing }
 
 .controls { display: flex; flex-wrap: wrap; justify-content: center; gap: 0.4rem }
 .controls button { min-height: 2.75rem; box-shadow: 0 2px 4px rgb(20 50 10 / 0.3) }

@@ -1,4 +1,6 @@
 .play {
+  position: relative;
+  isolation: isolate;
   display: grid;
   grid-template-rows: auto 1fr;
   height: 100dvh;
@@ -7,8 +9,22 @@
   color: var(--ink);
 }
 
+/* Night falls when the lamp comes on. */
+.play::before {
+  content: "";
+  position: absolute;
+  inset: 0;
+  z-index: -1;
+  background: linear-gradient(#141a38, #120f1c);
+  opacity: 0;
+  transition: opacity 0.7s;
+}
+
+.night { color: var(--cream) }
+.night::before { opacity: 0.94 }
+
 header { display: flex; align-items: center; gap: 0.75rem; padding: 0.5rem 1.25rem }
-h1 { margin: 0; font-size: 1.35rem }
+h1 { margin: 0; color: inherit; font-size: 1.35rem }
 
 main {
   display: grid;
@@ -20,3 +36,5 @@ main {
   margin-inline: auto;
   padding: 0.25rem 1.25rem 1.25rem;
 }
+
+.night main { grid-template-columns: minmax(0, 10fr) minmax(14rem, 3fr) }

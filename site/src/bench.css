@@ -1,5 +1,3 @@
-.bench { display: flex; flex-direction: column; align-items: center; gap: 0.6rem; min-height: 0 }
-
 .legend {
   display: flex;
   gap: 1rem;
@@ -19,5 +17,3 @@
 .legend .top { border: 1px solid #d9a441; background: #fbe6ae }
 
 canvas { box-shadow: 0 8px 12px rgb(20 50 10 / 0.45) }
-canvas.holding { cursor: grab; touch-action: none }
-canvas.holding:active { cursor: grabbing }

@@ -10,6 +10,7 @@ import ./play { letter }
 import ./rules/arrangement { Spot }
 import ./rules/bubble { stray_count }
 import ./rules/piece { Piece }
+import ./screen { prefers_stillness }
 
 var grip: Grip? = none
 
@@ -84,7 +85,7 @@ fn animate(canvas: HTMLCanvasElement) {
     now = await Window.next_frame()
     motion.advance(@scene, if was_still { 1.0 / 60.0 } else { (now - last_frame) / 1000.0 })
     last_frame = now
-    if Window.matches_media("(prefers-reduced-motion: reduce)") {
+    if prefers_stillness() {
       motion = Motion { scene: @scene }
     }
   }

@@ -3,6 +3,7 @@ import router
 import ./rules/arrangement { Spot }
 import ./rules/level { Label }
 import ./rules/maker
+import ./rules/piece { wrong_joins }
 
 const first_label = Label { level: :mild, batch: 1 }
 
@@ -21,6 +22,12 @@ pub live below = if @held is some(spot) {
 } else {
   @arrangement.stacked.last()
 }
+
+// The light comes on whenever the last slice is let go.
+pub live is_lit = @arrangement.is_full() and @held is none
+
+// Each slice that doesn't fit the one below it, from the bottom up.
+pub live wrong_spots = wrong_joins(@arrangement.stack()).map(place => @arrangement.stacked[place])
 
 task follow_address {
   restart on @label

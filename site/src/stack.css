@@ -6,6 +6,7 @@
   padding: 1rem;
   border-radius: 1.1rem;
   background: var(--cream);
+  color: var(--ink);
   box-shadow: 0 6px 14px rgb(20 50 10 / 0.3);
 }
 
@@ -56,3 +57,6 @@ header > * { margin: 0 }
   background: radial-gradient(closest-side, #e2b77e 84%, #cf9a5c 86%);
   box-shadow: 0 6px 0 #9a6532, 0 10px 8px rgb(0 0 0 / 0.2);
 }
+
+/* A wrong join is marked where it is, between a slice and the one below. */
+.fault { position: absolute; inset: 100% 0 auto -2rem; z-index: 20; border-top: 3px dashed #e0261a; pointer-events: none }

@@ -1,0 +1,74 @@
+import test_tabs { BrowserTab, css, wait }
+import ./helpers { advice, heading, letter_of, mild, open_cheese, pick_and_align, stack_slices }
+import ./rules/maker
+
+with test_tabs
+
+const lamp_canvas = css(".stage canvas")
+
+// How many points of a grid over the picture are red.
+fn red_points(tab: BrowserTab) -> Int {
+  size = tab.bounding_box(lamp_canvas).width
+  var count = 0
+  for across in 2..=10 {
+    for down in 4..=8 {
+      color = tab.color_at(lamp_canvas, size * F64(across) / 12.0, size * F64(down) / 12.0)
+      if color.r > 150 and color.r > 2 * color.g { count += 1 }
+    }
+  }
+
+  count
+}
+
+// Slice 2 is stacked two notches out, and the slices above it are lined up with it.
+fn open_with_one_wrong_join() -> BrowserTab {
+  tab = open_cheese(mild)
+  stack_slices(tab, mild, [0, 1])
+  for slice in 2..=4 {
+    pick_and_align(tab, mild, slice)
+    tab.click("Turn right")
+    tab.click("Turn right")
+    tab.click("Stack it")
+  }
+
+  tab
+}
+
+test "a cheese that's put back clears from red wax to golden bubbles" {
+  tab = open_cheese(mild)
+  stack_slices(tab, mild, [0, 1, 2, 3, 4])
+  expect heading(tab) == "The cheese is whole again!"
+  expect advice(tab).starts_with("All {maker.make(mild).bubbles.size} bubbles are round.")
+  expect red_points(tab) > 20
+  wait(3s)
+  expect red_points(tab) == 0 and tab.count(css(".fault")) == 0
+}
+
+test "the cheese upside down is whole too" {
+  tab = open_cheese(mild)
+  stack_slices(tab, mild, [4, 3, 2, 1, 0], is_flipped: true)
+  expect heading(tab) == "The cheese is whole again!"
+}
+
+test "the slices in order but each facing the wrong way aren't" {
+  tab = open_cheese(mild)
+  stack_slices(tab, mild, [0, 1, 2, 3, 4], is_flipped: true)
+  expect heading(tab) == "4 joins are wrong" and tab.count(css(".fault")) == 4
+}
+
+test "a wrong join shows as red bubbles, and is marked in the stack" {
+  tab = open_with_one_wrong_join()
+  wait(3s)
+  expect heading(tab) == "1 join is wrong" and red_points(tab) > 3
+  expect tab.name_of(css(".fault")) == "Slice {letter_of(mild, 2)} doesn't fit the one below"
+}
+
+test "mending starts at the wrong join, and the slices above it turn too" {
+  tab = open_with_one_wrong_join()
+  tab.click("Mend it")
+  expect heading(tab) == "Slice {letter_of(mild, 2)} over slice {letter_of(mild, 1)}"
+  tab.click("Turn left")
+  tab.click("Turn left")
+  tab.click("Done")
+  expect heading(tab) == "The cheese is whole again!"
+}
