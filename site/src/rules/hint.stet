@@ -1,0 +1,48 @@
+// A hint makes one move for the player, always building up from the bottom of their stack.
+import ./arrangement { Arrangement, Spot }
+import ./piece { Piece, SliceCount, fits, wrong_joins }
+
+// `start` put an end on the empty plate, and `join` put a slice on the one that it belongs on.
+pub type Hint = start(Spot) | join(upper: Spot, lower: Spot)
+
+// Returns none, and changes nothing, if the cheese is whole already.
+pub fn give_hint(edit arrangement: Arrangement) -> Hint? {
+  if arrangement.is_solved() { return none }
+  if arrangement.stacked.is_empty() {
+    return :start(set_in(edit arrangement, Piece { slice: 0 }, 0))
+  }
+
+  // This many slices at the bottom are joined rightly. If they end in wax, their other end is free.
+  sound = wrong_joins(arrangement.stack()).first() else arrangement.stacked.size
+  if next_piece(arrangement.stack()[sound - 1], arrangement.slice_count()) is none {
+    for spot in copy arrangement.stacked[sound..] { arrangement.take_off(spot) }
+    arrangement.turn_over()
+  }
+
+  lower = arrangement.stacked[sound - 1]
+  next = next_piece(arrangement.pieces[lower], arrangement.slice_count())
+    else panic("a block with wax at both ends is the whole cheese")
+  :join(upper: set_in(edit arrangement, next, sound), lower: lower)
+}
+
+// The one slice that fits on this one, lying as it must, or none if this one has its wax up.
+fn next_piece(lower: Piece, slice_count: SliceCount) -> Piece? {
+  require lower.slice < slice_count
+  claim every upper: Piece {
+    (result == upper) == (upper.slice < slice_count and fits(lower, upper))
+  }
+
+  slice = if lower.is_flipped { lower.slice - 1 } else { lower.slice + 1 }
+  if 0 <= slice < slice_count { Piece { ..lower, slice } } else { none }
+}
+
+// Finds the slice, makes it lie as `wanted` does, and puts it at that place in the stack.
+fn set_in(edit arrangement: Arrangement, wanted: Piece, place: Size) -> Spot {
+  spot = arrangement.pieces.find_where(piece => piece.slice == wanted.slice)
+    else panic("every slice has a spot")
+  arrangement.take_off(spot)
+  if arrangement.pieces[spot].is_flipped != wanted.is_flipped { arrangement.flip(spot) }
+  arrangement.turn(spot, wanted.turn - arrangement.pieces[spot].turn)
+  arrangement.put(spot, place)
+  spot
+}
