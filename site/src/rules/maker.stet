@@ -38,6 +38,8 @@ pub fn make(label: Label) -> Cheese {
 // The slices as they come to rest at the foot of the hill: in any order, at any turn, either way
 // up.
 pub fn scatter(label: Label) -> Arrangement {
+  claim result.pieces.size == label.level.slice_count and result.stacked.is_empty()
+
   var rng = random.stream(label.seed(), 1)
   var pieces = List<Piece>()
   for slice in 0..label.level.slice_count {

@@ -1,0 +1,72 @@
+// One attempt at one cheese, and the rosette that it wins.
+import ./arrangement { Arrangement }
+import ./hint { Hint, give_hint }
+import ./level { Label }
+import ./maker
+
+// They're listed from the best down.
+pub table Rosette | title: Str | reason: Str {
+  gold            | "Gold"     | "Right first time, with no hints."
+  silver          | "Silver"   | "Mended without a hint."
+  bronze          | "Bronze"   | "Put back with a little help."
+}
+
+// A longer pause than this is taken to be a break, and the rest of it isn't counted.
+const longest_pause_ms = 120_000
+
+pub type Game {
+  pub readonly label: Label,
+  pub readonly arrangement: Arrangement,
+  pub readonly has_had_hint: Bool = false,
+  pub readonly has_been_wrong: Bool = false,
+  pub readonly played_ms: u32 = 0,
+  pub readonly rosette: Rosette? = none,
+}
+  // The slices that are in play are those of this cheese, and all of them.
+  claim @arrangement.pieces.size == @label.level.slice_count
+
+pub fn Game.new(label: Label) -> Game { Game { label, arrangement: maker.scatter(label) } }
+
+pub fn Game.rearrange(edit self, take arrangement: Arrangement) {
+  require arrangement.pieces.size == @arrangement.pieces.size
+  claim self == Game { ..old self, arrangement }
+
+  @arrangement = arrangement
+}
+
+pub fn Game.take_hint(edit self) -> Hint? {
+  var helped = copy @arrangement
+  given = try give_hint(edit helped)
+  @rearrange(helped)
+  @has_had_hint = true
+  given
+}
+
+// The clock stops for good when the rosette is won.
+pub fn Game.pass_time(edit self, ms: Int) {
+  if @rosette is not none { return }
+  @played_ms = u32.of(Int(@played_ms) + ms.clamp(0, longest_pause_ms)) else @played_ms
+}
+
+// Holds the stack up to the light, if every slice is in it.
+pub fn Game.judge(edit self) {
+  spec had_won = old @rosette is not none
+  claim @arrangement == old @arrangement
+  claim if had_won {
+    @rosette == old @rosette
+  } else {
+    (@rosette is not none) == @arrangement.is_solved()
+  }
+
+  claim if not had_won and @rosette == :gold { not @has_had_hint and not @has_been_wrong }
+
+  if @rosette is not none or not @arrangement.is_full() { return }
+  if not @arrangement.is_solved() {
+    @has_been_wrong = true
+  } else {
+    @rosette = if @has_had_hint { :bronze } else if @has_been_wrong { :silver } else { :gold }
+  }
+}
+
+// A time such as "3:07".
+pub fn minutes_and_seconds(ms: u32) -> Text { "{ms / 60_000}:{Int(ms / 1000 % 60).zero_pad(2)}" }
