@@ -23,9 +23,6 @@
 .night { color: var(--cream) }
 .night::before { opacity: 0.94 }
 
-header { display: flex; align-items: center; gap: 0.75rem; padding: 0.5rem 1.25rem }
-h1 { margin: 0; color: inherit; font-size: 1.35rem }
-
 main {
   display: grid;
   grid-template-columns: minmax(0, 4fr) minmax(0, 6fr) minmax(14rem, 3fr);

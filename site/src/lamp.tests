@@ -68,7 +68,9 @@ test "mending starts at the wrong join, and the slices above it turn too" {
   tab.click("Mend it")
   expect heading(tab) == "Slice {letter_of(mild, 2)} over slice {letter_of(mild, 1)}"
   tab.click("Turn left")
+  expect tab.count(css(".fault")) == 1
   tab.click("Turn left")
+  expect tab.count(css(".fault")) == 0
   tab.click("Done")
   expect heading(tab) == "The cheese is whole again!"
 }

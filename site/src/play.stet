@@ -1,27 +1,36 @@
 // The game that's being played, and what the player can do to it.
+import extra/undo
 import router
-import ./rules/arrangement { Spot }
+import widgets/toasts
+import ./rules/arrangement { Arrangement, Spot }
+import ./rules/game { Game }
 import ./rules/level { Label }
 import ./rules/maker
 import ./rules/piece { wrong_joins }
 
+// What Undo brings back. A hint that was taken or a wrong join that was seen isn't part of it.
+data Position { arrangement: Arrangement, held: Spot? }
+
 const first_label = Label { level: :mild, batch: 1 }
 
-pub live label = Label.from_code(router.query("cheese") else "") else first_label
-pub live cheese = maker.make(@label)
-pub var arrangement = maker.scatter(first_label)
+pub var current = Game(first_label)
 
 // The slice that's on the board. It may be from the grass or in the stack.
 pub var held: Spot? = none
 
+pub var history = undo.History<Position>.new()
+var is_turning = false
+var last_move = Clock.now()
+
+live wanted = Label.from_code(router.query("cheese") else "") else first_label
+
+pub live label = @current.label
+pub live cheese = maker.make(@label)
+pub live arrangement = @current.arrangement
 pub live is_held_stacked = @held is some(spot) and @arrangement.stacked.has(spot)
 
 // The slice that's under the held one, or the top of the stack if none is held.
-pub live below = if @held is some(spot) {
-  @arrangement.neighbor_below(spot)
-} else {
-  @arrangement.stacked.last()
-}
+pub live below = if @held is some(spot) { @arrangement.neighbor_below(spot) } else { @arrangement.stacked.last() }
 
 // The light comes on whenever the last slice is let go.
 pub live is_lit = @arrangement.is_full() and @held is none
@@ -29,41 +38,107 @@ pub live is_lit = @arrangement.is_full() and @held is none
 // Each slice that doesn't fit the one below it, from the bottom up.
 pub live wrong_spots = wrong_joins(@arrangement.stack()).map(place => @arrangement.stacked[place])
 
-task follow_address {
-  restart on @label
+// Once the lamp has shown a wrong join, they all stay marked, to help with the mending.
+pub live marked_spots: List<Spot> = if @is_lit or @current.has_been_wrong { @wrong_spots } else { [] }
 
-  @arrangement = maker.scatter(@label)
+task follow_address {
+  restart on @wanted
+
+  open(Game(@wanted))
+}
+
+fn open(take opened: Game) {
+  @current = opened
   @held = none
+  @history.clear()
+  @is_turning = false
+  @last_move = Clock.now()
 }
 
 // The slices go by the letters of their spots, which say nothing about their order.
 pub fn letter(spot: Spot) -> Text { "{Char(u8('A' + spot))}" }
 
-pub fn pick_up(spot: Spot) { @held = spot }
+pub fn pick_up(spot: Spot) {
+  if @held != spot { @is_turning = false }
+  @held = spot
+}
 
+// Turns that follow one another are a single step to undo.
 pub fn turn(steps: Int) {
   spot = @held else return
-  @arrangement.turn(spot, steps)
+  var turned = position()
+  if not @is_turning { @history.record(turned) }
+  turned.arrangement.turn(spot, steps)
+  go_to(turned)
+  @is_turning = true
 }
 
 pub fn flip() {
   spot = @held else return
-  @arrangement.flip(spot)
+  change(it => it.arrangement.flip(spot))
 }
 
 // Lets go of the held slice, which goes on top of the stack unless it's in the stack already.
 pub fn lay_down() {
   spot = @held else return
-  if not @is_held_stacked { @arrangement.put(spot, @arrangement.stacked.size) }
-  @held = none
+  change(it => {
+    if not it.arrangement.stacked.has(spot) { it.arrangement.put(spot, it.arrangement.stacked.size) }
+    it.held = none
+  })
 }
 
 pub fn put_back() {
   spot = @held else return
-  @arrangement.take_off(spot)
-  @held = none
+  change(it => {
+    it.arrangement.take_off(spot)
+    it.held = none
+  })
 }
 
-pub fn move(spot: Spot, place: Size) { @arrangement.put(spot, place) }
+pub fn move(spot: Spot, place: Size) { change(it => it.arrangement.put(spot, place)) }
 
-pub fn turn_over() { @arrangement.turn_over() }
+pub fn turn_over() { change(it => it.arrangement.turn_over()) }
+
+// The slice that the hint placed stays in hand, so that the player can see how it fits.
+pub fn take_hint() {
+  before = position()
+  (spot, words) = match @current.take_hint() else return {
+    :start(end) => (end, "Slice {letter(end)} is an end, so it can go first.")
+    :join(upper, lower) => (upper, "Slice {letter(upper)} goes on slice {letter(lower)}, like this.")
+  }
+
+  @history.record(before)
+  go_to(Position { arrangement: @arrangement, held: if @arrangement.is_solved() { none } else { spot } })
+  toasts.show(words)
+}
+
+pub fn step_back() {
+  var earlier = position()
+  if @history.undo(edit earlier) { go_to(earlier) }
+}
+
+pub fn step_forward() {
+  var later = position()
+  if @history.redo(edit later) { go_to(later) }
+}
+
+fn position() -> Position { Position { arrangement: @arrangement, held: @held } }
+
+// Only a change to the slices themselves is a step to undo.
+fn change(make_change: fn(edit Position)) {
+  var changed = position()
+  make_change(edit changed)
+  if changed.arrangement != @arrangement { @history.record(position()) }
+  go_to(changed)
+}
+
+// Every move ends here.
+fn go_to(position_after: Position) {
+  now = Clock.now()
+  @current.pass_time((now - @last_move).ms())
+  @last_move = now
+  @current.rearrange(position_after.arrangement)
+  @held = position_after.held
+  @is_turning = false
+  if @is_lit { @current.judge() }
+}

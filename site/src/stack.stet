@@ -54,8 +54,12 @@ view StackedSlice(spot: Spot) {
       on.mount={paint(element, piece)}
     ></canvas>
     <span class="letter">{letter(spot)}</span>
-    if play.is_lit and play.wrong_spots.has(spot) {
-      <span class="fault" role="img" aria-label="Slice {letter(spot)} doesn't fit the one below"></span>
+    if play.marked_spots.has(spot) {
+      <span
+        class="fault"
+        role="img"
+        aria-label="Slice {letter(spot)} doesn't fit the one below"
+      ></span>
     }
   </button>
 }

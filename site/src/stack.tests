@@ -24,6 +24,9 @@ test "the stack is listed from the top down, and counted" {
   }
 
   expect stack_letters(tab) == "DAC" and tab.is_visible("3 of 5")
+
+  // These joins are wrong, but only the lamp may say so.
+  expect tab.count(css(".fault")) == 0
 }
 
 test "a slice in the middle can be looked through, left where it is, or taken off" {

@@ -1,0 +1,4 @@
+header { display: flex; align-items: center; gap: 0.75rem; padding: 0.6rem 1.25rem }
+h1 { margin: 0; color: inherit; font-size: 1.35rem }
+.label { margin: 0; font-family: var(--font-heading); font-style: italic; white-space: nowrap }
+.tools { display: flex; gap: 0.3rem; margin-inline-start: auto }

@@ -1,0 +1,31 @@
+// The bar along the top of a game.
+import icons { Icon }
+import ./play
+
+pub view Toolbar() {
+  <header>
+    <h1>"Put the Cheese Back"</h1>
+    <p class="label">"{play.label.level.title} No. {play.label.batch}"</p>
+    <div class="tools">
+      <button disabled={play.arrangement.is_solved()} on.click={play.take_hint()}>
+        <Icon name={icons.lightbulb}/>"Hint"
+      </button>
+      <button
+        class="icon"
+        aria-label="Undo"
+        disabled={not play.history.can_undo()}
+        on.click={play.step_back()}
+      >
+        <Icon name={icons.undo_2}/>
+      </button>
+      <button
+        class="icon"
+        aria-label="Redo"
+        disabled={not play.history.can_redo()}
+        on.click={play.step_forward()}
+      >
+        <Icon name={icons.redo_2}/>
+      </button>
+    </div>
+  </header>
+}

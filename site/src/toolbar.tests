@@ -1,0 +1,48 @@
+import test_tabs { css }
+import ./helpers { advice, heading, letter_of, mild, open_cheese, stack_letters }
+
+with test_tabs
+
+test "each hint says what it did, and five of them finish a mild cheese" {
+  tab = open_cheese(mild)
+  (first, second) = (letter_of(mild, 0), letter_of(mild, 1))
+  tab.click("Hint")
+  expect tab.has_text(css(".toasts"), "Slice {first} is an end, so it can go first.")
+  tab.click("Hint")
+  expect tab.has_text(css(".toasts"), "Slice {second} goes on slice {first}, like this.")
+  expect stack_letters(tab) == second + first and advice(tab).ends_with("It fits!")
+  for _ in 0..3 { tab.click("Hint") }
+  expect heading(tab) == "The cheese is whole again!" and tab.is_disabled("Hint")
+}
+
+test "Undo puts a stacked slice back in hand, and Redo stacks it again" {
+  tab = open_cheese(mild)
+  expect tab.is_disabled("Undo")
+  tab.click("Slice B")
+  tab.click("Stack it")
+  tab.click("Undo")
+  expect stack_letters(tab) == ""
+    and heading(tab) == "Slice B on the board"
+    and tab.is_disabled("Undo")
+  tab.click("Redo")
+  expect stack_letters(tab) == "B"
+    and heading(tab) == "Slice B is on top"
+    and tab.is_disabled("Redo")
+}
+
+test "a run of turns is undone at once, but no further than the move before it" {
+  tab = open_cheese(mild)
+  tab.click("Hint")
+  tab.click("Hint")
+  for _ in 0..3 { tab.click("Turn right") }
+  expect not advice(tab).ends_with("It fits!")
+  tab.click("Undo")
+  expect advice(tab).ends_with("It fits!")
+}
+
+test "looking at a slice and putting it back leaves nothing to undo" {
+  tab = open_cheese(mild)
+  tab.click("Slice B")
+  tab.click("Put back")
+  expect tab.is_disabled("Undo")
+}
