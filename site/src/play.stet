@@ -1,7 +1,9 @@
 // The game that's being played, and what the player can do to it.
-import extra/undo
 import router
+import storage
+import extra/undo
 import widgets/toasts
+import ./rules/album { Album }
 import ./rules/arrangement { Arrangement, Spot }
 import ./rules/game { Game }
 import ./rules/level { Label }
@@ -22,6 +24,9 @@ pub var history = undo.History<Position>.new()
 var is_turning = false
 var last_move = Clock.now()
 
+live saved = storage.slot("album", Album {}, on.outside_change: catch_up())
+pub live album = @saved.value
+
 live wanted = Label.from_code(router.query("cheese") else "") else first_label
 
 pub live label = @current.label
@@ -30,7 +35,11 @@ pub live arrangement = @current.arrangement
 pub live is_held_stacked = @held is some(spot) and @arrangement.stacked.has(spot)
 
 // The slice that's under the held one, or the top of the stack if none is held.
-pub live below = if @held is some(spot) { @arrangement.neighbor_below(spot) } else { @arrangement.stacked.last() }
+pub live below = if @held is some(spot) {
+  @arrangement.neighbor_below(spot)
+} else {
+  @arrangement.stacked.last()
+}
 
 // The light comes on whenever the last slice is let go.
 pub live is_lit = @arrangement.is_full() and @held is none
@@ -39,12 +48,22 @@ pub live is_lit = @arrangement.is_full() and @held is none
 pub live wrong_spots = wrong_joins(@arrangement.stack()).map(place => @arrangement.stacked[place])
 
 // Once the lamp has shown a wrong join, they all stay marked, to help with the mending.
-pub live marked_spots: List<Spot> = if @is_lit or @current.has_been_wrong { @wrong_spots } else { [] }
+pub live marked_spots: List<Spot> = if @is_lit or @current.has_been_wrong {
+  @wrong_spots
+} else {
+  []
+}
 
 task follow_address {
   restart on @wanted
 
-  open(Game(@wanted))
+  open(@album.game(@wanted) else Game(@wanted))
+}
+
+// If another tab has played on with this cheese, this one follows, and so won't undo its work.
+fn catch_up() {
+  latest = @album.game(@label) else return
+  if latest != @current { open(latest) }
 }
 
 fn open(take opened: Game) {
@@ -82,7 +101,10 @@ pub fn flip() {
 pub fn lay_down() {
   spot = @held else return
   change(it => {
-    if not it.arrangement.stacked.has(spot) { it.arrangement.put(spot, it.arrangement.stacked.size) }
+    if not it.arrangement.stacked.has(spot) {
+      it.arrangement.put(spot, it.arrangement.stacked.size)
+    }
+
     it.held = none
   })
 }
@@ -104,11 +126,16 @@ pub fn take_hint() {
   before = position()
   (spot, words) = match @current.take_hint() else return {
     :start(end) => (end, "Slice {letter(end)} is an end, so it can go first.")
-    :join(upper, lower) => (upper, "Slice {letter(upper)} goes on slice {letter(lower)}, like this.")
+    :join(upper, lower) =>
+      (upper, "Slice {letter(upper)} goes on slice {letter(lower)}, like this.")
   }
 
   @history.record(before)
-  go_to(Position { arrangement: @arrangement, held: if @arrangement.is_solved() { none } else { spot } })
+  go_to(Position {
+    arrangement: @arrangement,
+    held: if @arrangement.is_solved() { none } else { spot },
+  })
+
   toasts.show(words)
 }
 
@@ -141,4 +168,7 @@ fn go_to(position_after: Position) {
   @held = position_after.held
   @is_turning = false
   if @is_lit { @current.judge() }
+
+  played = copy @current
+  @saved.change(it => it.keep(played))
 }

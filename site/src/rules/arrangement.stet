@@ -1,4 +1,5 @@
 // Where the slices are: which of them are in the stack, and how each one is lying.
+import json { Json }
 import ./piece { Piece, SliceCount, SliceId, fits, is_whole, max_slices }
 
 // A place on the grass, counted from 0. A slice keeps its spot even while it's in the stack, so the
@@ -17,6 +18,9 @@ pub type Arrangement { pub readonly pieces: List<Piece>, pub readonly stacked: L
   claim every a in 0..@stacked.size {
     0 <= @stacked[a] < @pieces.size and every b in 0..a { @stacked[a] != @stacked[b] }
   }
+
+// A saved arrangement that breaks a claim isn't read.
+pub Arrangement is Json
 
 // All of the slices on the grass, or none if these pieces aren't each slice once.
 pub fn Arrangement.loose(take pieces: List<Piece>) -> Arrangement? {

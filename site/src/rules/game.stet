@@ -1,4 +1,5 @@
 // One attempt at one cheese, and the rosette that it wins.
+import json { Json }
 import ./arrangement { Arrangement }
 import ./hint { Hint, give_hint }
 import ./level { Label }
@@ -10,6 +11,8 @@ pub table Rosette | title: Str | reason: Str {
   silver          | "Silver"   | "Mended without a hint."
   bronze          | "Bronze"   | "Put back with a little help."
 }
+
+pub Rosette is Json
 
 // A longer pause than this is taken to be a break, and the rest of it isn't counted.
 const longest_pause_ms = 120_000
@@ -24,6 +27,8 @@ pub type Game {
 }
   // The slices that are in play are those of this cheese, and all of them.
   claim @arrangement.pieces.size == @label.level.slice_count
+
+pub Game is Json
 
 pub fn Game.new(label: Label) -> Game { Game { label, arrangement: maker.scatter(label) } }
 

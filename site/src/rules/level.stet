@@ -1,4 +1,5 @@
 // The kinds of cheese, from the easiest to the hardest, and the label that names a single cheese.
+import json { Json }
 import ./piece { SliceCount }
 
 // `has_lights` says whether a hole lights up when it meets its partner.
@@ -9,12 +10,15 @@ pub table Level | title: Str | slice_count: SliceCount | has_lights: Bool {
   vintage       | "Vintage"  | 12                      | false
 }
 
+pub Level is Json
+
 // There are few enough batches that a test can make every one of them.
 pub const max_batch = 999
 pub type Batch = Int where 1 <= it <= max_batch
 
 // The same label always gives the same cheese, so it's all that a link or a saved game needs.
 pub data Label { level: Level, batch: Batch }
+pub Label is Json
 
 pub fn Label.code(self) -> Text { "{@level.name}-{@batch}" }
 

@@ -2,6 +2,7 @@
 //
 // The slices are numbered from the bottom of the uncut cheese. So are the cuts: slice 3 has cut 3
 // below it and cut 4 above. The first and the last "cut" are the rind at the cheese's two ends.
+import json { Json }
 
 pub const max_slices = 12
 
@@ -21,6 +22,7 @@ pub data Face { cut: Cut, turn: Turn = 0, is_mirrored: Bool = false }
 
 // A slice, and the way that it's lying.
 pub data Piece { slice: SliceId, turn: Turn = 0, is_flipped: Bool = false }
+pub Piece is Json
 
 pub fn Piece.top(self) -> Face {
   Face { cut: if @is_flipped { @slice } else { @slice + 1 }, turn: @turn, is_mirrored: @is_flipped }

@@ -1,0 +1,51 @@
+import test_tabs { css, wait }
+import ./helpers { advice, heading, mild, open_cheese, pick_and_align, stack_letters, stack_slices }
+
+with test_tabs
+
+test "a reload keeps the stack, and the way that each slice lies" {
+  tab = open_cheese(mild)
+  stack_slices(tab, mild, [0])
+  pick_and_align(tab, mild, 1)
+  (_, letter) = helpers.find_slice(mild, 1)
+  tab.reload()
+  tab.click("Slice {letter}")
+  expect advice(tab).ends_with("It fits!")
+}
+
+test "each cheese has its own saved game" {
+  tab = open_cheese(mild)
+  tab.click("Slice B")
+  tab.click("Stack it")
+  tab.visit("/?cheese=mild-8")
+  expect stack_letters(tab) == ""
+  tab.visit("/?cheese=mild-7")
+  expect stack_letters(tab) == "B"
+}
+
+test "two tabs on one cheese share its stack, and neither can undo the other's move" {
+  (first, second) = (open_cheese(mild), open_cheese(mild))
+  first.click("Slice A")
+  first.click("Stack it")
+  first.click("Slice B")
+  second.click("Slice B")
+  second.click("Stack it")
+  wait(1s)
+  expect stack_letters(first) == "BA"
+    and heading(first) == "Slice B is on top"
+    and first.is_disabled("Undo")
+}
+
+test "a damaged save gives a fresh game" {
+  tab = open_cheese(mild)
+  tab.store(:local, "album", `{"games":[{"label":7}]}`)
+  tab.reload()
+  expect tab.count(css(".grass button")) == 5
+}
+
+test "the game goes on when nothing can be saved" {
+  tab = open_cheese(mild)
+  tab.set_storage_full(true)
+  for _ in 0..5 { tab.click("Hint") }
+  expect heading(tab) == "The cheese is whole again!"
+}

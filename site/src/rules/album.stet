@@ -1,0 +1,44 @@
+// What's kept between visits: the latest games, and the best result for each kind of cheese.
+import json { Json }
+import ./game { Game, Rosette }
+import ./level { Label, Level }
+
+const max_games = 24
+
+pub data Best { level: Level, rosette: Rosette, played_ms: u32 }
+pub Best is Json
+
+// The game that was played last comes first.
+pub data Album { games: List<Game> = [], bests: List<Best> = [] }
+pub Album is Json
+
+pub fn Album.game(self, label: Label) -> Game? { @games.first_where(game => game.label == label) }
+
+pub fn Album.best(self, level: Level) -> Best? { @bests.first_where(best => best.level == level) }
+
+// The latest game of this kind, unless it was finished.
+pub fn Album.unfinished(self, level: Level) -> Game? {
+  latest = try @games.first_where(game => game.label.level == level)
+  if latest.rosette is none { latest } else { none }
+}
+
+pub fn Album.keep(edit self, played: Game) {
+  @games.retain(game => game.label != played.label)
+  @games.insert(0, played)
+  @games.truncate(max_games)
+
+  result = Best {
+    level: played.label.level,
+    rosette: played.rosette else return,
+    played_ms: played.played_ms,
+  }
+
+  if @best(result.level) is some(best) and not result.beats(best) { return }
+  @bests.retain(other => other.level != result.level)
+  @bests.push(result)
+}
+
+// A better rosette counts for more than any time.
+fn Best.beats(self, other: Best) -> Bool {
+  (Int(@rosette), @played_ms) < (Int(other.rosette), other.played_ms)
+}
