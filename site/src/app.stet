@@ -1,19 +1,16 @@
+import site
 import widgets/toasts
-import ./bench { Bench }
-import ./grass { Grass }
-import ./lamp { Lamp }
+import ./home { Home }
+import ./picnic { Picnic }
 import ./play
-import ./stack { Stack }
-import ./toolbar { Toolbar }
+
+const config = site.Config { base: "./" }
 
 view Page() {
-  <div class="light play" class.night={play.is_lit}>
-    <Toolbar/>
-    <main>
-      if not play.is_lit { <Grass/> }
-      if play.is_lit { <Lamp/> } else { <Bench/> }
-      <Stack/>
-    </main>
-    <toasts.ToastList/>
-  </div>
+  if play.wanted is none {
+    <Home/>
+  } else if play.wanted == play.label {
+    <Picnic key={play.label}/>
+  }
+  <toasts.ToastList/>
 }

@@ -1,8 +1,65 @@
-import test_tabs { css, open_tab }
+import test_tabs { css, open_tab, wait }
+import ./helpers { heading, mild, open_cheese, stack_letters, stack_slices }
 
 with test_tabs
 
 test "each slice of the cheese in the address is on the grass" {
   tab = open_tab("/?cheese=nutty-3")
   expect tab.texts(css(".grass .letter")) == ["A", "B", "C", "D", "E", "F", "G"]
+  expect tab.is_visible("Nutty No. 3")
+}
+
+test "an address that names no cheese shows the first screen" {
+  tab = open_tab("/?cheese=brie-0")
+  expect tab.texts(css(".level")) == [
+    "Mild 5 slices Matches light up",
+    "Nutty 7 slices Matches light up",
+    "Mature 9 slices By eye alone",
+    "Vintage 12 slices By eye alone",
+  ]
+}
+
+test "a cheese that's left half done can be carried on from the first screen" {
+  tab = open_tab("/")
+  tab.set_frame_rate(5)
+  tab.click("Play Vintage")
+  expect tab.count(css(".grass button")) == 12
+  tab.click("Slice L")
+  tab.click("Stack it")
+  tab.click("Put the Cheese Back")
+  expect tab.texts(css(".note")) == ["Carry on: 1 stacked"]
+  tab.click("Play Vintage")
+  expect stack_letters(tab) == "L"
+}
+
+test "New cheese starts afresh, and Back returns to the old one" {
+  tab = open_cheese(mild)
+  tab.click("Slice B")
+  tab.click("Stack it")
+  tab.click("Slice C")
+  tab.click("New cheese")
+  expect stack_letters(tab) == "" and heading(tab) == "Pick up a slice" and tab.is_disabled("Undo")
+  tab.back()
+  expect stack_letters(tab) == "B" and tab.is_visible("Mild No. 7")
+}
+
+test "a win shows its rosette and its time, which the first screen remembers" {
+  tab = open_cheese(mild)
+  wait(65s)
+  stack_slices(tab, mild, [0, 1, 2, 3, 4])
+  expect tab.texts(css(".prize h2")) == ["Gold in 1:05"]
+  tab.click("Copy a link to this one")
+  expect (tab.copied() else "").ends_with("/?cheese=mild-7")
+  tab.click("Put the Cheese Back")
+  expect tab.texts(css(".note")) == ["Gold in 1:05"]
+}
+
+test "undoing a hint doesn't win back the gold, and a win leads on to a harder cheese" {
+  tab = open_cheese(mild)
+  tab.click("Hint")
+  tab.click("Undo")
+  stack_slices(tab, mild, [0, 1, 2, 3, 4])
+  expect tab.has_text(css(".prize h2"), "Bronze")
+  tab.click("On to Nutty")
+  expect tab.count(css(".grass button")) == 7
 }

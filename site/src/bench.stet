@@ -99,7 +99,6 @@ pub view Bench() {
     </div>
     <div class="stage">
       <canvas
-        key={play.label}
         width="1200"
         height="1200"
         role="img"

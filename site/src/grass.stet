@@ -28,7 +28,7 @@ view LooseSlice(spot: Spot, piece: Piece) {
     on.click={play.pick_up(spot)}
   >
     <canvas
-      key={(play.label, piece)}
+      key={piece}
       width="360"
       height="360"
       on.mount={paint(element, piece)}

@@ -72,5 +72,5 @@ test "mending starts at the wrong join, and the slices above it turn too" {
   tab.click("Turn left")
   expect tab.count(css(".fault")) == 0
   tab.click("Done")
-  expect heading(tab) == "The cheese is whole again!"
+  expect heading(tab) == "The cheese is whole again!" and tab.has_text(css(".prize h2"), "Silver")
 }

@@ -6,13 +6,14 @@ import widgets/toasts
 import ./rules/album { Album }
 import ./rules/arrangement { Arrangement, Spot }
 import ./rules/game { Game }
-import ./rules/level { Label }
+import ./rules/level { Label, Level, max_batch }
 import ./rules/maker
 import ./rules/piece { wrong_joins }
 
 // What Undo brings back. A hint that was taken or a wrong join that was seen isn't part of it.
 data Position { arrangement: Arrangement, held: Spot? }
 
+// This stands in until the address has named a cheese.
 const first_label = Label { level: :mild, batch: 1 }
 
 pub var current = Game(first_label)
@@ -27,7 +28,8 @@ var last_move = Clock.now()
 live saved = storage.slot("album", Album {}, on.outside_change: catch_up())
 pub live album = @saved.value
 
-live wanted = Label.from_code(router.query("cheese") else "") else first_label
+// The cheese that the address names. Without one, the page shows its first screen.
+pub live wanted = Label.from_code(router.query("cheese") else "")
 
 pub live label = @current.label
 pub live cheese = maker.make(@label)
@@ -57,8 +59,22 @@ pub live marked_spots: List<Spot> = if @is_lit or @current.has_been_wrong {
 task follow_address {
   restart on @wanted
 
-  open(@album.game(@wanted) else Game(@wanted))
+  if @wanted is some(named) { open(@album.game(named) else Game(named)) }
 }
+
+pub fn start_or_resume(level: Level) {
+  if @album.unfinished(level) is some(unfinished) { visit(unfinished.label) } else { start_new(level) }
+}
+
+// The batch is chosen at random from those that aren't open and have no saved game.
+pub fn start_new(level: Level) {
+  loop {
+    fresh = Label { level, batch: 1 + Random.below(max_batch) }
+    if fresh != @label and @album.game(fresh) is none { return visit(fresh) }
+  }
+}
+
+fn visit(chosen: Label) { router.push("?cheese={chosen.code()}") }
 
 // If another tab has played on with this cheese, this one follows, and so won't undo its work.
 fn catch_up() {

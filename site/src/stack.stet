@@ -47,7 +47,7 @@ view StackedSlice(spot: Spot) {
     on.click={play.pick_up(spot)}
   >
     <canvas
-      key={(play.label, piece)}
+      key={piece}
       width="420"
       height="160"
       style.z-index={place + 1}

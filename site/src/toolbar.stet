@@ -4,7 +4,7 @@ import ./play
 
 pub view Toolbar() {
   <header>
-    <h1>"Put the Cheese Back"</h1>
+    <h1><a href="?"><Icon name={icons.chevron_left}/>"Put the Cheese Back"</a></h1>
     <p class="label">"{play.label.level.title} No. {play.label.batch}"</p>
     <div class="tools">
       <button disabled={play.arrangement.is_solved()} on.click={play.take_hint()}>
@@ -25,6 +25,9 @@ pub view Toolbar() {
         on.click={play.step_forward()}
       >
         <Icon name={icons.redo_2}/>
+      </button>
+      <button class="icon" aria-label="New cheese" on.click={play.start_new(play.label.level)}>
+        <Icon name={icons.dices}/>
       </button>
     </div>
   </header>

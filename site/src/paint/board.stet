@@ -6,7 +6,7 @@ import ../rules/cheese { Cheese }
 import ../rules/level { Level }
 import ../rules/piece { Piece, notches }
 import ./pen { Circle, Pen, fill_circle, isolated, paint_disc, paint_ring, round_gradient }
-import ./slice { is_rind, paint_label, paint_slice, paste, rind, wax_of }
+import ./slice { is_rind, paint_end, paint_slice, paste, rind, wax_of }
 
 pub const board_width = 2400.0
 
@@ -101,8 +101,7 @@ fn paint_see_through(pen: Pen, cheese: Cheese, level: Level, piece: Piece) {
   if is_rind(cheese, piece.top()) {
     isolated(pen, () => {
       pen.global_alpha *= 0.16
-      paint_disc(pen, paste, wax_of(level).light)
-      paint_label(pen, level, piece)
+      paint_end(pen, level, piece.turn)
     })
   }
 

@@ -3,7 +3,7 @@ import browser
 import ../rules/bubble { cheese_radius }
 import ../rules/cheese { Cheese }
 import ../rules/level { Level }
-import ../rules/piece { Face, Piece, notch_degrees }
+import ../rules/piece { Face, Piece, Turn, notch_degrees }
 import ./pen { Circle, Pen, fill_circle, isolated, paint_disc, paint_ring, round_gradient }
 
 pub const paste = Circle { radius: F64(cheese_radius) }
@@ -23,11 +23,9 @@ pub fn is_rind(cheese: Cheese, face: Face) -> Bool {
 }
 
 pub fn paint_slice(pen: Pen, cheese: Cheese, level: Level, piece: Piece) {
-  wax = wax_of(level)
-  pen.fill_style = round_gradient(pen, rind, -0.5, wax.light, wax.dark)
-  fill_circle(pen, rind)
-  if is_rind(cheese, piece.top()) { return paint_label(pen, level, piece) }
+  if is_rind(cheese, piece.top()) { return paint_end(pen, level, piece.turn) }
 
+  paint_wax(pen, level)
   pen.fill_style = round_gradient(pen, paste, -0.35, "#fff0ad", "#f8d25e")
   fill_circle(pen, paste)
   for hole in cheese.holes(piece.top()) { paint_hollow(pen, Circle.of(hole)) }
@@ -35,6 +33,17 @@ pub fn paint_slice(pen: Pen, cheese: Cheese, level: Level, piece: Piece) {
     pen.fill_style = round_gradient(pen, opening, 0.4, "#a05e12", "#6e3a08")
     fill_circle(pen, opening)
   }
+}
+
+pub fn paint_end(pen: Pen, level: Level, turn: Turn) {
+  paint_wax(pen, level)
+  paint_label(pen, level, turn)
+}
+
+fn paint_wax(pen: Pen, level: Level) {
+  wax = wax_of(level)
+  pen.fill_style = round_gradient(pen, rind, -0.5, wax.light, wax.dark)
+  fill_circle(pen, rind)
 }
 
 // Where a bubble goes right through a slice, the smaller of its two holes opens into shadow.
@@ -54,10 +63,10 @@ fn paint_hollow(pen: Pen, hole: Circle) {
 }
 
 // The dairy's paper label, which is on the rind at each end.
-pub fn paint_label(pen: Pen, level: Level, piece: Piece) {
+fn paint_label(pen: Pen, level: Level, turn: Turn) {
   ink = wax_of(level).dark
   isolated(pen, () => {
-    pen.rotate(F64(piece.turn * notch_degrees).to_radians())
+    pen.rotate(F64(turn * notch_degrees).to_radians())
     paint_disc(pen, Circle { radius: 640.0 }, "#fff7e0")
     paint_ring(pen, Circle { radius: 575.0 }, ink, 18.0)
     pen.fill_style = ink

@@ -11,10 +11,12 @@ pub type Spot = Int
 pub type Arrangement { pub readonly pieces: List<Piece>, pub readonly stacked: List<Spot> }
   claim 2 <= @pieces.size <= max_slices
   // There are as many pieces as slices, and no two are the same slice, so each is there just once.
+  // allow(slow-guard): There are twelve pieces at most.
   claim every a in 0..@pieces.size {
     @pieces[a].slice < @pieces.size and every b in 0..a { @pieces[a].slice != @pieces[b].slice }
   }
   // No piece is in the stack twice.
+  // allow(slow-guard): A spot is bound to repeat by the thirteenth.
   claim every a in 0..@stacked.size {
     0 <= @stacked[a] < @pieces.size and every b in 0..a { @stacked[a] != @stacked[b] }
   }

@@ -35,3 +35,4 @@ main {
 }
 
 .night main { grid-template-columns: minmax(0, 10fr) minmax(14rem, 3fr) }
+.night main:has(> :global(.prize)) { grid-template-columns: minmax(14rem, 3fr) minmax(0, 7fr) minmax(14rem, 3fr) }

@@ -1,0 +1,42 @@
+.home {
+  position: relative;
+  display: flex;
+  flex-direction: column;
+  min-height: 100dvh;
+  background: linear-gradient(#a9dbf4, #f6f8e0 65%);
+  color: var(--ink);
+}
+
+hgroup { padding: 2rem 1.25rem; text-align: center }
+h1 { margin: 0; color: inherit; font-size: clamp(2.2rem, 4.8vw, 5rem); line-height: 1.05 }
+hgroup p { max-width: 26em; margin: 0.75rem auto 0; color: inherit; font-size: clamp(1rem, 1.45vw, 1.5rem) }
+
+section {
+  display: grid;
+  flex: 1;
+  grid-template-columns: repeat(4, minmax(0, 17.5rem));
+  gap: 1rem;
+  place-content: center;
+  padding: 1rem 1.25rem 2rem;
+  background: url(/tufts.svg), linear-gradient(#86bb53, #6ba443);
+}
+
+.level {
+  display: flex;
+  align-items: center;
+  gap: 0.9rem;
+  padding: 1rem;
+  border-radius: 1.1rem;
+  background: var(--cream);
+  box-shadow: 0 6px 14px rgb(20 50 10 / 0.3);
+  text-align: start;
+  transition: translate 0.12s;
+}
+
+.level:hover { background: white; translate: 0 -3px }
+.level canvas { flex: none; width: 5.75rem }
+
+.about { display: grid; gap: 0.1rem }
+.about strong { font: 700 1.4rem var(--font-heading) }
+.about small { color: #6d5a3c }
+.note { --ribbon-width: 1.1rem; display: flex; align-items: center; gap: 0.35rem; color: #a52c1b; font-size: 0.82rem; font-weight: 600 }
