@@ -7,21 +7,29 @@
   color: var(--ink);
 }
 
-hgroup { padding: 2rem 1.25rem; text-align: center }
+.replay { display: block; flex: none; width: 100%; margin-top: auto; padding: 0; border: 0; border-radius: 0; background: none }
+.hill { display: block; width: 100%; height: max(min(40vw, 100dvh - 14rem), 26vw); object-fit: cover; object-position: bottom }
+
+/* The title is in the sky, to the right of the hill. */
+hgroup { position: absolute; top: clamp(1.5rem, 9vh, 7rem); right: 5%; width: 64%; text-align: center; pointer-events: none }
 h1 { margin: 0; color: inherit; font-size: clamp(2.2rem, 4.8vw, 5rem); line-height: 1.05 }
 hgroup p { max-width: 26em; margin: 0.75rem auto 0; color: inherit; font-size: clamp(1rem, 1.45vw, 1.5rem) }
 
 section {
   display: grid;
-  flex: 1;
+  min-height: 24dvh;
+  margin-top: -1px;
   grid-template-columns: repeat(4, minmax(0, 17.5rem));
-  gap: 1rem;
+  gap: 0.75rem 1rem;
   place-content: center;
-  padding: 1rem 1.25rem 2rem;
+  padding: 0.5rem 1.25rem 2rem;
   background: url(/tufts.svg), linear-gradient(#86bb53, #6ba443);
 }
 
+h2 { grid-column: 1 / -1; margin: 0; color: inherit; font: 700 1.3rem var(--font-heading) }
+
 .level {
+  justify-content: start;
   display: flex;
   align-items: center;
   gap: 0.9rem;

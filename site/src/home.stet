@@ -1,36 +1,84 @@
 // The first screen, where a kind of cheese is chosen.
 import browser
+import ./paint/hill { accident_seconds, hill_width, paint_accident }
 import ./paint/pen { fresh_pen }
 import ./paint/wheel { paint_wheel }
 import ./play
 import ./rosette { Ribbon }
 import ./rules/game { minutes_and_seconds }
-import ./rules/level { Level }
+import ./rules/level { Label, Level }
+import ./rules/maker
+import ./screen { prefers_stillness }
 
 pub view Home() {
   <main class="light home">
     <hgroup>
       <h1>"Put the Cheese Back"</h1>
-      <p>"It rolled down the hill and came apart. Only the holes can tell you how the slices went."</p>
+      <p>
+        "It rolled down the hill and came apart. Only the holes can tell you how the slices went."
+      </p>
     </hgroup>
-    <section aria-label="Choose a cheese">
+    <Accident/>
+    <section>
+      <h2>"Choose a cheese to restack"</h2>
       for level in Level.all { <LevelCard level={level}/> }
     </section>
   </main>
 }
 
+// A click on the picture plays it again.
+view Accident() {
+  var showing = 0
+
+  <button
+    class="plain replay"
+    aria-label="Roll the cheese down the hill again"
+    on.click={@showing += 1}
+  >
+    <canvas
+      key={@showing}
+      class="hill"
+      width="2400"
+      height="960"
+      on.mount={await play_accident(element)}
+    ></canvas>
+  </button>
+}
+
+fn play_accident(canvas: HTMLCanvasElement) {
+  label = Label { level: :mild, batch: 1 }
+  (cheese, pieces) = (maker.make(label), maker.scatter(label).pieces)
+  var seconds = if prefers_stillness() { accident_seconds } else { 0.0 }
+  var last_frame: F64? = none
+  loop {
+    paint_accident(fresh_pen(canvas, hill_width) else return, cheese, pieces, seconds)
+    if seconds >= accident_seconds { return }
+    now = await Window.next_frame()
+    seconds += min(now - (last_frame else now), 250.0) / 1000.0
+    last_frame = now
+  }
+}
+
 view LevelCard(level: Level) {
-  <button class="plain level" aria-label="Play {level.title}" aria-describedby="about-{level.name}" on.click={play.start_or_resume(level)}>
+  <button
+    class="plain level"
+    aria-label="Play {level.title}"
+    aria-describedby="about-{level.name}"
+    on.click={play.start_or_resume(level)}
+  >
     <canvas width="320" height="300" on.mount={paint(element, level)}></canvas>
     <span id="about-{level.name}" class="about">
       <strong>{level.title}</strong>
       <span>"{level.slice_count} slices"</span>
-      <small>if level.has_lights { "Matches light up" } else { "By eye alone" }</small>
+      <small>
+        if level.has_lights { "Matches light up" } else { "By eye alone" }
+      </small>
       if play.album.unfinished(level) is some(game) {
         <span class="note">"Carry on: {game.arrangement.stacked.size} stacked"</span>
       } else if play.album.best(level) is some(best) {
         <span class="note">
-          <Ribbon rosette={best.rosette}/>"{best.rosette.title} in {minutes_and_seconds(best.played_ms)}"
+          <Ribbon rosette={best.rosette}/>
+          "{best.rosette.title} in {minutes_and_seconds(best.played_ms)}"
         </span>
       }
     </span>

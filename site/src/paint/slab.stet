@@ -27,7 +27,7 @@ pub fn paint_edge(pen: Pen, level: Level, squash: F64, depth: F64) {
   trace_edge(pen, squash, depth)
   pen.fill()
   pen.stroke_style = "rgb(0 0 0 / 0.25)"
-  pen.line_width = 8
+  pen.line_width = 18
   pen.stroke()
 }
 
