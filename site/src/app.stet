@@ -1,16 +1,21 @@
 import site
 import widgets/toasts
 import ./home { Home }
+import ./keys
 import ./picnic { Picnic }
 import ./play
 
 const config = site.Config { base: "./" }
 
 view Page() {
-  if play.wanted is none {
-    <Home/>
-  } else if play.wanted == play.label {
-    <Picnic key={play.label}/>
-  }
-  <toasts.ToastList/>
+  live is_playing = play.wanted == play.label
+
+  <div class="light" on.keydown={if @is_playing { keys.press(event) }}>
+    if play.wanted is none {
+      <Home/>
+    } else if @is_playing {
+      <Picnic key={play.label}/>
+    }
+    <toasts.ToastList/>
+  </div>
 }

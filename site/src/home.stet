@@ -11,7 +11,7 @@ import ./rules/maker
 import ./screen { prefers_stillness }
 
 pub view Home() {
-  <main class="light home">
+  <main class="home">
     <hgroup>
       <h1>"Put the Cheese Back"</h1>
       <p>

@@ -8,7 +8,7 @@ import ./stack { Stack }
 import ./toolbar { Toolbar }
 
 pub view Picnic() {
-  <div class="light play" class.night={play.is_lit}>
+  <div class="play" class.night={play.is_lit}>
     <Toolbar/>
     <main>
       if play.is_lit {

@@ -1,0 +1,59 @@
+// The keyboard's way to play.
+import widgets/shortcuts { Command }
+import ./play
+
+pub type Shortcut =
+  | previous
+  | next
+  | turn_left
+  | turn_right
+  | flip
+  | lay_down
+  | put_back
+  | turn_over
+  | hint
+  | undo
+  | redo
+
+pub const commands: List<Command<Shortcut>> = [
+  Command { id: :next, label: "Pick up the next slice", keys: "down" },
+  Command { id: :previous, label: "Pick up the one before", keys: "up" },
+  Command { id: :turn_left, label: "Turn left", keys: "left" },
+  Command { id: :turn_right, label: "Turn right", keys: "right" },
+  Command { id: :flip, label: "Flip", keys: "f" },
+  Command { id: :lay_down, label: "Stack it", keys: "s" },
+  Command { id: :put_back, label: "Put it back", keys: "b" },
+  Command { id: :turn_over, label: "Turn the stack over", keys: "o" },
+  Command { id: :hint, label: "Hint", keys: "h" },
+  Command { id: :undo, label: "Undo", keys: "mod+z" },
+  Command { id: :redo, label: "Redo", keys: "mod+shift+z" },
+]
+
+var listener = shortcuts.Listener()
+
+pub fn press(event: KeyEvent) {
+  match @listener.press(event, commands) else return {
+    :previous => pick_along(-1)
+    :next => pick_along(1)
+    :turn_left => play.turn(-1)
+    :turn_right => play.turn(1)
+    :flip => play.flip()
+    :lay_down => play.lay_down()
+    :put_back => play.put_back()
+    :turn_over => play.turn_over()
+    :hint => if not event.repeat { play.take_hint() }
+    :undo => play.step_back()
+    :redo => play.step_forward()
+  }
+}
+
+// Goes round the slices on the grass, or once there are none, down the stack.
+fn pick_along(direction: Int) {
+  stacked = play.arrangement.stacked
+  loose = List
+    .filled_by(play.arrangement.slice_count(), spot => spot)
+    .filter(spot => not stacked.has(spot))
+  spots = if loose.is_empty() { stacked.reversed() } else { loose }
+  from = spots.find_where(spot => play.held == spot) else if direction > 0 { -1 } else { 0 }
+  play.pick_up(spots[(from + direction).floor_mod(spots.size)])
+}

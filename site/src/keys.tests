@@ -1,0 +1,42 @@
+import test_tabs { wait }
+import ./helpers { advice, heading, mild, open_cheese, stack_letters }
+
+with test_tabs
+
+test "the up and down keys go round the slices that are still on the grass" {
+  tab = open_cheese(mild)
+  for key in ["down", "down", "s", "down", "down"] { tab.press(key) }
+  expect heading(tab) == "Slice C over slice B"
+  for key in ["up", "up"] { tab.press(key) }
+  expect heading(tab) == "Slice E over slice B"
+  tab.press("b")
+  expect heading(tab) == "Slice B is on top"
+}
+
+test "the keys turn, flip and undo" {
+  tab = open_cheese(mild)
+  for key in ["h", "h", "left"] { tab.press(key) }
+  expect not advice(tab).ends_with("It fits!")
+  tab.click("Turn right")
+  expect advice(tab).ends_with("It fits!")
+  tab.press("f")
+  expect not advice(tab).ends_with("It fits!")
+  tab.press("ctrl+z")
+  expect advice(tab).ends_with("It fits!")
+}
+
+test "keys that need a slice in hand do nothing without one" {
+  tab = open_cheese(mild)
+  for key in ["left", "f", "s", "b", "o", "ctrl+z"] { tab.press(key) }
+  expect heading(tab) == "Pick up a slice" and tab.is_disabled("Undo")
+}
+
+test "while a slice is being moved in the stack, the arrows move only that" {
+  tab = open_cheese(mild)
+  for key in ["down", "s", "down", "s"] { tab.press(key) }
+  tab.press_in("Move slice B", "space")
+  tab.press("down")
+  tab.press("space")
+  wait(1s)
+  expect stack_letters(tab) == "AB" and heading(tab) == "Slice A is on top"
+}
