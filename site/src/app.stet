@@ -1,5 +1,6 @@
 import site
 import widgets/toasts
+import widgets/tooltips
 import ./home { Home }
 import ./keys
 import ./picnic { Picnic }
@@ -17,5 +18,6 @@ view Page() {
       <Picnic key={play.label}/>
     }
     <toasts.ToastList/>
+    <tooltips.Tooltips/>
   </div>
 }

@@ -131,7 +131,7 @@ view Controls() {
   <div class="controls">
     <button
       class="icon"
-      aria-label="Turn left"
+      aria-label="Turn left" data-tip="Turn left" data-tip-keys="←"
       disabled={@is_empty_handed}
       on.click={play.turn(-1)}
     >
@@ -139,7 +139,7 @@ view Controls() {
     </button>
     <button
       class="icon"
-      aria-label="Turn right"
+      aria-label="Turn right" data-tip="Turn right" data-tip-keys="→"
       disabled={@is_empty_handed}
       on.click={play.turn(1)}
     >

@@ -1,18 +1,27 @@
 // The bar along the top of a game.
 import icons { Icon }
+import ./help { Help }
 import ./play
 
 pub view Toolbar() {
+  var shows_help = false
+
   <header>
     <h1><a href="?"><Icon name={icons.chevron_left}/>"Put the Cheese Back"</a></h1>
     <p class="label">"{play.label.level.title} No. {play.label.batch}"</p>
     <div class="tools">
-      <button disabled={play.arrangement.is_solved()} on.click={play.take_hint()}>
+      <button
+        data-tip="Places one slice for you, but makes the prize bronze"
+        data-tip-keys="H"
+        disabled={play.arrangement.is_solved()}
+        on.click={play.take_hint()}
+      >
         <Icon name={icons.lightbulb}/>"Hint"
       </button>
       <button
         class="icon"
         aria-label="Undo"
+        data-tip="Undo"
         disabled={not play.history.can_undo()}
         on.click={play.step_back()}
       >
@@ -21,14 +30,29 @@ pub view Toolbar() {
       <button
         class="icon"
         aria-label="Redo"
+        data-tip="Redo"
         disabled={not play.history.can_redo()}
         on.click={play.step_forward()}
       >
         <Icon name={icons.redo_2}/>
       </button>
-      <button class="icon" aria-label="New cheese" on.click={play.start_new(play.label.level)}>
+      <button
+        class="icon"
+        aria-label="New cheese"
+        data-tip="New cheese"
+        on.click={play.start_new(play.label.level)}
+      >
         <Icon name={icons.dices}/>
+      </button>
+      <button
+        class="icon"
+        aria-label="How to play"
+        data-tip="How to play"
+        on.click={@shows_help = true}
+      >
+        <Icon name={icons.circle_question_mark}/>
       </button>
     </div>
   </header>
+  if @shows_help { <Help on.close={@shows_help = false}/> }
 }

@@ -46,3 +46,12 @@ test "looking at a slice and putting it back leaves nothing to undo" {
   tab.click("Put back")
   expect tab.is_disabled("Undo")
 }
+
+test "the help lists the keys, which don't play while it's open" {
+  tab = open_cheese(mild)
+  tab.click("How to play")
+  expect tab.has_text(css("dialog"), "Pick up the next slice")
+  tab.press("h")
+  tab.click("Got it")
+  expect stack_letters(tab) == "" and tab.count(css("dialog")) == 0
+}
