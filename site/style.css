@@ -9,6 +9,11 @@
   --ink: #3a2a14;
 }
 
+/* Buttons stand on grass, so they're solid even while they're disabled. */
+:is(.controls, .tools, .choices) button:not(.primary) { background: var(--cream); color: var(--ink) }
+:is(.controls, .tools, .choices) button:not(.primary):hover { background: white }
+:is(.controls, .tools) button:is(:disabled, :disabled:hover) { background: #d5d6b8; color: #8a8a6c; opacity: 1; box-shadow: none }
+
 /* The tag that names a slice. */
 .letter {
   display: grid;
@@ -26,7 +31,7 @@
 .bench { display: flex; flex-direction: column; align-items: center; gap: 0.6rem; min-height: 0 }
 
 .caption { min-height: 3.4rem; text-align: center }
-.caption h2 { margin: 0; color: inherit; font-size: 1.45rem }
+.caption h2 { margin: 0; color: inherit; font: 700 1.55rem var(--font-heading) }
 .caption p { margin: 0; font-size: 0.95rem }
 
 .stage { display: grid; flex: 1; place-items: center; width: 100%; min-height: 0; container-type: size }
@@ -38,3 +43,13 @@
 .controls button { min-height: 2.75rem; box-shadow: 0 2px 4px rgb(20 50 10 / 0.3) }
 .controls .icon { min-width: 2.75rem }
 .controls .primary { min-width: 6rem }
+
+@media (width < 56rem) {
+  .bench { order: -1; gap: 0.4rem }
+  .caption { min-height: 4rem }
+  .caption h2 { font-size: 1.25rem }
+  .caption p { font-size: 0.85rem; line-height: 1.25 }
+  .stage { flex: none; height: min(100vw - 1.2rem, max(41dvh, 14rem)) }
+  .controls { gap: 0.3rem }
+  .controls .primary { min-width: 5rem }
+}

@@ -1,4 +1,4 @@
-import test_tabs { css, open_tab, wait }
+import test_tabs { css, open_blank_tab, open_tab, wait }
 import ./helpers { heading, mild, open_cheese, stack_letters, stack_slices }
 
 with test_tabs
@@ -62,4 +62,17 @@ test "undoing a hint doesn't win back the gold, and a win leads on to a harder c
   expect tab.has_text(css(".prize h2"), "Bronze")
   tab.click("On to Nutty")
   expect tab.count(css(".grass button")) == 7
+}
+
+test "on a phone nothing spills sideways, and the board and all twelve slices are in view" {
+  tab = open_blank_tab()
+  tab.add_touch_screen()
+  tab.resize(390, 844)
+  tab.visit("/")
+  expect not tab.overflows_horizontally(css("html"))
+  tab.tap("Play Vintage")
+  tab.tap("Slice A")
+  expect not tab.overflows_horizontally(css("html"))
+  expect tab.bounding_box(css(".stage canvas")).y > 0.0
+  expect tab.bounding_boxes(css(".grass button")).all(box => box.y + box.height <= 844.0)
 }

@@ -95,7 +95,13 @@ pub view Bench() {
   <section class="bench" aria-label="The board">
     <div class="caption" role="status">
       <h2>{@heading}</h2>
-      <p>{@advice}</p>
+      <p>
+        match play.last_hint {
+          some(:start(end)) => "Slice {letter(end)} is an end, so it can go first."
+          some(:join(upper, lower)) => "Slice {letter(upper)} goes on slice {letter(lower)}, like this."
+          none => "{@advice}"
+        }
+      </p>
     </div>
     <div class="stage">
       <canvas

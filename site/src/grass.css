@@ -32,3 +32,10 @@ button[aria-pressed=true] canvas { box-shadow: 0 0 0 4px white, 0 0 16px 6px rgb
 canvas { display: block; width: 100%; border-radius: 50%; box-shadow: 0 4px 4px rgb(20 50 10 / 0.45) }
 
 .letter { position: absolute; top: 0; left: 0 }
+
+@media (width < 56rem) {
+  .grass { container-type: inline-size }
+  ul { --across: 4; --size: min(100cqw / var(--across) - 1px, 10rem) }
+  ul.crowded { --across: 5 }
+  .letter { width: 1.15rem; height: 1.15rem; font-size: 0.68rem }
+}

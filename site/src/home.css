@@ -48,3 +48,15 @@ h2 { grid-column: 1 / -1; margin: 0; color: inherit; font: 700 1.3rem var(--font
 .about strong { font: 700 1.4rem var(--font-heading) }
 .about small { color: #6d5a3c }
 .note { --ribbon-width: 1.1rem; display: flex; align-items: center; gap: 0.35rem; color: #a52c1b; font-size: 0.82rem; font-weight: 600 }
+
+@media (width < 64rem) {
+  section { grid-template-columns: repeat(2, minmax(0, 17.5rem)) }
+}
+
+@media (width < 42rem) {
+  hgroup { position: static; width: auto; margin-block: auto; padding: 1.75rem 1.25rem 0.5rem }
+  .level { flex-direction: column; gap: 0.25rem; padding: 0.6rem 0.5rem 0.8rem; text-align: center }
+  .level canvas { width: 5rem }
+  .note { justify-content: center }
+  h2 { text-align: center }
+}

@@ -25,7 +25,7 @@
 
 main {
   display: grid;
-  grid-template-columns: minmax(0, 4fr) minmax(0, 6fr) minmax(14rem, 3fr);
+  grid-template-columns: minmax(0, 4.7fr) minmax(0, 6fr) minmax(14rem, 2.8fr);
   gap: 1.25rem;
   width: 100%;
   max-width: 110rem;
@@ -36,3 +36,15 @@ main {
 
 .night main { grid-template-columns: minmax(0, 10fr) minmax(14rem, 3fr) }
 .night main:has(> :global(.prize)) { grid-template-columns: minmax(14rem, 3fr) minmax(0, 7fr) minmax(14rem, 3fr) }
+
+/* On a narrow screen the parts go one above another, with the board and the grass in view together. */
+@media (width < 56rem) {
+  .play { height: auto; min-height: 100dvh }
+
+  main, .night main, .night main:has(> :global(.prize)) {
+    grid-template-columns: minmax(0, 1fr);
+    align-content: start;
+    gap: 0.75rem;
+    padding: 0 0.6rem 1rem;
+  }
+}

@@ -2,13 +2,14 @@
 import router
 import storage
 import extra/undo
-import widgets/toasts
 import ./rules/album { Album }
 import ./rules/arrangement { Arrangement, Spot }
 import ./rules/game { Game }
+import ./rules/hint { Hint }
 import ./rules/level { Label, Level, max_batch }
 import ./rules/maker
 import ./rules/piece { wrong_joins }
+import ./sound
 
 // What Undo brings back. A hint that was taken or a wrong join that was seen isn't part of it.
 data Position { arrangement: Arrangement, held: Spot? }
@@ -20,6 +21,9 @@ pub var current = Game(first_label)
 
 // The slice that's on the board. It may be from the grass or in the stack.
 pub var held: Spot? = none
+
+// The hint that was just given, until the player does something else.
+pub var last_hint: Hint? = none
 
 pub var history = undo.History<Position>.new()
 var is_turning = false
@@ -85,6 +89,7 @@ fn catch_up() {
 fn open(take opened: Game) {
   @current = opened
   @held = none
+  @last_hint = none
   @history.clear()
   @is_turning = false
   @last_move = Clock.now()
@@ -94,8 +99,10 @@ fn open(take opened: Game) {
 pub fn letter(spot: Spot) -> Text { "{Char(u8('A' + spot))}" }
 
 pub fn pick_up(spot: Spot) {
-  if @held != spot { @is_turning = false }
+  if @held == spot { return }
   @held = spot
+  @last_hint = none
+  @is_turning = false
 }
 
 // Turns that follow one another are a single step to undo.
@@ -106,11 +113,13 @@ pub fn turn(steps: Int) {
   turned.arrangement.turn(spot, steps)
   go_to(turned)
   @is_turning = true
+  sound.make(:tick)
 }
 
 pub fn flip() {
   spot = @held else return
   change(it => it.arrangement.flip(spot))
+  sound.make(:flip)
 }
 
 // Lets go of the held slice, which goes on top of the stack unless it's in the stack already.
@@ -140,10 +149,10 @@ pub fn turn_over() { change(it => it.arrangement.turn_over()) }
 // The slice that the hint placed stays in hand, so that the player can see how it fits.
 pub fn take_hint() {
   before = position()
-  (spot, words) = match @current.take_hint() else return {
-    :start(end) => (end, "Slice {letter(end)} is an end, so it can go first.")
-    :join(upper, lower) =>
-      (upper, "Slice {letter(upper)} goes on slice {letter(lower)}, like this.")
+  given = @current.take_hint() else return
+  spot = match given {
+    :start(end) => end
+    :join(upper, _) => upper
   }
 
   @history.record(before)
@@ -152,7 +161,7 @@ pub fn take_hint() {
     held: if @arrangement.is_solved() { none } else { spot },
   })
 
-  toasts.show(words)
+  @last_hint = given
 }
 
 pub fn step_back() {
@@ -177,13 +186,18 @@ fn change(make_change: fn(edit Position)) {
 
 // Every move ends here.
 fn go_to(position_after: Position) {
+  was_lit = @is_lit
+  if position_after.arrangement.stacked != @arrangement.stacked { sound.make(:thud) }
+
   now = Clock.now()
   @current.pass_time((now - @last_move).ms())
   @last_move = now
   @current.rearrange(position_after.arrangement)
   @held = position_after.held
+  @last_hint = none
   @is_turning = false
   if @is_lit { @current.judge() }
+  if @is_lit and not was_lit { sound.make(if @arrangement.is_solved() { :fanfare } else { :groan }) }
 
   played = copy @current
   @saved.change(it => it.keep(played))

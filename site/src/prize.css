@@ -18,3 +18,7 @@ hgroup p { margin: 0.25rem 0 0; color: inherit }
 }
 
 @keyframes pin { from { opacity: 0; scale: 0.2; rotate: -40deg } }
+
+@media (width < 56rem) {
+  .prize { --ribbon-width: 4.5rem; gap: 0.6rem }
+}

@@ -12,6 +12,7 @@
 
 header { display: flex; align-items: baseline; justify-content: space-between }
 header > * { margin: 0 }
+h2 { color: inherit; font: 700 1.2rem var(--font-heading) }
 
 .pile {
   --row: clamp(1.5rem, (100cqh - 4.5rem) / var(--slices), 3.6rem);
@@ -48,7 +49,7 @@ header > * { margin: 0 }
   translate: -50% -50%;
 }
 
-.missing::before { width: var(--slab); height: calc(var(--slab) * 0.28); max-height: calc(var(--row) * 1.5); border: 1.5px dashed #dccb9f }
+.missing::before { width: var(--slab); height: calc(var(--slab) * 0.28); max-height: calc(var(--row) * 0.92); border: 1.5px dashed #dccb9f }
 
 .plate::before {
   top: calc(1rem - var(--row) / 2);
@@ -60,3 +61,8 @@ header > * { margin: 0 }
 
 /* A wrong join is marked where it is, between a slice and the one below. */
 .fault { position: absolute; inset: 100% 0 auto -2rem; z-index: 20; border-top: 3px dashed #e0261a; pointer-events: none }
+
+@media (width < 56rem) {
+  .panel { justify-self: center; width: min(100%, 26rem) }
+  .pile { flex: none; height: calc(var(--slices) * 2.4rem + 4.5rem) }
+}

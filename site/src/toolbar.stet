@@ -2,12 +2,17 @@
 import icons { Icon }
 import ./help { Help }
 import ./play
+import ./sound
 
 pub view Toolbar() {
   var shows_help = false
 
   <header>
-    <h1><a href="?"><Icon name={icons.chevron_left}/>"Put the Cheese Back"</a></h1>
+    <h1>
+      <a href="?">
+        <Icon name={icons.chevron_left}/><span class="words">"Put the Cheese Back"</span>
+      </a>
+    </h1>
     <p class="label">"{play.label.level.title} No. {play.label.batch}"</p>
     <div class="tools">
       <button
@@ -16,7 +21,7 @@ pub view Toolbar() {
         disabled={play.arrangement.is_solved()}
         on.click={play.take_hint()}
       >
-        <Icon name={icons.lightbulb}/>"Hint"
+        <Icon name={icons.lightbulb}/><span class="words">"Hint"</span>
       </button>
       <button
         class="icon"
@@ -43,6 +48,15 @@ pub view Toolbar() {
         on.click={play.start_new(play.label.level)}
       >
         <Icon name={icons.dices}/>
+      </button>
+      <button
+        class="icon"
+        aria-label="Mute"
+        data-tip="Mute"
+        aria-pressed={sound.is_muted}
+        on.click={sound.toggle()}
+      >
+        <Icon name={if sound.is_muted { icons.volume_x } else { icons.volume_2 }}/>
       </button>
       <button
         class="icon"

@@ -7,9 +7,11 @@ test "each hint says what it did, and five of them finish a mild cheese" {
   tab = open_cheese(mild)
   (first, second) = (letter_of(mild, 0), letter_of(mild, 1))
   tab.click("Hint")
-  expect tab.has_text(css(".toasts"), "Slice {first} is an end, so it can go first.")
+  expect advice(tab) == "Slice {first} is an end, so it can go first."
   tab.click("Hint")
-  expect tab.has_text(css(".toasts"), "Slice {second} goes on slice {first}, like this.")
+  expect advice(tab) == "Slice {second} goes on slice {first}, like this."
+  tab.click("Done")
+  tab.click("Slice {second}")
   expect stack_letters(tab) == second + first and advice(tab).ends_with("It fits!")
   for _ in 0..3 { tab.click("Hint") }
   expect heading(tab) == "The cheese is whole again!" and tab.is_disabled("Hint")
@@ -54,4 +56,12 @@ test "the help lists the keys, which don't play while it's open" {
   tab.press("h")
   tab.click("Got it")
   expect stack_letters(tab) == "" and tab.count(css("dialog")) == 0
+}
+
+test "Mute is remembered" {
+  tab = open_cheese(mild)
+  expect tab.attribute("Mute", "aria-pressed") == "false"
+  tab.click("Mute")
+  tab.reload()
+  expect tab.attribute("Mute", "aria-pressed") == "true"
 }

@@ -20,7 +20,7 @@ pub fn paint_board(pen: Pen, cheese: Cheese, level: Level, motion: Motion) {
   paint_wood(pen)
   below = motion.scene.below
   held = motion.scene.held else {
-    if below is some(top) { paint_top_of_stack(pen, cheese, level, top) }
+    if below is some(top) { paint_top_of_stack(pen, cheese, level, top) } else { paint_brand(pen) }
     return
   }
 
@@ -66,6 +66,15 @@ fn paint_wood(pen: Pen) {
   }
 }
 
+// These words are burned into the wood, and show while the board is bare.
+fn paint_brand(pen: Pen) {
+  pen.fill_style = "rgb(96 52 16 / 0.7)"
+  pen.text_align = :center
+  pen.text_baseline = :middle
+  pen.font = "italic 150px Georgia, serif"
+  for at, line in ["Choose a slice", "from the grass"] { pen.fill_text(line, 0, 190 * at - 95) }
+}
+
 fn paint_top_of_stack(pen: Pen, cheese: Cheese, level: Level, top: Piece) {
   paint_slice(pen, cheese, level, top)
   for hole in cheese.holes(top.top()) { paint_ring(pen, Circle.of(hole), blue, 20.0) }
@@ -106,7 +115,7 @@ fn paint_see_through(pen: Pen, cheese: Cheese, level: Level, piece: Piece) {
   }
 
   for hole in cheese.holes(piece.top()) {
-    paint_disc(pen, Circle.of(hole), "rgb(230 160 30 / 0.16)")
+    paint_disc(pen, Circle.of(hole), "rgb(240 175 40 / 0.1)")
     paint_ring(pen, Circle.of(hole), "rgb(205 135 20 / 0.6)", 6.0)
   }
 
