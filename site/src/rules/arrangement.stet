@@ -1,6 +1,6 @@
 // Where the slices are: which of them are in the stack, and how each one is lying.
 import json { Json }
-import ./piece { Piece, SliceCount, SliceId, fits, is_whole, max_slices }
+import ./piece { Piece, SliceCount, SliceId, fits, has_two_answers, is_upright, is_upside_down, is_whole, max_slices }
 
 // A place on the grass, counted from 0. A slice keeps its spot even while it's in the stack, so the
 // spot also serves as its name.
@@ -44,7 +44,12 @@ pub fn Arrangement.stack(self) -> List<Piece> { @stacked.map(spot => @pieces[spo
 
 pub fn Arrangement.is_full(self) -> Bool { @stacked.size == @pieces.size }
 
-pub fn Arrangement.is_solved(self) -> Bool { is_whole(@stack(), @slice_count()) }
+pub fn Arrangement.is_solved(self) -> Bool {
+  claim result == (@is_full() and (is_upright(@stack()) or is_upside_down(@stack())))
+
+  proof has_two_answers(@stack(), @slice_count())
+  is_whole(@stack(), @slice_count())
+}
 
 // The slice that this one is lying on, or that it would lie on if it were stacked now.
 pub fn Arrangement.neighbor_below(self, spot: Spot) -> Spot? {
