@@ -6,6 +6,7 @@ import ./keys
 import ./picnic { Picnic }
 import ./play
 
+// The built site works from any folder.
 const config = site.Config { base: "./" }
 
 view Page() {

@@ -76,3 +76,20 @@ test "on a phone nothing spills sideways, and the board and all twelve slices ar
   expect tab.bounding_box(css(".stage canvas")).y > 0.0
   expect tab.bounding_boxes(css(".grass button")).all(box => box.y + box.height <= 844.0)
 }
+
+test "on a phone, choosing a slice in the stack brings the board back into view" {
+  tab = open_cheese(mild)
+  tab.resize(390, 600)
+  for _ in 0..2 { tab.click("Hint") }
+  tab.click("Turn the stack over")
+  expect tab.bounding_box(css(".stage canvas")).y < 0.0
+  tab.click(css(".pile li:last-child .slab"))
+  wait(1s)
+  expect tab.bounding_box(css(".stage canvas")).y > 0.0
+}
+
+test "clicking about at random never breaks the page" {
+  set_time_limit(3m)
+  tab = open_cheese(mild)
+  tab.run_random_steps(60)
+}

@@ -23,7 +23,7 @@ section {
   gap: 0.75rem 1rem;
   place-content: center;
   padding: 0.5rem 1.25rem 2rem;
-  background: url(/tufts.svg), linear-gradient(#86bb53, #6ba443);
+  background: url(./tufts.svg), linear-gradient(#86bb53, #6ba443);
 }
 
 h2 { grid-column: 1 / -1; margin: 0; color: inherit; font: 700 1.3rem var(--font-heading) }

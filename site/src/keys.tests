@@ -40,3 +40,20 @@ test "while a slice is being moved in the stack, the arrows move only that" {
   wait(1s)
   expect stack_letters(tab) == "AB" and heading(tab) == "Slice A is on top"
 }
+
+test "the keys still work after a button has disabled itself, and a held arrow keeps turning" {
+  tab = open_cheese(mild)
+  for _ in 0..2 { tab.click("Hint") }
+  for _ in 0..3 { tab.click("Turn left") }
+  tab.click("Done")
+  tab.press("ctrl+z")
+  tab.press("ctrl+shift+z")
+  tab.click("Slice {helpers.letter_of(mild, 1)}")
+  tab.key_down("right")
+  for _ in 0..2 { tab.key_repeat("right") }
+  tab.key_up("right")
+  expect advice(tab).ends_with("It fits!")
+  tab.click("Done")
+  tab.press("o")
+  expect heading(tab) == "Slice {helpers.letter_of(mild, 0)} is on top"
+}

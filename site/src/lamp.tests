@@ -1,5 +1,7 @@
 import test_tabs { BrowserTab, css, wait }
-import ./helpers { advice, heading, letter_of, mild, open_cheese, pick_and_align, stack_slices }
+import ./helpers {
+  advice, color_in, heading, letter_of, mild, open_cheese, pick_and_align, stack_slices,
+}
 import ./rules/maker
 
 with test_tabs
@@ -73,4 +75,32 @@ test "mending starts at the wrong join, and the slices above it turn too" {
   expect tab.count(css(".fault")) == 0
   tab.click("Done")
   expect heading(tab) == "The cheese is whole again!" and tab.has_text(css(".prize h2"), "Silver")
+}
+
+// With less motion the cheese doesn't spin, and is seen from 20 degrees above.
+fn bubbles_in_place(tab: BrowserTab) -> Int {
+  tilt = 20.0.to_radians()
+  units = 2.16 * 1045.0.hypot(300.0)
+  maker.make(mild).bubbles.count(bubble => {
+    angle = F64(bubble.angle).to_radians()
+    x = F64(bubble.distance) * angle.cos()
+    y = F64(bubble.distance) * angle.sin() * tilt.sin() + (300.0 - F64(bubble.height)) * tilt.cos()
+
+    // The glass alone has an opacity of about 150, and a bubble is nearly solid.
+    color_in(tab, lamp_canvas, units, x, y).a > 225
+  })
+}
+
+test "the lamp shows each bubble where it really is, until the cheese is dragged round" {
+  tab = open_cheese(mild)
+  tab.set_reduced_motion(true)
+  stack_slices(tab, mild, [0, 1, 2, 3, 4])
+  count = maker.make(mild).bubbles.size
+  expect bubbles_in_place(tab) == count
+  tab.point_at(lamp_canvas, 100.0, 250.0)
+  tab.pointer_down()
+  tab.point_at(lamp_canvas, 400.0, 350.0)
+  tab.pointer_up()
+  wait(1s)
+  expect bubbles_in_place(tab) < count
 }

@@ -5,7 +5,7 @@
   grid-template-rows: auto 1fr;
   height: 100dvh;
   min-height: 36rem;
-  background: url(/hills.svg) top / 100% 6rem no-repeat, url(/tufts.svg), linear-gradient(#9ccb62 6rem, #6ba443);
+  background: url(./hills.svg) top / 100% 6rem no-repeat, url(./tufts.svg), linear-gradient(#9ccb62 6rem, #6ba443);
   color: var(--ink);
 }
 

@@ -44,7 +44,7 @@ view StackedSlice(spot: Spot) {
     class="plain slab"
     aria-label="Slice {letter(spot)}"
     aria-pressed={play.held == spot}
-    on.click={play.pick_up(spot)}
+    on.click={choose(spot)}
   >
     <canvas
       key={piece}
@@ -62,6 +62,12 @@ view StackedSlice(spot: Spot) {
       ></span>
     }
   </button>
+}
+
+// On a phone the board is further up the page, out of sight.
+fn choose(spot: Spot) {
+  play.pick_up(spot)
+  Window.scroll("html", 0, 0)
 }
 
 fn paint(canvas: HTMLCanvasElement, piece: Piece) {
