@@ -30,9 +30,10 @@
 /* The bench has a caption, then a round picture that's as large as there's room for, then buttons. */
 .bench { display: flex; flex-direction: column; align-items: center; gap: 0.6rem; min-height: 0 }
 
-.caption { min-height: 3.4rem; text-align: center }
+/* There's room for a second line of advice, so that the board doesn't jump when one comes. */
+.caption { min-height: 4.5rem; text-align: center }
 .caption h2 { margin: 0; color: inherit; font: 700 1.55rem var(--font-heading) }
-.caption p { margin: 0; font-size: 0.95rem }
+.caption p { margin: 0; font-size: 0.95rem; line-height: 1.3 }
 
 .stage { display: grid; flex: 1; place-items: center; width: 100%; min-height: 0; container-type: size }
 .stage canvas { width: 100cqmin; height: 100cqmin; border-radius: 50% }

@@ -42,7 +42,7 @@ fn describe_join(below: Piece, held: Piece) -> Text {
   underside = play.cheese.holes(held.underside())
   if underside.is_empty() { return "Its underside is wax. Flip it over." }
   if not play.label.level.has_lights {
-    return "Turn or flip it until each dark ring fits a blue hole exactly."
+    return "Each dark ring should fit a blue hole. Drag to turn it, flip it, or try another."
   }
 
   holes = play.cheese.holes(below.top())
@@ -85,9 +85,7 @@ fn animate(canvas: HTMLCanvasElement) {
     now = await Window.next_frame()
     motion.advance(@scene, if was_still { 1.0 / 60.0 } else { (now - last_frame) / 1000.0 })
     last_frame = now
-    if prefers_stillness() {
-      motion = Motion { scene: @scene }
-    }
+    if prefers_stillness() { motion = Motion { scene: @scene } }
   }
 }
 
@@ -98,7 +96,9 @@ pub view Bench() {
       <p>
         match play.last_hint {
           some(:start(end)) => "Slice {letter(end)} is an end, so it can go first."
-          some(:join(upper, lower)) => "Slice {letter(upper)} goes on slice {letter(lower)}, like this."
+          some(
+            :join(upper, lower)
+          ) => "Slice {letter(upper)} goes on slice {letter(lower)}, like this."
           none => "{@advice}"
         }
       </p>
@@ -137,7 +137,9 @@ view Controls() {
   <div class="controls">
     <button
       class="icon"
-      aria-label="Turn left" data-tip="Turn left" data-tip-keys="←"
+      aria-label="Turn left"
+      data-tip="Turn left"
+      data-tip-keys="←"
       disabled={@is_empty_handed}
       on.click={play.turn(-1)}
     >
@@ -145,7 +147,9 @@ view Controls() {
     </button>
     <button
       class="icon"
-      aria-label="Turn right" data-tip="Turn right" data-tip-keys="→"
+      aria-label="Turn right"
+      data-tip="Turn right"
+      data-tip-keys="→"
       disabled={@is_empty_handed}
       on.click={play.turn(1)}
     >

@@ -66,7 +66,8 @@ test "an older cheese doesn't say when a slice fits" {
   stack_slices(tab, mature, [0])
   pick_and_align(tab, mature, 1)
   wait(1s)
-  expect advice(tab) == "Turn or flip it until each dark ring fits a blue hole exactly."
+  expect advice(tab)
+    == "Each dark ring should fit a blue hole. Drag to turn it, flip it, or try another."
   for hole in expected_holes(mature, 1) { expect is_blue(board_color(tab, hole.x, hole.y)) }
 }
 
@@ -141,4 +142,14 @@ test "with nothing in hand, a press on the board takes hold of the top slice" {
   expect heading(tab) == "Slice {letter_of(mild, 1)} over slice {letter_of(mild, 0)}"
   tab.click("Take off")
   expect heading(tab) == "Slice {letter_of(mild, 0)} is on top"
+}
+
+// Six bubbles cross both cuts, but the holes of two of them are of very different sizes.
+test "a slice from two places on has holes in the right places, but their sizes give it away" {
+  tab = open_cheese(mild)
+  stack_slices(tab, mild, [1])
+  pick_and_align(tab, mild, 3)
+  wait(1s)
+  expect advice(tab).starts_with("4 of 9 holes meet.")
+  expect expected_holes(mild, 2).count(hole => is_green(board_color(tab, hole.x, hole.y))) == 4
 }

@@ -27,12 +27,7 @@ view LooseSlice(spot: Spot, piece: Piece) {
     aria-pressed={play.held == spot}
     on.click={play.pick_up(spot)}
   >
-    <canvas
-      key={piece}
-      width="360"
-      height="360"
-      on.mount={paint(element, piece)}
-    ></canvas>
+    <canvas key={piece} width="360" height="360" on.mount={paint(element, piece)}></canvas>
     <span class="letter">{play.letter(spot)}</span>
   </button>
 }

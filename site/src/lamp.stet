@@ -48,7 +48,7 @@ pub view Lamp() {
         <p>"All {play.cheese.bubbles.size} bubbles are round. Drag to look around."</p>
       } else {
         <h2>"{@wrong_count.with_noun("join is", "joins are")} wrong"</h2>
-        <p>"Each is a red line, and the bubbles that cross it are sheared."</p>
+        <p>"The bubbles that cross a wrong join are sheared, and show in red."</p>
       }
     </div>
     <div class="stage">

@@ -67,7 +67,11 @@ task follow_address {
 }
 
 pub fn start_or_resume(level: Level) {
-  if @album.unfinished(level) is some(unfinished) { visit(unfinished.label) } else { start_new(level) }
+  if @album.unfinished(level) is some(unfinished) {
+    visit(unfinished.label)
+  } else {
+    start_new(level)
+  }
 }
 
 // The batch is chosen at random from those that aren't open and have no saved game.
@@ -197,7 +201,9 @@ fn go_to(position_after: Position) {
   @last_hint = none
   @is_turning = false
   if @is_lit { @current.judge() }
-  if @is_lit and not was_lit { sound.make(if @arrangement.is_solved() { :fanfare } else { :groan }) }
+  if @is_lit and not was_lit {
+    sound.make(if @arrangement.is_solved() { :fanfare } else { :groan })
+  }
 
   played = copy @current
   @saved.change(it => it.keep(played))

@@ -1,6 +1,6 @@
 // What the player has won, beside the cheese that they've put back.
-import icons { Icon }
 import browser
+import icons { Icon }
 import widgets/toasts
 import ./play
 import ./rosette { Ribbon }
@@ -18,10 +18,14 @@ pub view Prize(rosette: Rosette) {
     </hgroup>
     <div class="choices">
       if Level.all.get(Int(@level) + 1) is some(harder) {
-        <button class="primary" on.click={play.start_or_resume(harder)}>"On to {harder.title}"</button>
+        <button class="primary" on.click={play.start_or_resume(harder)}>
+          "On to {harder.title}"
+        </button>
       }
       <button on.click={play.start_new(@level)}>"Another {@level.title}"</button>
-      <button on.click={await copy_link()}><Icon name={icons.link}/>"Copy a link to this one"</button>
+      <button on.click={await copy_link()}>
+        <Icon name={icons.link}/>"Copy a link to this one"
+      </button>
     </div>
   </section>
 }

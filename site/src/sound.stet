@@ -34,7 +34,13 @@ fn notes_of(sound: Sound) -> List<Note> {
 
 // A tune waits for the cheese to begin to clear.
 fn tune(pitches: [F64], beat: F64) -> List<Note> {
-  List.filled_by(pitches.size, at => Note { from_hertz: pitches[at], to_hertz: pitches[at], seconds: 0.7, volume: 0.13, delay: 0.5 + beat * F64(at) })
+  List.filled_by(pitches.size, at => Note {
+    from_hertz: pitches[at],
+    to_hertz: pitches[at],
+    seconds: 0.7,
+    volume: 0.13,
+    delay: 0.5 + beat * F64(at),
+  })
 }
 
 fn schedule(context: AudioContext, note: Note) {

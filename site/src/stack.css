@@ -15,7 +15,7 @@ header > * { margin: 0 }
 h2 { color: inherit; font: 700 1.2rem var(--font-heading) }
 
 .pile {
-  --row: clamp(1.5rem, (100cqh - 4.5rem) / var(--slices), 3.6rem);
+  --row: clamp(1.5rem, (100cqh - 4.5rem) / var(--slices), var(--slab) * 0.3);
   --slab: min(100cqw - 4rem, 13rem);
   display: flex;
   flex: 1;

@@ -19,7 +19,14 @@ pub fn glass_width(slice_count: Int) -> F64 {
 }
 
 // `clarity` runs from 0 for solid cheese to 1 for glass.
-pub fn paint_glass(pen: Pen, cheese: Cheese, level: Level, stack: [Piece], camera: Camera, clarity: F64) {
+pub fn paint_glass(
+  pen: Pen,
+  cheese: Cheese,
+  level: Level,
+  stack: [Piece],
+  camera: Camera,
+  clarity: F64,
+) {
   halo = Circle { radius: glass_width(stack.size) / 2.0 }
   pen.fill_style = round_gradient(pen, halo, 0.0, "rgb(255 170 40 / 0.5)", "rgb(255 170 40 / 0)")
   fill_circle(pen, halo)
@@ -84,7 +91,15 @@ fn paint_seams(pen: Pen, stack: [Piece], camera: Camera) {
     // Only the top's line shows all the way round, so that the others don't hide the bubbles.
     sweep = if place == stack.size { tau } else { tau / 2.0 }
     pen.begin_path()
-    pen.ellipse(0, camera.level_of(place * slice_thickness), rind.radius, rind.radius * camera.squash(), 0, 0, sweep)
+    pen.ellipse(
+      0,
+      camera.level_of(place * slice_thickness),
+      rind.radius,
+      rind.radius * camera.squash(),
+      0,
+      0,
+      sweep,
+    )
     pen.stroke_style = color
     pen.line_width = width
     pen.stroke()
@@ -109,10 +124,21 @@ fn paint_part(pen: Pen, part: Part, camera: Camera) {
   pen.line_width = 6
   pen.stroke()
 
-  if part.is_sheared_below() { paint_shear(pen, part, part.bottom, camera, "rgb(150 20 14 / 0.25)") }
-  if part.is_sheared_above() { paint_shear(pen, part, part.top, camera, "rgb(150 20 14 / 0.75)") }
+  if part.is_sheared_below() {
+    paint_shear(pen, part, part.bottom, camera, "rgb(150 20 14 / 0.25)")
+  }
+
+  if part.is_sheared_above() {
+    paint_shear(pen, part, part.top, camera, "rgb(150 20 14 / 0.75)")
+  }
+
   if not part.is_sheared() {
-    glint = Circle { x: ball.x - 0.4 * ball.radius, y: ball.y - 0.45 * ball.radius, radius: 0.12 * ball.radius }
+    glint = Circle {
+      x: ball.x - 0.4 * ball.radius,
+      y: ball.y - 0.45 * ball.radius,
+      radius: 0.12 * ball.radius,
+    }
+
     paint_disc(pen, glint, "rgb(255 255 255 / 0.85)")
   }
 }
@@ -120,7 +146,13 @@ fn paint_part(pen: Pen, part: Part, camera: Camera) {
 // The flat side that a bubble has where it runs into a slice that it doesn't belong to.
 fn paint_shear(pen: Pen, part: Part, height: Int, camera: Camera, color: Str) {
   middle = camera.place_of(part, height)
-  trace_level_circle(pen, camera, middle.x, middle.y, F64(part.radius.pow(2) - (height - part.middle).pow(2)).sqrt())
+  trace_level_circle(
+    pen,
+    camera,
+    middle.x,
+    middle.y,
+    F64(part.radius.pow(2) - (height - part.middle).pow(2)).sqrt(),
+  )
   pen.fill_style = color
   pen.fill()
   pen.stroke()

@@ -19,14 +19,22 @@ const crash_x = 640.0
 const rolling_seconds = 2.0
 
 // Where each slice comes to rest, from the furthest away to the nearest.
-const landings: List<(F64, F64)> = [(1270.0, 536.0), (965.0, 542.0), (1440.0, 580.0), (1115.0, 588.0), (830.0, 594.0)]
+const landings: List<(F64, F64)> = [
+  (1270.0, 536.0), (965.0, 542.0), (1440.0, 580.0), (1115.0, 588.0), (830.0, 594.0),
+]
 
 pub fn paint_accident(pen: Pen, cheese: Cheese, pieces: [Piece], seconds: F64) {
   pen.translate(-hill_width / 2.0, -hill_height / 2.0)
-  for (x, y, size) in [(470.0, 215.0, 0.9), (1380.0, 250.0, 1.15), (980.0, 315.0, 0.6)] { paint_cloud(pen, x, y, size) }
+  for (x, y, size) in [(470.0, 215.0, 0.9), (1380.0, 250.0, 1.15), (980.0, 315.0, 0.6)] {
+    paint_cloud(pen, x, y, size)
+  }
+
   paint_ground(pen, "#d3e8b6", x => 430.0 + 32.0 * (x / 210.0).sin())
   paint_ground(pen, "#b3d784", x => 462.0 + 24.0 * (x / 170.0 + 2.0).sin())
-  for (x, size) in [(1490.0, 1.0), (1555.0, 0.75), (1050.0, 0.55)] { paint_tree(pen, x, 492.0, size) }
+  for (x, size) in [(1490.0, 1.0), (1555.0, 0.75), (1050.0, 0.55)] {
+    paint_tree(pen, x, 492.0, size)
+  }
+
   paint_ground(pen, "#86bb53", x => ground_at(x))
   paint_daisies(pen)
   paint_rock(pen, crash_x + 135.0)
@@ -34,7 +42,14 @@ pub fn paint_accident(pen: Pen, cheese: Cheese, pieces: [Piece], seconds: F64) {
   if seconds < rolling_seconds { return paint_rolling(pen, seconds / rolling_seconds) }
   for at, (x, y) in landings {
     flight_seconds = 0.7 + (x - crash_x) / 800.0
-    paint_flying(pen, cheese, pieces[at], x, y, min(1.0, (seconds - rolling_seconds) / flight_seconds))
+    paint_flying(
+      pen,
+      cheese,
+      pieces[at],
+      x,
+      y,
+      min(1.0, (seconds - rolling_seconds) / flight_seconds),
+    )
   }
 }
 
@@ -90,7 +105,9 @@ fn paint_tree(pen: Pen, x: F64, y: F64, size: F64) {
 }
 
 fn paint_rock(pen: Pen, x: F64) {
-  for (shift, width, height, color) in [(0.0, 46.0, 52.0, "#8f9397"), (-9.0, 33.0, 44.0, "#aeb2b4")] {
+  for (shift, width, height, color) in [
+    (0.0, 46.0, 52.0, "#8f9397"), (-9.0, 33.0, 44.0, "#aeb2b4"),
+  ] {
     pen.begin_path()
     pen.ellipse(x + shift, ground_at(x) + 12.0, width, height, 0, pi, tau)
     pen.fill_style = color

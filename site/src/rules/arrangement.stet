@@ -1,6 +1,9 @@
 // Where the slices are: which of them are in the stack, and how each one is lying.
 import json { Json }
-import ./piece { Piece, SliceCount, SliceId, fits, has_two_answers, is_upright, is_upside_down, is_whole, max_slices }
+import ./piece {
+  Piece, SliceCount, SliceId, fits, has_two_answers, is_upright, is_upside_down, is_whole,
+  max_slices,
+}
 
 // A place on the grass, counted from 0. A slice keeps its spot even while it's in the stack, so the
 // spot also serves as its name.
