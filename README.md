@@ -26,9 +26,9 @@ There are 999 cheeses of each size, and each has its own address to share. The b
 
 - Every hole in a face is a cross section of one of the cheese's bubbles, with exactly the right size and distance from the middle, and every bubble that crosses a face leaves its hole. The angle at which a hole appears after a turn or a flip is only tested.
 - Every slice is there exactly once, on the grass or in the stack, after any moves. A saved game is checked for this as it's read.
-- Two slices that fit have the very same holes where they touch, and at least five of them. Any other slice, turn or facing leaves at least three of the lower slice's holes with nothing of about their place and size, unless the lower one is showing its wax, on which nothing fits. This holds because it's checked on every cheese as it's made. The proof is that the check is enough, and that no cheese gets past without it.
+- Two slices that fit have the very same holes where they touch, and at least five of them. Any other slice, turn or facing leaves at least three of the lower slice's holes with nothing of about their place and size, unless the lower one is showing its wax, on which nothing fits. This holds because it's checked on every cheese as it's made. The proof is that the check is enough, and that no cheese gets past without it. How close counts as "about" is only tested.
 - A stack counts as solved if it's the whole cheese, at any turn, upright or upside down, and not otherwise.
-- Turning a slice leaves every join right or wrong as it was, except the one under it. So does turning the stack over, with no exception.
+- Turning a slice leaves every join right or wrong as it was, except the one under it. Turning the whole stack over changes none of them.
 - When a stack is judged, it wins a rosette only if it's solved. That the page judges it at the right time, and notes each hint, is only tested.
 
 **Only tested**

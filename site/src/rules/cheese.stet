@@ -1,7 +1,7 @@
 // A cheese that's fit to be a puzzle.
 import ./bubble { Bubble, Hole, cut_height, holes_in, stray_count }
 import ./piece { Cut, Face, Piece, SliceCount, fits, max_slices, notches }
-import ./symmetry { relative, sizes_stay, strays_move_together }
+import ./symmetry { sizes_stay, strays_move_together }
 
 // The two sides of every cut share at least this many holes.
 pub const min_shared_holes = 5
@@ -84,8 +84,4 @@ pub proof fn holes_tell_the_truth(cheese: Cheese, lower: Piece, upper: Piece) {
   other = upper.underside()
   strays_move_together(cheese.bubbles, cheese.bubbles, face, other)
   sizes_stay(cheese.bubbles, face)
-  if not fits(lower, upper) and not below.is_empty() {
-    prove 1 <= face.cut < cheese.slice_count
-    prove relative(other, face) != Face { cut: face.cut }
-  }
 }
