@@ -77,6 +77,59 @@ test "mending starts at the wrong join, and the slices above it turn too" {
   expect heading(tab) == "The cheese is whole again!" and tab.has_text(css(".prize h2"), "Silver")
 }
 
+// The last slice was stacked a notch out, and is back in hand. One turn right will mend it.
+fn open_one_turn_from_mended() -> BrowserTab {
+  tab = open_cheese(mild)
+  stack_slices(tab, mild, [0, 1, 2, 3])
+  pick_and_align(tab, mild, 4)
+  for button in ["Turn left", "Stack it", "Mend it"] { tab.click(button) }
+  tab
+}
+
+fn expect_silver_now_and_on_the_first_screen(tab: BrowserTab) {
+  expect heading(tab) == "The cheese is whole again!"
+  expect tab.texts(css(".prize h2")) == ["Silver in 0:00"]
+  tab.click("Put the Cheese Back")
+  expect tab.texts(css(".note")) == ["Silver in 0:00"]
+}
+
+test "a mended cheese wins its rosette when a reload lets go of the slice" {
+  tab = open_one_turn_from_mended()
+  tab.click("Turn right")
+  expect tab.count(css(".prize h2")) == 0
+  tab.reload()
+  expect_silver_now_and_on_the_first_screen(tab)
+}
+
+test "a mended cheese wins its rosette when it's carried on from the first screen" {
+  tab = open_one_turn_from_mended()
+  for button in ["Turn right", "Put the Cheese Back", "Play Mild"] { tab.click(button) }
+  expect_silver_now_and_on_the_first_screen(tab)
+}
+
+test "a mended cheese wins under another tab's lamp, and the mender keeps the slice and Undo" {
+  set_time_limit(2m)
+  (mender, watcher) = (open_one_turn_from_mended(), open_cheese(mild))
+  mender.click("Turn right")
+  wait(1s)
+  expect_silver_now_and_on_the_first_screen(watcher)
+  expect heading(mender) == "Slice {letter_of(mild, 4)} over slice {letter_of(mild, 3)}"
+  mender.click("Undo")
+  expect heading(mender) == "Slice {letter_of(mild, 4)} over slice {letter_of(mild, 3)}"
+  expect mender.count(css(".fault")) == 1
+  wait(1s)
+  expect watcher.texts(css(".note")) == ["Silver in 0:00"]
+}
+
+test "a tab that has gone to the first screen has no lamp, and judges nothing" {
+  set_time_limit(2m)
+  (mender, watcher) = (open_one_turn_from_mended(), open_cheese(mild))
+  watcher.click("Put the Cheese Back")
+  mender.click("Turn right")
+  wait(1s)
+  expect watcher.texts(css(".note")) == ["Carry on: 5 stacked"]
+}
+
 // With less motion the cheese doesn't spin, and is seen from 20 degrees above.
 fn bubbles_in_place(tab: BrowserTab) -> Int {
   tilt = 20.0.to_radians()

@@ -9,6 +9,7 @@ import ./rules/hint { Hint }
 import ./rules/level { Label, Level, max_batch }
 import ./rules/maker
 import ./rules/piece { wrong_joins }
+import ./rules/sitting { Sitting }
 import ./sound
 
 // What Undo brings back. A hint that was taken or a wrong join that was seen isn't part of it.
@@ -17,10 +18,11 @@ data Position { arrangement: Arrangement, held: Spot? }
 // This stands in until the address has named a cheese.
 const first_label = Label { level: :mild, batch: 1 }
 
-pub var current = Game(first_label)
+var sitting = Sitting(Game(first_label), none)
+pub live current = @sitting.game
 
 // The slice that's on the board. It may be from the grass or in the stack.
-pub var held: Spot? = none
+pub live held = @sitting.held
 
 // The hint that was just given, until the player does something else.
 pub var last_hint: Hint? = none
@@ -47,8 +49,7 @@ pub live below = if @held is some(spot) {
   @arrangement.stacked.last()
 }
 
-// The light comes on whenever the last slice is let go.
-pub live is_lit = @arrangement.is_full() and @held is none
+pub live is_lit = @sitting.is_lit()
 
 // Each slice that doesn't fit the one below it, from the bottom up.
 pub live wrong_spots = wrong_joins(@arrangement.stack()).map(place => @arrangement.stacked[place])
@@ -85,14 +86,22 @@ pub fn start_new(level: Level) {
 fn visit(chosen: Label) { router.push("?cheese={chosen.code()}") }
 
 // If another tab has played on with this cheese, this one follows, and so won't undo its work.
+// The first screen has no lamp to judge by, so there it waits until the cheese is opened again.
 fn catch_up() {
+  if @wanted != @label { return }
   latest = @album.game(@label) else return
-  if latest != @current { open(latest) }
+
+  // The other tab's lamp may only have judged the stack, which needn't take a slice out of hand.
+  if latest.arrangement == @arrangement { resume(latest, @held) } else { open(latest) }
 }
 
-fn open(take opened: Game) {
-  @current = opened
-  @held = none
+fn resume(game: Game, in_hand: Spot?) {
+  @sitting = Sitting(game, in_hand)
+  if @current != game { save() }
+}
+
+fn open(opened: Game) {
+  resume(opened, none)
   @last_hint = none
   @history.clear()
   @is_turning = false
@@ -104,7 +113,7 @@ pub fn letter(spot: Spot) -> Text { "{Char(u8('A' + spot))}" }
 
 pub fn pick_up(spot: Spot) {
   if @held == spot { return }
-  @held = spot
+  @sitting = Sitting(@current, spot)
   @last_hint = none
   @is_turning = false
 }
@@ -152,19 +161,15 @@ pub fn turn_over() { change(it => it.arrangement.turn_over()) }
 
 // The slice that the hint placed stays in hand, so that the player can see how it fits.
 pub fn take_hint() {
-  before = position()
-  given = @current.take_hint() else return
+  var helped = copy @current
+  given = helped.take_hint() else return
   spot = match given {
     :start(end) => end
     :join(upper, _) => upper
   }
 
-  @history.record(before)
-  go_to(Position {
-    arrangement: @arrangement,
-    held: if @arrangement.is_solved() { none } else { spot },
-  })
-
+  @history.record(position())
+  finish_move(helped, if helped.arrangement.is_solved() { none } else { spot })
   @last_hint = given
 }
 
@@ -188,23 +193,31 @@ fn change(make_change: fn(edit Position)) {
   go_to(changed)
 }
 
-// Every move ends here.
 fn go_to(position_after: Position) {
+  var moved = copy @current
+  moved.rearrange(position_after.arrangement)
+  finish_move(moved, position_after.held)
+}
+
+// Every move ends here.
+fn finish_move(take moved: Game, in_hand: Spot?) {
   was_lit = @is_lit
-  if position_after.arrangement.stacked != @arrangement.stacked { sound.make(:thud) }
+  if moved.arrangement.stacked != @arrangement.stacked { sound.make(:thud) }
 
   now = Clock.now()
-  @current.pass_time((now - @last_move).ms())
+  moved.pass_time((now - @last_move).ms())
   @last_move = now
-  @current.rearrange(position_after.arrangement)
-  @held = position_after.held
+  @sitting = Sitting(moved, in_hand)
   @last_hint = none
   @is_turning = false
-  if @is_lit { @current.judge() }
   if @is_lit and not was_lit {
     sound.make(if @arrangement.is_solved() { :fanfare } else { :groan })
   }
 
+  save()
+}
+
+fn save() {
   played = copy @current
   @saved.change(it => it.keep(played))
 }

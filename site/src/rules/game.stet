@@ -73,5 +73,11 @@ pub fn Game.judge(edit self) {
   }
 }
 
+pub fn Game.judged(self) -> Game {
+  var game = copy self
+  game.judge()
+  game
+}
+
 // A time such as "3:07".
 pub fn minutes_and_seconds(ms: u32) -> Text { "{ms / 60_000}:{Int(ms / 1000 % 60).zero_pad(2)}" }
