@@ -130,6 +130,15 @@ test "a tab that has gone to the first screen has no lamp, and judges nothing" {
   expect watcher.texts(css(".note")) == ["Carry on: 5 stacked"]
 }
 
+test "a wrong join stays marked for mending, even in a cheese that has won" {
+  tab = open_cheese(mild)
+  stack_slices(tab, mild, [0, 1, 2, 3, 4])
+  for button in ["Slice {letter_of(mild, 4)}", "Turn left", "Done", "Mend it"] { tab.click(button) }
+  expect tab.count(css(".fault")) == 1
+  for button in ["Turn right", "Done"] { tab.click(button) }
+  expect tab.texts(css(".prize h2")) == ["Gold in 0:00"]
+}
+
 // With less motion the cheese doesn't spin, and is seen from 20 degrees above.
 fn bubbles_in_place(tab: BrowserTab) -> Int {
   tilt = 20.0.to_radians()

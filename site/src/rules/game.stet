@@ -30,7 +30,12 @@ pub type Game {
 
 pub Game is Json
 
-pub fn Game.new(label: Label) -> Game { Game { label, arrangement: maker.scatter(label) } }
+pub fn Game.new(label: Label) -> Game {
+  claim result.label == label and result.arrangement.stacked.is_empty()
+  claim result.rosette is none and not result.has_had_hint and not result.has_been_wrong
+
+  Game { label, arrangement: maker.scatter(label) }
+}
 
 pub fn Game.rearrange(edit self, take arrangement: Arrangement) {
   require arrangement.pieces.size == @arrangement.pieces.size
@@ -40,6 +45,14 @@ pub fn Game.rearrange(edit self, take arrangement: Arrangement) {
 }
 
 pub fn Game.take_hint(edit self) -> Hint? {
+  claim (result is none) == (old @arrangement).is_solved()
+  claim self
+    == if result is none {
+      old self
+    } else {
+      Game { ..old self, arrangement: @arrangement, has_had_hint: true }
+    }
+
   var helped = copy @arrangement
   given = try give_hint(edit helped)
   @rearrange(helped)
@@ -49,6 +62,10 @@ pub fn Game.take_hint(edit self) -> Hint? {
 
 // The clock stops for good when the rosette is won.
 pub fn Game.pass_time(edit self, ms: Int) {
+  claim self == Game { ..old self, played_ms: @played_ms }
+  claim old @played_ms <= @played_ms <= old @played_ms + 2 * 60 * 1000
+  claim if @rosette is not none { @played_ms == old @played_ms }
+
   if @rosette is not none { return }
   @played_ms = u32.of(Int(@played_ms) + ms.clamp(0, longest_pause_ms)) else @played_ms
 }
@@ -56,19 +73,24 @@ pub fn Game.pass_time(edit self, ms: Int) {
 // Holds the stack up to the light, if every slice is in it.
 pub fn Game.judge(edit self) {
   spec had_won = old @rosette is not none
-  claim @arrangement == old @arrangement
+  claim self == Game { ..old self, has_been_wrong: @has_been_wrong, rosette: @rosette }
+  claim @has_been_wrong
+    == (old @has_been_wrong or (@arrangement.is_full() and not @arrangement.is_solved()))
   claim if had_won {
     @rosette == old @rosette
   } else {
     (@rosette is not none) == @arrangement.is_solved()
   }
 
-  claim if not had_won and @rosette == :gold { not @has_had_hint and not @has_been_wrong }
+  claim if not had_won and @rosette is some(won) {
+    (won == :gold) == (not @has_had_hint and not @has_been_wrong)
+      and (won == :bronze) == @has_had_hint
+  }
 
-  if @rosette is not none or not @arrangement.is_full() { return }
+  if not @arrangement.is_full() { return }
   if not @arrangement.is_solved() {
     @has_been_wrong = true
-  } else {
+  } else if @rosette is none {
     @rosette = if @has_had_hint { :bronze } else if @has_been_wrong { :silver } else { :gold }
   }
 }

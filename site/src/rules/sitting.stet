@@ -6,6 +6,10 @@ import ./game { Game }
 pub type Sitting { pub readonly game: Game, pub readonly held: Spot? }
   // A whole cheese under the lamp has won its rosette.
   claim if @held is none and @game.arrangement.is_solved() { @game.rosette is not none }
+  // Any other stack under the lamp is remembered as wrong, which rules out a later gold.
+  claim if @held is none and @game.arrangement.is_full() and not @game.arrangement.is_solved() {
+    @game.has_been_wrong
+  }
 
 // Every move comes through here, and so does every game that's opened. One that was saved with a
 // slice in hand may be whole, and not yet judged.
