@@ -93,6 +93,9 @@ pub fn Arrangement.turn(edit self, spot: Spot, steps: Int) {
   require 0 <= spot < @pieces.size
   claim @stacked == old @stacked
   claim @pieces[spot] == (old @pieces[spot]).turned(steps)
+  claim every other, piece in old @pieces {
+    @pieces[other] == if other == spot or @is_above(other, spot) { piece.turned(steps) } else { piece }
+  }
   claim every at in 1..@stacked.size {
     @stacked[at] == spot or @fits_at(at) == (old self).fits_at(at)
   }
@@ -106,9 +109,18 @@ pub fn Arrangement.turn(edit self, spot: Spot, steps: Int) {
   })
 }
 
+spec fn Arrangement.is_above(self, upper: Spot, lower: Spot) -> Bool {
+  any high in 0..@stacked.size {
+    @stacked[high] == upper and any low in 0..high { @stacked[low] == lower }
+  }
+}
+
 // Stands the whole stack on its head, so that it can be built on from its other end.
 pub fn Arrangement.turn_over(edit self) {
   claim @stacked == (old @stacked).reversed()
+  claim every spot, piece in old @pieces {
+    @pieces[spot] == if @stacked.has(spot) { piece.flipped() } else { piece }
+  }
   claim every at in 1..@stacked.size { @fits_at(at) == (old self).fits_at(@stacked.size - at) }
 
   @pieces = List.filled_by(@pieces.size, spot => if @stacked.has(spot) {

@@ -41,6 +41,7 @@ pub fn Bubble.hole_in(self, face: Face) -> Hole? {
 }
 
 // Where an angle of the uncut cheese appears, in a face that has been flipped and turned.
+// sections.stet proves that this is where a real flip and a real turn would leave it.
 pub fn seen_angle(angle: Angle, face: Face) -> Angle {
   unturned = if face.is_mirrored { 360 - angle } else { angle }
   (unturned + face.turn * notch_degrees) % 360
