@@ -94,8 +94,10 @@ pub fn Arrangement.turn(edit self, spot: Spot, steps: Int) {
   claim @stacked == old @stacked
   claim @pieces[spot] == (old @pieces[spot]).turned(steps)
   claim every other, piece in old @pieces {
-    @pieces[other] == if other == spot or @is_above(other, spot) { piece.turned(steps) } else { piece }
+    @pieces[other]
+      == if other == spot or @is_above(other, spot) { piece.turned(steps) } else { piece }
   }
+
   claim every at in 1..@stacked.size {
     @stacked[at] == spot or @fits_at(at) == (old self).fits_at(at)
   }
@@ -121,6 +123,7 @@ pub fn Arrangement.turn_over(edit self) {
   claim every spot, piece in old @pieces {
     @pieces[spot] == if @stacked.has(spot) { piece.flipped() } else { piece }
   }
+
   claim every at in 1..@stacked.size { @fits_at(at) == (old self).fits_at(@stacked.size - at) }
 
   @pieces = List.filled_by(@pieces.size, spot => if @stacked.has(spot) {

@@ -51,6 +51,10 @@ pub fn is_whole(stack: [Piece], slice_count: SliceCount) -> Bool {
 
 // The place in the stack of each slice that doesn't fit the one below it.
 pub fn wrong_joins(stack: [Piece]) -> List<Int> {
+  claim every later in 0..result.size {
+    every earlier in 0..later { result[earlier] < result[later] }
+  }
+
   claim every at in result { 1 <= at < stack.size and not fits(stack[at - 1], stack[at]) }
   claim every at in 1..stack.size { result.has(at) or fits(stack[at - 1], stack[at]) }
 
@@ -86,7 +90,7 @@ pub proof fn has_two_answers(stack: [Piece], slice_count: SliceCount) {
   if is_whole(stack, slice_count) { fitting_slices_run_on(stack, stack.size - 1) }
 }
 
-proof fn fitting_slices_run_on(stack: [Piece], last: Int) {
+pub proof fn fitting_slices_run_on(stack: [Piece], last: Int) {
   require 0 <= last < stack.size
   require every at in 1..stack.size { fits(stack[at - 1], stack[at]) }
   claim every at in 0..=last {
