@@ -85,3 +85,9 @@ pub proof fn holes_tell_the_truth(cheese: Cheese, lower: Piece, upper: Piece) {
   strays_move_together(cheese.bubbles, cheese.bubbles, face, other)
   sizes_stay(cheese.bubbles, face)
 }
+
+pub proof fn only_wax_has_no_holes(cheese: Cheese, face: Face) {
+  claim cheese.holes(face).is_empty() == not (0 < face.cut < cheese.slice_count)
+
+  sizes_stay(cheese.bubbles, face)
+}

@@ -1,8 +1,9 @@
 // What's inside a stack: its bubbles, which are whole where the slices fit and sheared where they
 // don't.
+import ./arrangement { Arrangement }
 import ./bubble { Angle, Bubble, Distance, Hole, Radius, seen_angle, slice_thickness }
-import ./cheese { Cheese }
-import ./piece { Piece, fits, fitting_slices_run_on, wrong_joins }
+import ./cheese { Cheese, only_wax_has_no_holes }
+import ./piece { Piece, fits, fitting_slices_run_on, is_upright, is_upside_down, wrong_joins }
 
 // As much of a bubble as lies between two heights of the stack. `middle` is the height of the whole
 // bubble's middle, which needn't be between them.
@@ -25,6 +26,7 @@ pub fn parts_of(cheese: Cheese, stack: [Piece]) -> List<Part> {
   // there, and otherwise carries on through it. No bubble is sheared anywhere else.
   claim every place in 0..stack.size { fills_both_faces(result, cheese, stack, place) }
   claim every part in result { is_sheared_only_at_breaks(part, stack) }
+  claim if is_the_cheese(stack, cheese) { are_round(result, cheese.bubbles) }
 
   var parts = List<Part>()
   if stack.is_empty() { return parts }
@@ -35,6 +37,10 @@ pub fn parts_of(cheese: Cheese, stack: [Piece]) -> List<Part> {
     invariant start == if at == 0 { 0 } else { ends[at - 1] }
     invariant every place in 0..start { fills_both_faces(parts, cheese, stack, place) }
     invariant every part in parts { is_sheared_only_at_breaks(part, stack) }
+
+    invariant if is_the_cheese(stack, cheese) {
+      if at == 0 { parts.is_empty() } else { are_round(parts, cheese.bubbles) }
+    }
 
     parts.append(parts_of_block(cheese, stack, start, end))
     start = end
@@ -47,6 +53,7 @@ fn parts_of_block(cheese: Cheese, stack: [Piece], start: Int, end: Int) -> List<
   proved require is_a_block(stack, start, end)
   claim every place in start..end { fills_both_faces(result, cheese, stack, place) }
   claim every part in result { is_sheared_only_at_breaks(part, stack) }
+  claim if is_the_cheese(stack, cheese) { are_round(result, cheese.bubbles) }
 
   prove every place in start..end {
     every bubble in cheese.bubbles { fills_its_holes(bubble, stack, start, end, place) }
@@ -72,6 +79,51 @@ fn part_in_block(bubble: Bubble, lowest: Piece, start: Int, end: Int) -> Part? {
     middle,
     bottom,
     top,
+  }
+}
+
+// The lamp never passes a wrong stack, and never faults a right one.
+pub proof fn the_lamp_tells_the_truth(cheese: Cheese, arrangement: Arrangement) {
+  require arrangement.is_full() and arrangement.slice_count() == cheese.slice_count
+
+  spec stack = arrangement.stack()
+  claim arrangement.is_solved() == (every part in parts_of(cheese, stack) { not part.is_sheared() })
+
+  // The wrong join may be wax on wax, which shears nothing. But then a cut is facing the plate.
+  if wrong_joins(stack).first() is some(place) {
+    a_broken_cut_is_sheared(cheese, stack, place - 1)
+    a_broken_cut_is_sheared(cheese, stack, place)
+    a_broken_cut_is_sheared(cheese, stack, 0)
+  }
+}
+
+proof fn a_broken_cut_is_sheared(cheese: Cheese, stack: [Piece], place: Int) {
+  require 0 <= place < stack.size and stack[place].slice < cheese.slice_count
+
+  spec piece = stack[place]
+  claim if is_broken_at(stack, place) and 0 < piece.underside().cut < cheese.slice_count {
+    any part in parts_of(cheese, stack) { part.is_sheared() }
+  }
+
+  claim if is_broken_at(stack, place + 1) and 0 < piece.top().cut < cheese.slice_count {
+    any part in parts_of(cheese, stack) { part.is_sheared() }
+  }
+
+  only_wax_has_no_holes(cheese, piece.underside())
+  only_wax_has_no_holes(cheese, piece.top())
+  prove fills_both_faces(parts_of(cheese, stack), cheese, stack, place)
+}
+
+spec fn is_the_cheese(stack: [Piece], cheese: Cheese) -> Bool {
+  stack.size == cheese.slice_count and (is_upright(stack) or is_upside_down(stack))
+}
+
+// Each bubble is there once, at its full size.
+spec fn are_round(parts: [Part], bubbles: [Bubble]) -> Bool {
+  parts.size == bubbles.size and every at, part in parts {
+    part.radius == bubbles[at].radius
+      and part.bottom == part.middle - part.radius
+      and part.top == part.middle + part.radius
   }
 }
 
