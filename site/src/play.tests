@@ -36,6 +36,21 @@ test "two tabs on one cheese share its stack, and neither can undo the other's m
     and first.is_disabled("Undo")
 }
 
+// The first version of the page saved this, with a mended slice still in hand.
+const first_versions_album = `{"games":[{"label":{"level":"mild","batch":7},"arrangement":{`
+  + `"pieces":[{"slice":4,"turn":0,"is_flipped":false},{"slice":2,"turn":0,"is_flipped":false},`
+  + `{"slice":1,"turn":0,"is_flipped":false},{"slice":3,"turn":0,"is_flipped":false},`
+  + `{"slice":0,"turn":0,"is_flipped":false}],"stacked":[4,2,1,3,0]},`
+  + `"has_had_hint":false,"has_been_wrong":true,"played_ms":42000}],"bests":[]}`
+
+test "a game that the first version saved opens as it was left, and wins what it was owed" {
+  tab = open_cheese(helpers.mature)
+  tab.store(:local, "album", first_versions_album)
+  tab.visit("/?cheese=mild-7")
+  expect stack_letters(tab) == "ADBCE" and advice(tab).starts_with("All 10 bubbles are round.")
+  expect tab.texts(css(".prize h2")) == ["Silver in 0:42"]
+}
+
 test "a damaged save gives a fresh game" {
   tab = open_cheese(mild)
   tab.store(:local, "album", `{"games":[{"label":7}]}`)

@@ -1,3 +1,5 @@
+import codec
+import sha256 { Sha256 }
 import ./level { Level, max_batch }
 
 fn center(bubble: Bubble) -> (F64, F64, F64) {
@@ -50,6 +52,40 @@ test "the maker makes every cheese that the page can ask for" {
       expect_holes_through_every_inner_slice(cheese)
     }
   }
+}
+
+// Saved games and shared links hold only a code such as "mild-7", so the cheese that it names, and
+// the way that its slices land, must never change. If this test fails, put the maker back and leave
+// these digests alone. New cheeses need new labels.
+const published: List<(Text, Text)> = [
+  ("mild", "e7f8fb6e07f3242a21b84f7f2abb06336525b83fd375e2ad146c23ffdb441fab"),
+  ("nutty", "23c49b88b059120f4226407ae15f5f8ef2097eae2306a164b8b7cd8c23f6fc3f"),
+  ("mature", "8117440ba1a80d73dc8cc7776ed7820005d31d734128940c47d7ef4fefa35c8a"),
+  ("vintage", "f92d735a2fb0b8a1d0b6e0332f8e7966547654e1eb5646ddaedc47a2a693ec1a"),
+]
+
+fn described(code: Str) -> Text {
+  label = Label.from_code(code) else panic("the link to {code} no longer works")
+  bubbles = make(label).bubbles
+    .map(bubble => "{bubble.angle} {bubble.distance} {bubble.height} {bubble.radius}")
+  pieces = scatter(label).pieces.map(piece => "{piece.slice} {piece.turn} {piece.is_flipped}")
+  "{code}: {bubbles.join(", ")}; {pieces.join(", ")}\n"
+}
+
+test "every label still gives the cheese that it was published with" {
+  set_time_limit(5m)
+  for (name, digest) in published {
+    var hash = Sha256()
+    for batch in 1..=999 { hash.add(described("{name}-{batch}")) }
+    expect codec.hex(hash.digest()) == digest
+  }
+}
+
+test "one cheese in full, to show what has changed when a digest does" {
+  expect described("mild-7")
+    == "mild-7: 300 463 205 144, 152 178 179 139, 56 554 312 244, "
+      + "137 541 211 175, 178 575 212 137, 227 459 285 193, 358 458 314 184, 270 719 305 193, "
+      + "102 572 377 150, 243 793 419 136; 4 3 false, 2 11 false, 1 3 true, 3 16 true, 0 12 false\n"
 }
 
 test "a label always gives the same cheese, and the next gives another" {
