@@ -23,6 +23,18 @@ pub fn Album.unfinished(self, level: Level) -> Game? {
 }
 
 pub fn Album.keep(edit self, played: Game) {
+  claim @game(played.label) == played
+  claim @games.size <= 24
+
+  // A win always counts toward the best result, and no best result is ever lost or made worse.
+  claim if played.rosette is some(rosette) {
+    @has_at_least(played.label.level, rosette, played.played_ms)
+  }
+
+  claim every level: Level {
+    if (old self).best(level) is some(best) { @has_at_least(level, best.rosette, best.played_ms) }
+  }
+
   @games.retain(game => game.label != played.label)
   @games.insert(0, played)
   @games.truncate(max_games)
@@ -36,6 +48,15 @@ pub fn Album.keep(edit self, played: Game) {
   if @best(result.level) is some(best) and not result.beats(best) { return }
   @bests.retain(other => other.level != result.level)
   @bests.push(result)
+}
+
+spec fn Album.has_at_least(self, level: Level, rosette: Rosette, played_ms: u32) -> Bool {
+  best = @best(level) else return false
+  if best.rosette == rosette {
+    best.played_ms <= played_ms
+  } else {
+    best.rosette == :gold or rosette == :bronze
+  }
 }
 
 // A better rosette counts for more than any time.

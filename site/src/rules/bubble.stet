@@ -61,6 +61,11 @@ pub fn holes_in(bubbles: [Bubble], face: Face) -> List<Hole> {
 // has more than one and a half times the other's area.
 pub fn Hole.looks_like(self, other: Hole) -> Bool {
   claim if self == other { result }
+  claim result
+    == (-50 <= @distance - other.distance <= 50
+      and (any degrees in -7..=7 { (@angle + degrees - other.angle) % 360 == 0 })
+      and 2 * max(@radius_squared, other.radius_squared)
+        <= 3 * min(@radius_squared, other.radius_squared))
 
   (@distance - other.distance).abs() <= 50
     and degrees_apart(@angle, other.angle) <= notch_degrees / 2
@@ -77,5 +82,7 @@ pub fn Hole.has_partner(self, others: [Hole]) -> Bool { others.any(other => @loo
 
 // How many of these holes plainly have no partner among the others.
 pub fn stray_count(holes: [Hole], others: [Hole]) -> Int {
+  claim result == holes.count(hole => others.all(other => not hole.looks_like(other)))
+
   holes.count(hole => not hole.has_partner(others))
 }

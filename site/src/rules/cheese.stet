@@ -68,15 +68,15 @@ fn every_face() -> List<Face> {
 
 // Whoever goes by the holes will be right. Where two slices fit, their holes are the same, and
 // there are enough of them. Where they don't, and the lower one isn't showing its rind, it's plain
-// to see.
+// to see. The numbers are written out, so that lowering the check's limits breaks the proof.
 pub proof fn holes_tell_the_truth(cheese: Cheese, lower: Piece, upper: Piece) {
   require lower.slice < cheese.slice_count and upper.slice < cheese.slice_count
 
   spec below = cheese.holes(lower.top())
   spec above = cheese.holes(upper.underside())
-  claim if fits(lower, upper) { below == above and below.size >= min_shared_holes }
-  claim if not fits(lower, upper) and not below.is_empty() {
-    stray_count(below, above) >= min_stray_holes
+  claim if fits(lower, upper) { below == above and below.size >= 5 }
+  claim if not fits(lower, upper) and 0 < lower.top().cut < cheese.slice_count {
+    stray_count(below, above) >= 3
   }
 
   // The check only tried the lower face lying as it was cut, so the pair is moved back to there.
