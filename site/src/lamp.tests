@@ -1,7 +1,8 @@
-import test_tabs { BrowserTab, css, wait }
+import test_tabs { BrowserTab, TestColor, css, wait }
 import ./helpers {
   advice, color_in, heading, letter_of, mild, open_cheese, pick_and_align, stack_slices,
 }
+import ./rules/bubble { Bubble }
 import ./rules/maker
 
 with test_tabs
@@ -140,17 +141,17 @@ test "a wrong join stays marked for mending, even in a cheese that has won" {
 }
 
 // With less motion the cheese doesn't spin, and is seen from 20 degrees above.
-fn bubbles_in_place(tab: BrowserTab) -> Int {
+fn color_of(tab: BrowserTab, bubble: Bubble) -> TestColor {
   tilt = 20.0.to_radians()
-  units = 2.16 * 1045.0.hypot(300.0)
-  maker.make(mild).bubbles.count(bubble => {
-    angle = F64(bubble.angle).to_radians()
-    x = F64(bubble.distance) * angle.cos()
-    y = F64(bubble.distance) * angle.sin() * tilt.sin() + (300.0 - F64(bubble.height)) * tilt.cos()
+  angle = F64(bubble.angle).to_radians()
+  x = F64(bubble.distance) * angle.cos()
+  y = F64(bubble.distance) * angle.sin() * tilt.sin() + (300.0 - F64(bubble.height)) * tilt.cos()
+  color_in(tab, lamp_canvas, 2.16 * 1045.0.hypot(300.0), x, y)
+}
 
-    // The glass alone has an opacity of about 150, and a bubble is nearly solid.
-    color_in(tab, lamp_canvas, units, x, y).a > 225
-  })
+// The glass alone has an opacity of about 150, and a bubble is nearly solid.
+fn bubbles_in_place(tab: BrowserTab) -> Int {
+  maker.make(mild).bubbles.count(bubble => color_of(tab, bubble).a > 225)
 }
 
 test "the lamp shows each bubble where it really is, until the cheese is dragged round" {
@@ -165,4 +166,20 @@ test "the lamp shows each bubble where it really is, until the cheese is dragged
   tab.pointer_up()
   wait(1s)
   expect bubbles_in_place(tab) < count
+}
+
+test "the bubbles that cross a wrong join are red, and the rest are golden" {
+  tab = open_one_turn_from_mended()
+  tab.set_reduced_motion(true)
+  tab.click("Done")
+  wait(1s)
+
+  // The wrong join is at a height of 480. The first two bubbles are hidden behind others.
+  in_sight = maker.make(mild).bubbles[2..]
+  expect in_sight.count(bubble => bubble.height + bubble.radius > 480) == 5
+  for bubble in in_sight {
+    color = color_of(tab, bubble)
+    expect color.r > 150
+      and if bubble.height + bubble.radius > 480 { color.g < 180 } else { color.g > 210 }
+  }
 }
