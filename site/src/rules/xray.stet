@@ -203,5 +203,4 @@ proof fn a_part_fills_its_holes(bubble: Bubble, stack: [Piece], start: Int, end:
   claim fills_its_holes(bubble, stack, start, end, place)
 
   fitting_slices_run_on(stack[start..end], place - start)
-  prove stack[start..end][place - start] == stack[place]
 }
