@@ -4,10 +4,10 @@ A sliced cheese has rolled down a hill and come apart. Restack it by its holes: 
 
 It's a web page that draws on 2D canvases, written in Stet. Stet's pages are experimental, and this one has been tried only in Chromium.
 
-    stet run --watch    # serves it at http://127.0.0.1:8080
-    stet test           # runs the tests, which need Chromium
-    stet prove          # proves the claims
-    stet release        # writes the site to site/dist
+    stet run --watch       # serves it at http://127.0.0.1:8080
+    stet test --scripts    # runs the tests, which need Chromium
+    stet prove             # proves the claims
+    stet release           # writes the site to site/dist
 
 ## How to play
 
@@ -16,7 +16,7 @@ It's a web page that draws on 2D canvases, written in Stet. Stet's pages are exp
 3. Drag to turn it, and flip it, until each dark ring on its underside fits a blue hole. Then stack it. A slice turns in 24 notches.
 4. Click a slice in the stack to change it, or drag its handle to move it. Turning a slice carries those above it too. If you began in the middle, turn the stack over to build on its other end.
 
-Right first time wins gold, mended wins silver, and a hint makes it bronze. Once the lamp has shown a wrong join, wrong joins stay marked in the stack. A cheese keeps the first rosette that it wins. Its time counts two minutes at most between moves.
+Right first time wins gold, mended wins silver, and a hint makes it bronze. Once the lamp has shown a wrong join, wrong joins stay marked in the stack. A cheese is judged whenever the lamp is on, which includes opening a game that was left with every slice stacked, even in a second tab. It keeps the first rosette that it wins. Its time counts two minutes at most between moves.
 
 There are 999 cheeses of each size, and each has its own address to share. The browser keeps the last 24 games, and the best result for each size. The ? button lists the keys.
 
@@ -24,25 +24,36 @@ There are 999 cheeses of each size, and each has its own address to share. The b
 
 **Proved**
 
-- Every hole in a face is a cross section of one of the cheese's bubbles, with exactly the right size and distance from the middle, and every bubble that crosses a face leaves its hole. The angle at which a hole appears after a turn or a flip is only tested.
-- Every slice is there exactly once, on the grass or in the stack, after any moves. A saved game is checked for this as it's read.
-- Two slices that fit have the very same holes where they touch, and at least five of them. Any other slice, turn or facing leaves at least three of the lower slice's holes with nothing of about their place and size, unless the lower one is showing its wax, on which nothing fits. This holds because it's checked on every cheese as it's made. The proof is that the check is enough, and that no cheese gets past without it. How close counts as "about" is only tested.
+The proofs are about the files in site/src/rules/. They stop where the page draws or saves those values, and say nothing about a call that panics.
+
+- Holes are true cross sections. Straight from the knife, a face has one hole for each bubble that crosses it, of exactly the right size and in the right place, and no others. Each notch carries the holes 15 degrees clockwise, and a flip swaps the faces and mirrors them from top to bottom.
+- Every slice is there exactly once, on the grass or in the stack, after any moves.
+- Two slices that fit have the very same holes where they touch, and at least five of them. Any other slice, turn or facing leaves at least three of the lower slice's holes with nothing like them, unless the lower one is showing its wax, on which nothing fits. Holes are alike if they're within 7 degrees, a twentieth of the cheese's radius, and one and a half times in area. The proof is that the check below is enough, and that no cheese gets past without it.
 - A stack counts as solved if it's the whole cheese, at any turn, upright or upside down, and not otherwise.
-- Turning a slice leaves every join right or wrong as it was, except the one under it. Turning the whole stack over changes none of them.
-- When a stack is judged, it wins a rosette only if it's solved. That the page judges it at the right time, and notes each hint, is only tested.
+- Turning a slice carries just those above it, and leaves every join right or wrong as it was, except the one under it. Turning the whole stack over changes none of them.
+- Wrong joins appear as sheared bubbles. Behind every hole in the stack there's a bubble, which is sheared off there at a wrong join, and carries on through a right one. The only other place where one is sheared is the top or the bottom of the stack. A join of wax on wax has no bubble to shear, but even so, a full stack has a sheared bubble exactly when it isn't solved. A solved one has each bubble once, round and at its full size.
+- A whole cheese under the lamp has won its rosette, however the lamp came on, and any other stack under it is remembered as wrong. Only a solved stack wins. It's bronze if a hint was taken, and otherwise silver if the lamp had shown a wrong join, and otherwise gold. No move forgets a hint or a wrong join, or changes a rosette or its time.
+- Keeping a game in the album counts its win toward the best result, and never loses or worsens a best result.
+
+**Checked as it runs**
+
+- Each cheese is checked as it's made, for holes that fix every join. One that fails is thrown away.
+- Saved games are checked as they're read, for having each slice of their cheese once. If any fails, the page starts with an empty album.
 
 **Only tested**
 
 - The maker succeeds for all 3,996 cheeses. In each, the bubbles are apart and inside the rind, every bubble shows in at least two cuts, and at least three go right through each inner slice.
-- The lamp's bubbles agree with the holes in every face, and are sheared just where a join is wrong.
+- Every label still gives the bubbles and the scatter that it was published with. They're compared with recorded digests, both as native code and as the page's JavaScript.
+- A wrong stack has no bubbles beyond those that its holes call for.
 - Hints finish the cheese from any muddle.
-- All that the page draws and does. Tests read pixels back from the slices, the board and the lamp, and compare them with geometry that's worked out separately. They also cover dragging, touch, keys, Undo, saving, two tabs and a phone's screen. Nothing checks how the sounds sound.
+- That the page shows and saves the rosette, including after a reload, from the first screen and in a second tab, and that Undo doesn't take back a hint. If two tabs save within a few milliseconds, one's change can be lost.
+- All else that the page draws and does. Tests read pixels back from the slices, the board and the lamp, and compare them with geometry that's worked out separately. They also cover dragging, touch, keys, Undo, saving, two tabs and a phone's screen. Nothing checks how the sounds sound.
 
 ## The code
 
-- site/src/rules/ has the rules, with no page in them. Begin with piece.stet, bubble.stet and cheese.stet. Its geometry is in whole numbers, so a hole is never rounded before it's painted.
+- site/src/rules/ has the rules, with no page in them. Begin with piece.stet, bubble.stet and cheese.stet. Its geometry is in whole numbers, so a hole is never rounded before it's painted. sections.stet and symmetry.stet hold only proofs.
 - site/src/paint/ paints the canvases.
 - site/src/play.stet has the game's state, and the files beside it are the views and their helpers.
-- saved/ records the layout of saved games. They hold a cheese's label and not its bubbles, so a change to the maker changes the cheeses under them.
+- saved/ records the layout of saved games. They hold a cheese's label and not its bubbles, as links do, so the maker must go on making the same cheeses.
 
 It uses Stet's look, icons, dialog, toasts, tooltips and shortcuts, with extra/sortable for the stack and extra/undo. It leaves out extra/gestures and extra/zoomable, which pan and zoom but don't turn a dial. The lamp only needs a plain drag. The grass isn't a sortable list, since each slice keeps its place there.
