@@ -1,5 +1,7 @@
 import test_tabs { css }
-import ./helpers { advice, heading, letter_of, mild, open_cheese, stack_letters }
+import ./helpers {
+  advice, heading, letter_of, mild, open_cheese, pick_and_align, stack_letters, stack_slices,
+}
 
 with test_tabs
 
@@ -15,6 +17,23 @@ test "each hint says what it did, and five of them finish a mild cheese" {
   expect stack_letters(tab) == second + first and advice(tab).ends_with("It fits!")
   for _ in 0..3 { tab.click("Hint") }
   expect heading(tab) == "The cheese is whole again!" and tab.is_disabled("Hint")
+}
+
+test "one hint mends a cheese whose bottom slice is a notch out" {
+  tab = open_cheese(mild)
+  pick_and_align(tab, mild, 0)
+  for button in ["Turn left", "Stack it"] { tab.click(button) }
+  stack_slices(tab, mild, [1, 2, 3, 4])
+  expect heading(tab) == "1 join is wrong"
+  tab.click("Hint")
+  expect heading(tab) == "The cheese is whole again!"
+}
+
+test "a hint doesn't scatter the slices that were rightly joined on top of wax" {
+  tab = open_cheese(mild)
+  stack_slices(tab, mild, [4, 0, 1, 2, 3])
+  tab.click("Hint")
+  expect stack_letters(tab).size == 5 and heading(tab) == "The cheese is whole again!"
 }
 
 test "Undo puts a stacked slice back in hand, and Redo stacks it again" {
