@@ -1,5 +1,6 @@
 import ./level { Label }
 import ./maker
+import ./piece { Turn }
 
 type Move = put(u8, u8) | take_off(u8) | turn(u8, i8) | flip(u8) | turn_over | hint
 
@@ -38,6 +39,56 @@ test "from any muddle, each hint gets further, and they finish the cheese" (
 
   solved = copy arrangement
   expect give_hint(edit arrangement) is none and arrangement == solved
+}
+
+// Some neighboring slices that the player has joined rightly, and where they've put them.
+data Block { size: u8, turn: Turn, is_flipped: Bool, is_on_top: Bool }
+
+// The slices that no block takes are left on the grass.
+fn stacked_in_blocks(label: Label, first_slice: u8, blocks: [Block]) -> Arrangement {
+  count = label.level.slice_count
+  var stack = List<Piece>()
+  for block in blocks {
+    var pieces = List<Piece>()
+    for at in stack.size..min(stack.size + 1 + Int(block.size) % 4, count) {
+      slice = (Int(first_slice) + at) % count
+      pieces.push(Piece { slice, turn: block.turn, is_flipped: block.is_flipped })
+    }
+
+    if block.is_flipped { pieces.reverse() }
+    stack = if block.is_on_top { stack + pieces } else { pieces + stack }
+  }
+
+  loose = maker.scatter(label).pieces.filter(piece => stack.all(it => it.slice != piece.slice))
+  var arrangement = Arrangement.loose(stack + loose) else panic("it has each slice once")
+  for spot in 0..stack.size { arrangement.put(spot, spot) }
+  arrangement
+}
+
+// The cuts that have been closed up again.
+fn joined_cuts(arrangement: Arrangement) -> List<Int> {
+  stack = arrangement.stack()
+  var cuts = List<Int>()
+  for at in 1..stack.size {
+    if fits(stack[at - 1], stack[at]) { cuts.push(stack[at].underside().cut) }
+  }
+
+  cuts
+}
+
+test "a hint adds a right join, spoils none, and takes no slice off the stack" (
+  label: Label,
+  first_slice: u8,
+  blocks: List<Block>,
+) {
+  var arrangement = stacked_in_blocks(label, first_slice, blocks)
+  while not arrangement.is_solved() {
+    before = copy arrangement
+    _ = give_hint(edit arrangement)
+    expect joined_cuts(before).all(cut => joined_cuts(arrangement).has(cut))
+    expect before.stacked.all(spot => arrangement.stacked.has(spot))
+    expect before.stacked.is_empty() or joined_cuts(arrangement).size > joined_cuts(before).size
+  }
 }
 
 test "a stack that ends in wax is turned over, and what lay on the wax is taken off" {
