@@ -16,7 +16,7 @@ pub view Toolbar() {
     <p class="label">"{play.label.level.title} No. {play.label.batch}"</p>
     <div class="tools">
       <button
-        data-tip="Places one slice for you, but makes the prize bronze"
+        data-tip="Makes one join for you, but makes the prize bronze"
         data-tip-keys="H"
         disabled={play.arrangement.is_solved()}
         on.click={play.take_hint()}

@@ -1,4 +1,4 @@
-// A hint makes one move for the player, always building up from the bottom of their stack.
+// A hint makes one join for the player, always building up from the bottom of their stack.
 import ./arrangement { Arrangement, Spot }
 import ./piece { Piece, SliceCount, fits, wrong_joins }
 
@@ -13,16 +13,39 @@ pub fn give_hint(edit arrangement: Arrangement) -> Hint? {
   }
 
   // This many slices at the bottom are joined rightly. If they end in wax, their other end is free.
+  before = copy arrangement
   sound = wrong_joins(arrangement.stack()).first() else arrangement.stacked.size
   if next_piece(arrangement.stack()[sound - 1], arrangement.slice_count()) is none {
-    for spot in copy arrangement.stacked[sound..] { arrangement.take_off(spot) }
-    arrangement.turn_over()
+    turn_bottom_over(edit arrangement, sound)
   }
 
-  lower = arrangement.stacked[sound - 1]
-  next = next_piece(arrangement.pieces[lower], arrangement.slice_count())
-    else panic("a block with wax at both ends is the whole cheese")
-  :join(upper: set_in(edit arrangement, next, sound), lower: lower)
+  // The next slice brings along those that the player has already joined to it.
+  upper = extend(edit arrangement, sound)
+  for place in sound + 1..sound + block_size(before, upper) { _ = extend(edit arrangement, place) }
+  :join(upper: upper, lower: arrangement.stacked[sound - 1])
+}
+
+fn turn_bottom_over(edit arrangement: Arrangement, count: Int) {
+  above = copy arrangement.stacked[count..]
+  for spot in above { arrangement.take_off(spot) }
+  arrangement.turn_over()
+  for spot in above { arrangement.put(spot, arrangement.stacked.size) }
+}
+
+// Fills this place in the stack with the slice that fits the one below it.
+fn extend(edit arrangement: Arrangement, place: Int) -> Spot {
+  next = next_piece(arrangement.stack()[place - 1], arrangement.slice_count())
+    else panic("a hint never builds on wax")
+  set_in(edit arrangement, next, place)
+}
+
+// How many slices are in the run of right joins that has this one in it.
+fn block_size(arrangement: Arrangement, spot: Spot) -> Int {
+  place = arrangement.stacked.find(spot) else return 1
+  breaks = wrong_joins(arrangement.stack())
+  start = breaks.last_where(at => at <= place) else 0
+  end = breaks.first_where(at => at > place) else arrangement.stacked.size
+  end - start
 }
 
 // The one slice that fits on this one, lying as it must, or none if this one has its wax up.

@@ -91,12 +91,15 @@ test "a hint adds a right join, spoils none, and takes no slice off the stack" (
   }
 }
 
-test "a stack that ends in wax is turned over, and what lay on the wax is taken off" {
+test "a stack that ends in wax is turned over, and what lay on the wax stays on top" {
   slices: List<u8> = [0, 1, 2]
   var arrangement = Arrangement.loose(slices.map(slice => Piece { slice })) else panic("it's valid")
   arrangement.put(2, 0)
   arrangement.put(0, 1)
   expect give_hint(edit arrangement) == Hint.join(upper: 1, lower: 2)
-  expect arrangement.stack()
-    == [Piece { slice: 2, is_flipped: true }, Piece { slice: 1, is_flipped: true }]
+  expect arrangement.stack() == [
+    Piece { slice: 2, is_flipped: true },
+    Piece { slice: 1, is_flipped: true },
+    Piece { slice: 0 },
+  ]
 }
