@@ -122,6 +122,18 @@ test "a mended cheese wins under another tab's lamp, and the mender keeps the sl
   expect watcher.texts(css(".note")) == ["Silver in 0:00"]
 }
 
+test "a second tab doesn't finish the game when a held slice only passes the right notch" {
+  set_time_limit(2m)
+  (mender, _) = (open_one_turn_from_mended(), open_cheese(mild))
+  for _ in 0..2 {
+    mender.click("Turn right")
+    wait(1s)
+  }
+
+  mender.click("Put the Cheese Back")
+  expect mender.texts(css(".note")) == ["Carry on: 5 stacked"]
+}
+
 test "a tab that has gone to the first screen has no lamp, and judges nothing" {
   set_time_limit(2m)
   (mender, watcher) = (open_one_turn_from_mended(), open_cheese(mild))
