@@ -1,9 +1,13 @@
 // What the page's tests share: a player who knows the answer, and a way to read a canvas.
+import json
 import test_tabs { BrowserTab, TestColor, css, open_tab }
+import ./rules/album { Album }
+import ./rules/arrangement { Arrangement }
 import ./rules/bubble { Bubble }
+import ./rules/game { Game }
 import ./rules/level { Label }
 import ./rules/maker
-import ./rules/piece { Piece }
+import ./rules/piece { Piece, SliceId }
 
 pub const mild = Label { level: :mild, batch: 7 }
 pub const mature = Label { level: :mature, batch: 7 }
@@ -41,6 +45,24 @@ pub fn stack_slices(tab: BrowserTab, label: Label, slices: [Int], is_flipped: Bo
     pick_and_align(tab, label, slice, is_flipped: is_flipped)
     tab.click("Stack it")
   }
+}
+
+// A game that hasn't been judged, with these slices stacked as they were cut. The bottom one is A.
+pub fn game_with_stack(label: Label, slices: [SliceId]) -> Game {
+  loose = maker.scatter(label).pieces.filter(piece => not slices.has(piece.slice))
+  var arrangement = Arrangement.loose(slices.map(slice => Piece { slice }) + loose)
+    else panic("a slice is there twice")
+  for spot in 0..slices.size { arrangement.put(spot, spot) }
+  var game = Game(label)
+  game.rearrange(arrangement)
+  game
+}
+
+// What a tab saves, if this is the only game that has been played.
+pub fn saved_text(game: Game) -> Text {
+  var album = Album {}
+  album.keep(game)
+  json.encode(album)
 }
 
 pub fn stack_letters(tab: BrowserTab) -> Text { tab.texts(css(".pile .letter")).join("") }

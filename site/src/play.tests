@@ -1,5 +1,8 @@
 import test_tabs { css, wait }
-import ./helpers { advice, heading, mild, open_cheese, pick_and_align, stack_letters, stack_slices }
+import ./helpers {
+  advice, game_with_stack, heading, mild, open_cheese, pick_and_align, saved_text, stack_letters,
+  stack_slices,
+}
 
 with test_tabs
 
@@ -34,6 +37,31 @@ test "two tabs on one cheese share its stack, and neither can undo the other's m
   expect stack_letters(first) == "BA"
     and heading(first) == "Slice B is on top"
     and first.is_disabled("Undo")
+}
+
+test "a tab that nobody touches shows whatever another saves, and never changes it" {
+  set_time_limit(2m)
+  (wrong, whole) = (game_with_stack(mild, [1, 0, 2, 3, 4]), game_with_stack(mild, [0, 1, 2, 3, 4]))
+
+  // A full stack that hasn't been judged has a slice in the other tab's hand.
+  stages = [
+    (game_with_stack(mild, [0, 1]), "Slice B is on top"),
+    (wrong, "Slice E over slice D"),
+    (wrong.judged(), "2 joins are wrong"),
+    (whole, "Slice E over slice D"),
+    (whole.judged(), "The cheese is whole again!"),
+  ]
+
+  tab = open_cheese(mild)
+  for first in stages {
+    for second in stages {
+      for (game, shown) in [first, second] {
+        tab.store(:local, "album", saved_text(game))
+        wait(200ms)
+        expect tab.stored(:local, "album") == saved_text(game) and heading(tab) == shown
+      }
+    }
+  }
 }
 
 // The first version of the page saved this, with a mended slice still in hand.
