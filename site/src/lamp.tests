@@ -108,18 +108,31 @@ test "a mended cheese wins its rosette when it's carried on from the first scree
   expect_silver_now_and_on_the_first_screen(tab)
 }
 
-test "a mended cheese wins under another tab's lamp, and the mender keeps the slice and Undo" {
+test "a mended cheese wins in both tabs when it's let go, and the mender keeps Undo" {
   set_time_limit(2m)
   (mender, watcher) = (open_one_turn_from_mended(), open_cheese(mild))
   mender.click("Turn right")
   wait(1s)
-  expect_silver_now_and_on_the_first_screen(watcher)
   expect heading(mender) == "Slice {letter_of(mild, 4)} over slice {letter_of(mild, 3)}"
+  expect heading(watcher) == heading(mender)
+  mender.click("Done")
+  wait(1s)
+  expect watcher.texts(css(".prize h2")) == ["Silver in 0:01"]
+  watcher.click("Put the Cheese Back")
   mender.click("Undo")
   expect heading(mender) == "Slice {letter_of(mild, 4)} over slice {letter_of(mild, 3)}"
   expect mender.count(css(".fault")) == 1
   wait(1s)
-  expect watcher.texts(css(".note")) == ["Silver in 0:00"]
+  expect watcher.texts(css(".note")) == ["Silver in 0:01"]
+}
+
+test "a mended cheese wins when it's opened in a second tab, and the mender keeps Undo" {
+  set_time_limit(2m)
+  mender = open_one_turn_from_mended()
+  mender.click("Turn right")
+  expect_silver_now_and_on_the_first_screen(open_cheese(mild))
+  wait(1s)
+  expect mender.texts(css(".prize h2")) == ["Silver in 0:00"] and mender.is_enabled("Undo")
 }
 
 test "a second tab doesn't finish the game when a held slice only passes the right notch" {

@@ -86,22 +86,19 @@ pub fn start_new(level: Level) {
 fn visit(chosen: Label) { router.push("?cheese={chosen.code()}") }
 
 // If another tab has played on with this cheese, this one follows, and so won't undo its work.
-// The first screen has no lamp to judge by, so there it waits until the cheese is opened again.
 fn catch_up() {
-  if @wanted != @label { return }
   latest = @album.game(@label) else return
-
-  // The other tab's lamp may only have judged the stack, which needn't take a slice out of hand.
-  if latest.arrangement == @arrangement { resume(latest, @held) } else { open(latest) }
-}
-
-fn resume(game: Game, in_hand: Spot?) {
-  @sitting = Sitting(game, in_hand)
-  if @current != game { save() }
+  if latest.arrangement != @arrangement { forget_moves() }
+  @sitting.follow(latest)
 }
 
 fn open(opened: Game) {
-  resume(opened, none)
+  @sitting = Sitting(opened, none)
+  forget_moves()
+  if @current != opened { save() }
+}
+
+fn forget_moves() {
   @last_hint = none
   @history.clear()
   @is_turning = false

@@ -20,6 +20,24 @@ pub fn Sitting.new(game: Game, held: Spot?) -> Sitting {
   Sitting { game: if held is none { game.judged() } else { game }, held }
 }
 
+// Takes up a game as another tab has saved it. Judging it is left to that tab, so if it's waiting
+// to be judged, a slice is in hand there, and one is held here too to keep the lamp off.
+pub fn Sitting.follow(edit self, latest: Game) {
+  claim @game == latest
+  claim if latest == old @game { @held == old @held }
+  claim if @held is some(spot) { old @held == spot or latest.arrangement.stacked.last() == spot }
+
+  // The slice in hand is let go once the stack has changed, or has been judged.
+  if latest.arrangement != @game.arrangement
+    or latest.rosette != @game.rosette
+    or latest.has_been_wrong != @game.has_been_wrong {
+    @held = none
+  }
+
+  if @held is none and latest.judged() != latest { @held = latest.arrangement.stacked.last() }
+  @game = latest
+}
+
 // The light comes on whenever the last slice is let go.
 pub fn Sitting.is_lit(self) -> Bool {
   claim result
