@@ -64,6 +64,16 @@ test "a tab that nobody touches shows whatever another saves, and never changes 
   }
 }
 
+test "a move in a tab that hasn't heard of a win doesn't erase it" {
+  tab = open_cheese(mild)
+  tab.click("Slice A")
+  won = game_with_stack(mild, [0, 1, 2, 3, 4]).judged()
+  tab.store(:local, "album", saved_text(won), is_heard: false)
+  tab.click("Flip")
+  tab.reload()
+  expect tab.texts(css(".prize h2")) == ["Gold in 0:00"]
+}
+
 // The first version of the page saved this, with a mended slice still in hand.
 const first_versions_album = `{"games":[{"label":{"level":"mild","batch":7},"arrangement":{`
   + `"pieces":[{"slice":4,"turn":0,"is_flipped":false},{"slice":2,"turn":0,"is_flipped":false},`
