@@ -1,4 +1,5 @@
-import test_tabs { css, wait }
+import json
+import test_tabs { BrowserTab, css, wait }
 import ./helpers {
   advice, game_with_stack, heading, mild, open_cheese, pick_and_align, saved_text, stack_letters,
   stack_slices,
@@ -72,6 +73,36 @@ test "a move in a tab that hasn't heard of a win doesn't erase it" {
   tab.click("Flip")
   tab.reload()
   expect tab.texts(css(".prize h2")) == ["Gold in 0:00"]
+}
+
+// The other tab stacks three slices, of this cheese or of another.
+test "no kind of move loses a save that it hasn't heard of, and the page shows what's saved" {
+  set_time_limit(3m)
+  is_same_cheese = each(true, false)
+  tab = open_cheese(mild)
+  theirs = game_with_stack(if is_same_cheese { mild } else { helpers.mature }, [2, 3, 4])
+  for key in ["left", "f", "s", "b", "o", "h", "ctrl+z", "ctrl+shift+z"] {
+    tab.store(:local, "album", saved_text(game_with_stack(mild, [0])))
+    tab.reload()
+    for earlier_key in ["down", "s", "down", "f", "ctrl+z"] { tab.press(earlier_key) }
+    var newer = saved_album(tab)
+    before = newer.game(mild)
+    newer.keep(theirs)
+    tab.store(:local, "album", json.encode(newer), is_heard: false)
+    tab.press(key)
+    after = saved_album(tab)
+    expect after.game(theirs.label) == theirs
+    expect is_same_cheese or key == "b" or after.game(mild)?.arrangement != before?.arrangement
+    expect tab.is_disabled("Undo") == (is_same_cheese or key == "ctrl+z")
+    expect advice(tab).starts_with("Slice ") == (key == "h" and not is_same_cheese)
+    shown = stack_letters(tab)
+    tab.reload()
+    expect stack_letters(tab) == shown
+  }
+}
+
+fn saved_album(tab: BrowserTab) -> Album {
+  json.try_decode<Album>(tab.stored(:local, "album") else "") else panic("no album was saved")
 }
 
 // The first version of the page saved this, with a mended slice still in hand.
