@@ -121,8 +121,7 @@ pub fn turn(steps: Int) {
   var turned = position()
   if not @is_turning { @history.record(turned) }
   turned.arrangement.turn(spot, steps)
-  go_to(turned)
-  @is_turning = true
+  go_to(turned, is_turn: true)
   sound.make(:tick)
 }
 
@@ -166,8 +165,7 @@ pub fn take_hint() {
   }
 
   @history.record(position())
-  finish_move(helped, if helped.arrangement.is_solved() { none } else { spot })
-  @last_hint = given
+  finish_move(helped, if helped.arrangement.is_solved() { none } else { spot }, hint: given)
 }
 
 pub fn step_back() {
@@ -190,14 +188,19 @@ fn change(make_change: fn(edit Position)) {
   go_to(changed)
 }
 
-fn go_to(position_after: Position) {
+fn go_to(position_after: Position, is_turn: Bool = false) {
   var moved = copy @current
   moved.rearrange(position_after.arrangement)
-  finish_move(moved, position_after.held)
+  finish_move(moved, position_after.held, is_turn: is_turn)
 }
 
 // Every move ends here.
-fn finish_move(take moved: Game, in_hand: Spot?) {
+fn finish_move(take moved: Game, in_hand: Spot?, hint: Hint? = none, is_turn: Bool = false) {
+  // If another tab has just played on, this one follows it, and the move is out of date.
+  known = copy @current
+  @saved.read_again()
+  if @current != known { return }
+
   was_lit = @is_lit
   if moved.arrangement.stacked != @arrangement.stacked { sound.make(:thud) }
 
@@ -205,8 +208,8 @@ fn finish_move(take moved: Game, in_hand: Spot?) {
   moved.pass_time((now - @last_move).ms())
   @last_move = now
   @sitting = Sitting(moved, in_hand)
-  @last_hint = none
-  @is_turning = false
+  @last_hint = hint
+  @is_turning = is_turn
   if @is_lit and not was_lit {
     sound.make(if @arrangement.is_solved() { :fanfare } else { :groan })
   }

@@ -133,3 +133,15 @@ test "the game goes on when nothing can be saved" {
   for _ in 0..5 { tab.click("Hint") }
   expect heading(tab) == "The cheese is whole again!"
 }
+
+test "an older save doesn't take back the moves that couldn't be saved" {
+  tab = open_cheese(mild)
+  tab.click("Hint")
+  tab.set_storage_full(true)
+  for button in ["Hint", "Hint", "Put the Cheese Back", "Play Mild", "Hint"] { tab.click(button) }
+  expect stack_letters(tab) == "DBCE"
+  tab.set_storage_full(false)
+  tab.click("Hint")
+  tab.reload()
+  expect heading(tab) == "The cheese is whole again!"
+}
