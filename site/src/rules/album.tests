@@ -47,6 +47,14 @@ test "a game is offered to carry on only until it, or a later one of its kind, i
   expect album.unfinished(:mild) is none
 }
 
+test "a half-done Vintage can still be carried on after many Milds" {
+  var album = Album {}, vintage = Game(Label { level: :vintage, batch: 1 })
+  for _ in 0..6 { _ = vintage.take_hint() }
+  album.keep(vintage)
+  for batch in 1..=24 { album.keep(won(batch, 5000)) }
+  expect album.unfinished(:vintage) == vintage
+}
+
 test "a saved game that repeats a slice, or is of another cheese, isn't read" {
   text = json.encode(won(1, 5000))
   expect json.try_decode<Game>(text) == won(1, 5000)
