@@ -26,6 +26,16 @@ pub fn Album.keep(edit self, played: Game) {
   claim @game(played.label) == played
   claim @games.size <= 24
 
+  // A game that the first screen offers to carry on is never lost to one of another kind.
+  claim every level: Level {
+    level == played.label.level or @unfinished(level) == (old self).unfinished(level)
+  }
+
+  // No game is dropped while there's room for it.
+  claim if old @games.size < 24 {
+    every label: Label { label == played.label or @game(label) == (old self).game(label) }
+  }
+
   // A win always counts toward the best result, and no best result is ever lost or made worse.
   claim if played.rosette is some(rosette) {
     @has_at_least(played.label.level, rosette, played.played_ms)
