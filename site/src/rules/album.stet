@@ -18,8 +18,12 @@ pub fn Album.best(self, level: Level) -> Best? { @bests.first_where(best => best
 
 // The latest game of this kind, unless it was finished.
 pub fn Album.unfinished(self, level: Level) -> Game? {
-  latest = try @games.first_where(game => game.label.level == level)
+  latest = try latest_of(@games, level)
   if latest.rosette is none { latest } else { none }
+}
+
+fn latest_of(games: [Game], level: Level) -> Game? {
+  games.first_where(game => game.label.level == level)
 }
 
 pub fn Album.keep(edit self, played: Game) {
@@ -33,7 +37,9 @@ pub fn Album.keep(edit self, played: Game) {
 
   // No game is dropped while there's room for it.
   claim if old @games.size < 24 {
-    every label: Label { label == played.label or @game(label) == (old self).game(label) }
+    every label: Label {
+      label == played.label or @game(label) == (old self).game(label)
+    }
   }
 
   // A win always counts toward the best result, and no best result is ever lost or made worse.
@@ -47,7 +53,7 @@ pub fn Album.keep(edit self, played: Game) {
 
   @games.retain(game => game.label != played.label)
   @games.insert(0, played)
-  @games.truncate(max_games)
+  make_room(edit @games)
 
   result = Best {
     level: played.label.level,
@@ -58,6 +64,30 @@ pub fn Album.keep(edit self, played: Game) {
   if @best(result.level) is some(best) and not result.beats(best) { return }
   @bests.retain(other => other.level != result.level)
   @bests.push(result)
+}
+
+// The oldest games go first, but never the latest of a kind.
+fn make_room(edit games: List<Game>) {
+  claim games.size <= max_games and games.first() == (old games).first()
+  claim every level: Level { latest_of(games, level) == latest_of(old games, level) }
+  claim if old games.size <= max_games { games == old games }
+
+  while games.size > max_games {
+    invariant games.first() == (old games).first()
+    invariant every level: Level { latest_of(games, level) == latest_of(old games, level) }
+    invariant if old games.size <= max_games { games == old games }
+
+    _ = games.remove(oldest_spare(games))
+  }
+}
+
+// The place of the oldest game that has a later one of its kind.
+fn oldest_spare(games: [Game]) -> Int {
+  for at in reverse 0..games.size {
+    if games[..at].any(later => later.label.level == games[at].label.level) { return at }
+  }
+
+  panic("there's room for a game of each kind")
 }
 
 spec fn Album.has_at_least(self, level: Level, rosette: Rosette, played_ms: u32) -> Bool {
