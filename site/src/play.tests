@@ -127,6 +127,14 @@ test "a damaged save gives a fresh game" {
   expect tab.count(css(".grass button")) == 5
 }
 
+test "a damaged game doesn't cost the best results" {
+  tab = open_cheese(mild)
+  won = game_with_stack(mild, [0, 1, 2, 3, 4]).judged()
+  tab.store(:local, "album", saved_text(won).replace(`"slice":1`, `"slice":2`))
+  tab.visit("/")
+  expect tab.texts(css(".note")) == ["Gold in 0:00"]
+}
+
 test "the game goes on when nothing can be saved" {
   tab = open_cheese(mild)
   tab.set_storage_full(true)
