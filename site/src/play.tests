@@ -135,6 +135,30 @@ test "a damaged game doesn't cost the best results" {
   expect tab.texts(css(".note")) == ["Gold in 0:00"]
 }
 
+test "whichever game or result is damaged, all of the others outlast the next save" {
+  set_time_limit(2m)
+  var sound_album = Album {}
+  sound_album.keep(
+    game_with_stack(Label { level: :nutty, batch: 1 }, [0, 1, 2, 3, 4, 5, 6]).judged()
+  )
+  sound_album.keep(game_with_stack(Label { level: :mild, batch: 1 }, [0, 1, 2, 3, 4]).judged())
+  records = sound_album.games.map(game => json.encode(game))
+    + sound_album.bests.map(best => json.encode(best))
+
+  tab = open_cheese(helpers.mature)
+  for record in records {
+    for damaged in ["null", "\{}", record.replace(`"level":"`, `"level":"blue `)] {
+      text = json.encode(sound_album).replace(record, damaged)
+      tab.store(:local, "album", text)
+      tab.reload()
+      tab.press("h")
+      kept = tab.stored(:local, "album") else ""
+      expect records.filter(other => not kept.contains(other)) == [record]
+      expect tab.stored_keys(:local).any(key => tab.stored(:local, key) == text)
+    }
+  }
+}
+
 test "the game goes on when nothing can be saved" {
   tab = open_cheese(mild)
   tab.set_storage_full(true)
