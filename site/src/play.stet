@@ -2,7 +2,7 @@
 import router
 import storage
 import extra/undo
-import ./rules/album { Album }
+import ./rules/album { Album, read_album }
 import ./rules/arrangement { Arrangement, Spot }
 import ./rules/game { Game }
 import ./rules/hint { Hint }
@@ -31,7 +31,7 @@ pub var history = undo.History<Position>.new()
 var is_turning = false
 var last_move = Clock.now()
 
-live saved = storage.slot("album", Album {}, on.outside_change: catch_up())
+live saved = storage.slot("album", Album {}, from_text: read_album, on.outside_change: catch_up())
 pub live album = @saved.value
 
 // The cheese that the address names. Without one, the page shows its first screen.

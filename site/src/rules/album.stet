@@ -1,5 +1,5 @@
 // What's kept between visits: the latest games, and the best result for each kind of cheese.
-import json { Json }
+import json { Json, RawJson }
 import ./game { Game, Rosette }
 import ./level { Label, Level }
 
@@ -10,7 +10,20 @@ pub Best is Json
 
 // The game that was played last comes first.
 pub data Album { games: List<Game> = [], bests: List<Best> = [] }
-pub Album is Json
+pub Album is Json { is_saved = true }
+
+data UnreadAlbum { games: List<RawJson> = [], bests: List<RawJson> = [] }
+UnreadAlbum is Json
+
+// A game or a result that can't be read is left out, and doesn't take the others with it.
+pub fn read_album(text: Str) -> Album? {
+  if json.try_decode<Album>(text) is some(sound) { return sound }
+  unread = try json.try_decode<UnreadAlbum>(text)
+  Album {
+    games: unread.games.filter_map(game => json.try_decode<Game>(game.text())),
+    bests: unread.bests.filter_map(best => json.try_decode<Best>(best.text())),
+  }
+}
 
 pub fn Album.game(self, label: Label) -> Game? { @games.first_where(game => game.label == label) }
 
