@@ -135,6 +135,16 @@ test "a double click flips the slice" {
   expect says_it_fits(tab)
 }
 
+// A browser counts two quick presses in one place as a double click, however far the second goes.
+test "a drag that closely follows a click only turns the slice" {
+  tab = open_with_a_fit()
+  for _ in 0..3 { tab.click("Turn left") }
+  drag_round(tab, 0.0, 0.0)
+  drag_round(tab, 0.0, 45.0)
+  tab.fire_event(board_canvas, "dblclick")
+  expect says_it_fits(tab)
+}
+
 test "with nothing in hand, a press on the board takes hold of the top slice" {
   tab = open_with_a_fit()
   tab.click("Stack it")
