@@ -145,6 +145,21 @@ test "a drag that closely follows a click only turns the slice" {
   expect says_it_fits(tab)
 }
 
+test "a second press either turns the slice or flips it, and never both" {
+  set_time_limit(2m)
+  tab = open_with_a_fit()
+  for degrees in [-30.0, 0.0, -10.0, -4.0, 10.0, 4.0, 30.0] {
+    drag_round(tab, 0.0, 0.0)
+    drag_round(tab, 0.0, degrees)
+    tab.fire_event(board_canvas, "dblclick")
+    expect not says_it_fits(tab)
+
+    // Doing just one thing backward brings back the fit.
+    if degrees.abs() < 7.5 { tab.click("Flip") } else { drag_round(tab, degrees, 0.0) }
+    expect says_it_fits(tab)
+  }
+}
+
 test "with nothing in hand, a press on the board takes hold of the top slice" {
   tab = open_with_a_fit()
   tab.click("Stack it")
