@@ -14,6 +14,9 @@ import ./screen { prefers_stillness }
 
 var grip: Grip? = none
 
+// A browser reports a double click even if its second press was a drag.
+var has_last_press_turned = false
+
 live scene = Scene {
   below: piece_at(play.below),
   held: piece_at(play.held),
@@ -59,6 +62,7 @@ fn take_hold(event: PointerEvent) {
   if event.button != 0 or @grip is not none { return }
   play.pick_up(play.held else play.below else return)
   @grip = Grip(event)
+  @has_last_press_turned = false
 }
 
 fn drag(event: PointerEvent) {
@@ -66,7 +70,9 @@ fn drag(event: PointerEvent) {
   if moved.pointer != event.id { return }
   steps = moved.follow(event)
   @grip = moved
-  if steps != 0 { play.turn(steps) }
+  if steps == 0 { return }
+  @has_last_press_turned = true
+  play.turn(steps)
 }
 
 fn let_go(event: PointerEvent) {
@@ -115,7 +121,7 @@ pub view Bench() {
         on.pointermove={drag(event)}
         on.pointerup={let_go(event)}
         on.pointercancel={let_go(event)}
-        on.dblclick={play.flip()}
+        on.dblclick={if not @has_last_press_turned { play.flip() }}
       ></canvas>
     </div>
     <Legend/>
