@@ -193,6 +193,22 @@ test "the lamp shows each bubble where it really is, until the cheese is dragged
   expect bubbles_in_place(tab) < count
 }
 
+fn open_whole_and_still() -> BrowserTab {
+  tab = open_cheese(mild)
+  tab.set_reduced_motion(true)
+  for _ in 0..5 { tab.press("h") }
+  wait(1s)
+  tab
+}
+
+test "the keyboard can look around the cheese" {
+  tab = open_whole_and_still()
+  before = bubbles_in_place(tab)
+  for _ in 0..4 { tab.press("right") }
+  wait(1s)
+  expect bubbles_in_place(tab) < before
+}
+
 test "the bubbles that cross a wrong join are red, and the rest are golden" {
   tab = open_one_turn_from_mended()
   tab.set_reduced_motion(true)
