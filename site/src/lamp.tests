@@ -209,6 +209,34 @@ test "the keyboard can look around the cheese" {
   expect bubbles_in_place(tab) < before
 }
 
+fn bubble_colors(tab: BrowserTab) -> List<TestColor> {
+  wait(1s)
+  maker.make(mild).bubbles.map(bubble => color_of(tab, bubble))
+}
+
+test "whichever way a drag moves the cheese, a key moves it back" {
+  set_time_limit(2m)
+  tab = open_whole_and_still()
+  at_first = bubble_colors(tab)
+
+  // A drag of 75 pixels is 30 degrees, or two presses.
+  for (across, down, key) in [(75.0, 0.0, "left"), (-75.0, 0.0, "right"), (0.0, 75.0, "shift+up")] {
+    tab.point_at(lamp_canvas, 250.0, 250.0)
+    tab.pointer_down()
+    tab.point_at(lamp_canvas, 250.0 + across, 250.0 + down)
+    tab.pointer_up()
+    dragged = bubble_colors(tab)
+    for _ in 0..2 { tab.press(key) }
+    expect dragged != at_first and bubble_colors(tab) == at_first
+  }
+
+  // The eye starts too low to go 30 degrees lower, so this key is checked against its opposite.
+  for _ in 0..2 { tab.press("shift+down") }
+  expect bubble_colors(tab) != at_first
+  for _ in 0..2 { tab.press("shift+up") }
+  expect bubble_colors(tab) == at_first and heading(tab) == "The cheese is whole again!"
+}
+
 test "the bubbles that cross a wrong join are red, and the rest are golden" {
   tab = open_one_turn_from_mended()
   tab.set_reduced_motion(true)
