@@ -1,6 +1,10 @@
 // The keyboard's way to play.
 import widgets/shortcuts { Command }
+import ./lamp { look_around }
 import ./play
+
+// How far a key moves the cheese under the lamp.
+const degrees_a_press = 15.0
 
 pub type Shortcut =
   | previous
@@ -11,6 +15,8 @@ pub type Shortcut =
   | lay_down
   | put_back
   | turn_over
+  | tip_forward
+  | tip_back
   | hint
   | undo
   | redo
@@ -24,6 +30,8 @@ pub const commands: List<Command<Shortcut>> = [
   Command { id: :lay_down, label: "Stack it", keys: "s" },
   Command { id: :put_back, label: "Put it back", keys: "b" },
   Command { id: :turn_over, label: "Turn the stack over", keys: "o" },
+  Command { id: :tip_forward, label: "Tip the lit cheese forward", keys: "shift+down" },
+  Command { id: :tip_back, label: "Tip it back", keys: "shift+up" },
   Command { id: :hint, label: "Hint", keys: "h" },
   Command { id: :undo, label: "Undo", keys: "mod+z" },
   Command { id: :redo, label: "Redo", keys: "mod+shift+z" },
@@ -35,16 +43,23 @@ pub fn press(event: KeyEvent) {
   match @listener.press(event, commands) else return {
     :previous => pick_along(-1)
     :next => pick_along(1)
-    :turn_left => play.turn(-1)
-    :turn_right => play.turn(1)
+    :turn_left => turn(-1)
+    :turn_right => turn(1)
     :flip => play.flip()
     :lay_down => play.lay_down()
     :put_back => play.put_back()
     :turn_over => play.turn_over()
+    :tip_forward => look_around(0.0, degrees_a_press)
+    :tip_back => look_around(0.0, -degrees_a_press)
     :hint => if not event.repeat { play.take_hint() }
     :undo => play.step_back()
     :redo => play.step_forward()
   }
+}
+
+// Under the lamp nothing is in hand, so it's the whole cheese that turns.
+fn turn(steps: Int) {
+  if play.is_lit { look_around(F64(steps) * degrees_a_press, 0.0) } else { play.turn(steps) }
 }
 
 // Goes round the slices on the grass, or once there are none, down the stack.

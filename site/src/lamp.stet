@@ -15,8 +15,12 @@ const degrees_a_pixel = 0.4
 const solid_seconds = 0.5
 const clearing_seconds = 1.2
 
+var camera = Camera {}
+
+// Turns the near side of the cheese to the right, and tips its top forward, by these degrees.
+pub fn look_around(right: F64, forward: F64) { @camera = @camera.moved(-right, forward) }
+
 pub view Lamp() {
-  var camera = Camera { focus: F64(play.cheese.slice_count * slice_thickness) / 2.0 }
   var seconds = 0.0
   var is_dragged = false
 
@@ -24,6 +28,7 @@ pub view Lamp() {
   live wrong_count = play.wrong_spots.size
 
   fn animate(canvas: HTMLCanvasElement) {
+    @camera = Camera { focus: F64(play.cheese.slice_count * slice_thickness) / 2.0 }
     var last_frame: F64? = none
     loop {
       if prefers_stillness() { @seconds = solid_seconds + clearing_seconds }
@@ -62,7 +67,7 @@ pub view Lamp() {
         on.pointerdown={@is_dragged = event.button == 0}
         on.pointermove={
           if @is_dragged {
-            @camera = @camera.moved(-event.dx * degrees_a_pixel, event.dy * degrees_a_pixel)
+            look_around(event.dx * degrees_a_pixel, event.dy * degrees_a_pixel)
           }
         }
         on.pointerup={@is_dragged = false}
