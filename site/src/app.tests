@@ -77,6 +77,13 @@ test "on a phone nothing spills sideways, and the board and all twelve slices ar
   expect tab.bounding_boxes(css(".grass button")).all(box => box.y + box.height <= 844.0)
 }
 
+test "the longest label doesn't push the buttons off a small phone" {
+  tab = open_tab("/?cheese=vintage-999")
+  tab.resize(360, 740)
+  button = tab.bounding_box("How to play")
+  expect button.x + button.width <= 360.0
+}
+
 test "on a phone, choosing a slice in the stack brings the board back into view" {
   tab = open_cheese(mild)
   tab.resize(390, 600)
