@@ -1,5 +1,6 @@
-import test_tabs { css, open_blank_tab, open_tab, wait }
+import test_tabs { BrowserTab, css, open_blank_tab, open_tab, wait }
 import ./helpers { heading, mild, open_cheese, stack_letters, stack_slices }
+import ./rules/level { Label }
 
 with test_tabs
 
@@ -82,6 +83,29 @@ test "the longest label doesn't push the buttons off a small phone" {
   tab.resize(360, 740)
   button = tab.bounding_box("How to play")
   expect button.x + button.width <= 360.0
+}
+
+// These are the narrowest phone's, and the widths on each side of where the layout changes.
+fn expect_to_fit_every_width(tab: BrowserTab) {
+  for width in [320, 360, 671, 672, 895, 896, 1023, 1024] {
+    tab.resize(width, 700)
+    expect not tab.overflows_horizontally(css("html"))
+  }
+}
+
+test "no screen spills sideways at any width" {
+  set_time_limit(3m)
+  tab = open_cheese(Label { level: :vintage, batch: 999 })
+  for key in ["h", "h"] { tab.press(key) }
+  expect_to_fit_every_width(tab)
+  for _ in 0..10 { tab.press("h") }
+  expect heading(tab) == "The cheese is whole again!"
+  expect_to_fit_every_width(tab)
+  for key in ["down", "f", "s"] { tab.press(key) }
+  expect heading(tab) == "1 join is wrong"
+  expect_to_fit_every_width(tab)
+  tab.click("Put the Cheese Back")
+  expect_to_fit_every_width(tab)
 }
 
 test "on a phone, choosing a slice in the stack brings the board back into view" {
