@@ -2,7 +2,7 @@
   position: relative;
   isolation: isolate;
   display: grid;
-  grid-template-rows: auto 1fr;
+  grid-template: auto 1fr / minmax(0, 1fr);
   height: 100dvh;
   min-height: 36rem;
   background: url(./hills.svg) top / 100% 6rem no-repeat, url(./tufts.svg), linear-gradient(#9ccb62 6rem, #6ba443);
