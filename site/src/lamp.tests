@@ -1,6 +1,7 @@
 import test_tabs { BrowserTab, TestColor, css, wait }
 import ./helpers {
-  advice, color_in, heading, letter_of, mild, open_cheese, pick_and_align, stack_slices,
+  advice, color_in, game_with_stack, heading, letter_of, mild, open_cheese, pick_and_align,
+  saved_text, stack_slices,
 }
 import ./rules/bubble { Bubble }
 import ./rules/maker
@@ -76,6 +77,16 @@ test "mending starts at the wrong join, and the slices above it turn too" {
   expect tab.count(css(".fault")) == 0
   tab.click("Done")
   expect heading(tab) == "The cheese is whole again!" and tab.has_text(css(".prize h2"), "Silver")
+}
+
+test "a join of wax on wax is explained, though the red bubbles are elsewhere" {
+  tab = open_cheese(mild)
+  tab.store(:local, "album", saved_text(game_with_stack(mild, [4, 0, 1, 2, 3]).judged()))
+  tab.reload()
+  expect heading(tab) == "1 join is wrong"
+  expect advice(tab) == "Red bubbles are sheared, at a wrong join or at an end with no wax."
+  tab.click("Mend it")
+  expect advice(tab) == "Nothing fits on wax. Slice A belongs on top, or wax down at the bottom."
 }
 
 // The last slice was stacked a notch out, and is back in hand. One turn right will mend it.
