@@ -1,8 +1,9 @@
 import test_tabs { BrowserTab, TestColor, css, wait }
 import ./helpers {
-  advice, color_in, expected_holes, heading, letter_of, mature, mild, open_cheese, pick_and_align,
-  stack_slices,
+  advice, color_in, expected_holes, game_with_stack, heading, letter_of, mature, mild, open_cheese,
+  pick_and_align, saved_text, stack_slices,
 }
+import ./rules/piece { SliceId }
 
 with test_tabs
 
@@ -79,6 +80,28 @@ test "the page says so when wax is in the way" {
   tab.click("Flip")
   tab.click("Stack it")
   expect advice(tab) == "Nothing fits on wax. Flip that slice, or turn the stack over."
+}
+
+test "wherever wax is in the way, the page advises turning the stack over only if that helps" {
+  set_time_limit(2m)
+  tab = open_cheese(mild)
+
+  // Slice 4 has its wax up, and slice 0 is held over it, from the grass or from the stack.
+  stacks: List<List<SliceId>> = [[4], [3, 4], [4, 0], [3, 4, 0], [4, 0, 1], [2, 3, 4, 0, 1]]
+  for slices in stacks {
+    game = game_with_stack(mild, slices).judged()
+    spot = game.arrangement.pieces.find_where(piece => piece.slice == 0) else panic("it's lost")
+    tab.store(:local, "album", saved_text(game))
+    tab.reload()
+    tab.click("Slice {play.letter(spot)}")
+    expect advice(tab).starts_with("Nothing fits on wax.")
+    was_advised = advice(tab).contains("turn the stack over")
+    tab.click("Turn the stack over")
+
+    // It has helped if the wax is now on the plate.
+    tab.click("Slice {play.letter(slices.find(4) else panic("it's lost"))}")
+    expect was_advised == advice(tab).starts_with("This one goes at the bottom.")
+  }
 }
 
 // A point of the board, at a bearing in degrees clockwise from three o'clock.
