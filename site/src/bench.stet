@@ -35,10 +35,18 @@ live heading = match (play.held, play.below) {
 live advice = match (@scene.held, @scene.below) {
   (none, none) => "Any slice can go first. The easiest start is an end, with its wax down."
   (some(_), none) => "This one goes at the bottom. Flip it if you like, so that holes face up."
-  (_, some(below)) if is_rind(play.cheese, below.top()) =>
-    "Nothing fits on wax. Flip that slice, or turn the stack over."
+  (_, some(below)) if is_rind(play.cheese, below.top()) => describe_wax()
   (none, some(_)) => "Look for a slice with the same holes, a little larger or smaller."
   (some(held), some(below)) => describe_join(below, held)
+}
+
+// Turning the stack over helps only while nothing is stacked on the wax.
+fn describe_wax() -> Text {
+  if play.is_held_stacked and play.below is some(end) {
+    "Nothing fits on wax. Slice {letter(end)} belongs on top, or wax down at the bottom."
+  } else {
+    "Nothing fits on wax. Flip that slice, or turn the stack over."
+  }
 }
 
 fn describe_join(below: Piece, held: Piece) -> Text {

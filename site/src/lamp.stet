@@ -53,7 +53,7 @@ pub view Lamp() {
         <p>"All {play.cheese.bubbles.size} bubbles are round. Drag to look around."</p>
       } else {
         <h2>"{@wrong_count.with_noun("join is", "joins are")} wrong"</h2>
-        <p>"The bubbles that cross a wrong join are sheared, and show in red."</p>
+        <p>"Red bubbles are sheared, at a wrong join or at an end with no wax."</p>
       }
     </div>
     <div class="stage">
