@@ -64,6 +64,14 @@ pub fn Album.keep(edit self, played: Game) {
     if (old self).best(level) is some(best) { @has_at_least(level, best.rosette, best.played_ms) }
   }
 
+  // Nor is one made up.
+  claim every best in @bests {
+    (old @bests).has(best)
+      or (best.level == played.label.level
+        and best.rosette == played.rosette
+        and best.played_ms == played.played_ms)
+  }
+
   @games.retain(game => game.label != played.label)
   @games.insert(0, played)
   make_room(edit @games)

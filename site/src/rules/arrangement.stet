@@ -56,6 +56,14 @@ pub fn Arrangement.is_solved(self) -> Bool {
 
 // The slice that this one is lying on, or that it would lie on if it were stacked now.
 pub fn Arrangement.neighbor_below(self, spot: Spot) -> Spot? {
+  claim every at, stacked in @stacked {
+    if stacked == spot {
+      result == if at == 0 { none } else { some(@stacked[at - 1]) }
+    }
+  }
+
+  claim if not @stacked.has(spot) { result == @stacked.last() }
+
   place = @stacked.find(spot) else @stacked.size
   if place == 0 { none } else { @stacked[place - 1] }
 }

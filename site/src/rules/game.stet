@@ -65,6 +65,9 @@ pub fn Game.pass_time(edit self, ms: Int) {
   claim self == Game { ..old self, played_ms: @played_ms }
   claim old @played_ms <= @played_ms <= old @played_ms + 2 * 60 * 1000
   claim if @rosette is not none { @played_ms == old @played_ms }
+  claim if @rosette is none and ms >= 0 and old @played_ms < 4_000_000_000 {
+    @played_ms == old @played_ms + min(ms, 2 * 60 * 1000)
+  }
 
   if @rosette is not none { return }
   @played_ms = u32.of(Int(@played_ms) + ms.clamp(0, longest_pause_ms)) else @played_ms
