@@ -25,12 +25,14 @@ pub fn Sitting.new(game: Game, held: Spot?) -> Sitting {
 pub fn Sitting.follow(edit self, latest: Game) {
   claim @game == latest
   claim if latest == old @game { @held == old @held }
-  claim if @held is some(spot) { old @held == spot or latest.arrangement.stacked.last() == spot }
+  claim if @held is some(spot) {
+    old @held == spot or latest.arrangement.stacked.last() == spot
+  }
 
   // The slice in hand is let go once the stack has changed, or has been judged.
   if latest.arrangement != @game.arrangement
-    or latest.rosette != @game.rosette
-    or latest.has_been_wrong != @game.has_been_wrong {
+      or latest.rosette != @game.rosette
+      or latest.has_been_wrong != @game.has_been_wrong {
     @held = none
   }
 
