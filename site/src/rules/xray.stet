@@ -3,7 +3,12 @@
 import ./arrangement { Arrangement }
 import ./bubble { Angle, Bubble, Distance, Hole, Radius, seen_angle, slice_thickness }
 import ./cheese { Cheese, only_wax_has_no_holes }
-import ./piece { Piece, fits, fitting_slices_run_on, is_upright, is_upside_down, wrong_joins }
+import ./piece {
+  Piece, fits, fitting_slices_run_on, is_upright, is_upside_down, max_slices, wrong_joins,
+}
+
+const tallest = max_slices * slice_thickness
+type Middle = Int where -tallest <= it <= 2 * tallest
 
 // As much of a bubble as lies between two heights of the stack. `middle` is the height of the whole
 // bubble's middle, which needn't be between them.
@@ -11,7 +16,7 @@ pub data Part {
   angle: Angle,
   distance: Distance,
   radius: Radius,
-  middle: Int,
+  middle: Middle,
   bottom: Int,
   top: Int,
 }
@@ -22,6 +27,10 @@ pub fn Part.is_sheared(self) -> Bool { @is_sheared_below() or @is_sheared_above(
 
 // The slices between two wrong joins are one block of the real cheese, so they're cut out together.
 pub fn parts_of(cheese: Cheese, stack: [Piece]) -> List<Part> {
+  require stack.size <= max_slices
+  claim never panics
+  claim terminates
+
   // Behind every hole there's a bubble, which is sheared off at that face if the stack is broken
   // there, and otherwise carries on through it. No bubble is sheared anywhere else.
   claim every place in 0..stack.size { fills_both_faces(result, cheese, stack, place) }
@@ -98,7 +107,7 @@ pub proof fn the_lamp_tells_the_truth(cheese: Cheese, arrangement: Arrangement) 
 }
 
 proof fn a_broken_cut_is_sheared(cheese: Cheese, stack: [Piece], place: Int) {
-  require 0 <= place < stack.size and stack[place].slice < cheese.slice_count
+  require 0 <= place < stack.size <= max_slices and stack[place].slice < cheese.slice_count
 
   spec piece = stack[place]
   claim if is_broken_at(stack, place) and 0 < piece.underside().cut < cheese.slice_count {
@@ -183,7 +192,7 @@ spec fn has_section(part: Part, height: Int, hole: Hole) -> Bool {
 }
 
 spec fn is_a_block(stack: [Piece], start: Int, end: Int) -> Bool {
-  0 <= start < end <= stack.size and every place in start..=end {
+  0 <= start < end <= stack.size <= max_slices and every place in start..=end {
     is_broken_at(stack, place) == (place == start or place == end)
   }
 }
