@@ -94,9 +94,7 @@ fn make_room(edit games: List<Game>) {
   claim if old games.size <= max_games { games == old games }
 
   while games.size > max_games {
-    invariant games.first() == (old games).first()
     invariant every level: Level { latest_of(games, level) == latest_of(old games, level) }
-    invariant if old games.size <= max_games { games == old games }
 
     _ = games.remove(oldest_spare(games))
   }

@@ -45,11 +45,6 @@ pub fn parts_of(cheese: Cheese, stack: [Piece]) -> List<Part> {
   for at, end in ends {
     invariant start == if at == 0 { 0 } else { ends[at - 1] }
     invariant every place in 0..start { fills_both_faces(parts, cheese, stack, place) }
-    invariant every part in parts { is_sheared_only_at_breaks(part, stack) }
-
-    invariant if is_the_cheese(stack, cheese) {
-      if at == 0 { parts.is_empty() } else { are_round(parts, cheese.bubbles) }
-    }
 
     parts.append(parts_of_block(cheese, stack, start, end))
     start = end
@@ -118,6 +113,7 @@ proof fn a_broken_cut_is_sheared(cheese: Cheese, stack: [Piece], place: Int) {
     any part in parts_of(cheese, stack) { part.is_sheared() }
   }
 
+  // A face that isn't wax has a hole, and the part behind that hole is sheared at a break.
   only_wax_has_no_holes(cheese, piece.underside())
   only_wax_has_no_holes(cheese, piece.top())
   prove fills_both_faces(parts_of(cheese, stack), cheese, stack, place)
