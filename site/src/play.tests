@@ -75,6 +75,20 @@ test "a move in a tab that hasn't heard of a win doesn't erase it" {
   expect tab.texts(css(".prize h2")) == ["Gold in 0:00"]
 }
 
+test "opening a cheese doesn't judge it again over a win that it hasn't heard of" {
+  tab = open_cheese(mild)
+  whole = game_with_stack(mild, [0, 1, 2, 3, 4])
+  tab.store(:local, "album", saved_text(whole))
+  tab.click("Put the Cheese Back")
+  var won = copy whole
+  won.pass_time(9000)
+  won.judge()
+  tab.store(:local, "album", saved_text(won), is_heard: false)
+  tab.click("Play Mild")
+  expect tab.stored(:local, "album") == saved_text(won)
+  expect tab.texts(css(".prize h2")) == ["Gold in 0:09"]
+}
+
 // The other tab stacks three slices, of this cheese or of another.
 test "no kind of move loses a save that it hasn't heard of, and the page shows what's saved" {
   set_time_limit(3m)
