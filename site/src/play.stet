@@ -64,7 +64,9 @@ pub live marked_spots: List<Spot> = if @is_lit or @current.has_been_wrong {
 task follow_address {
   restart on @wanted
 
-  if @wanted is some(named) { open(@album.game(named) else Game(named)) }
+  named = @wanted else return
+  @saved.read_again()
+  open(@album.game(named) else Game(named))
 }
 
 pub fn start_or_resume(level: Level) {
