@@ -9,6 +9,15 @@ It's a web page that draws on 2D canvases, written in Stet. Stet's pages are exp
     stet prove             # proves the claims
     stet release           # writes the site to site/dist
 
+## Open questions
+
+The spec doesn't settle these, so each says what the page does today.
+
+- **Should comparing slices count on the clock?** Picking one up isn't a move, so five minutes of comparing count as two. A reload drops the time since the last move.
+- **Should every unfinished cheese be offered?** The first screen offers only the latest game of each size, if it's unfinished. An earlier one can be reached only by its address, until newer games push it out.
+- **Should a cheese be playable again?** Its address opens the saved game, even once it's won.
+- **Should each game be saved by itself?** They're saved together, so if moves are made in two tabs within a few milliseconds, one tab can lose its move, its Undo and the slice in its hand. Saving them apart would mean converting everyone's saves.
+
 ## How to play
 
 1. Choose a cheese, of 5, 7, 9 or 12 slices. In the two smaller ones, a hole lights up when it meets its partner.
@@ -16,9 +25,9 @@ It's a web page that draws on 2D canvases, written in Stet. Stet's pages are exp
 3. Drag to turn it, and flip it, until each dark ring on its underside fits a blue hole. Then stack it. A slice turns in 24 notches.
 4. Click a slice in the stack to change it, or drag its handle to move it. Turning a slice carries those above it too. If you began in the middle, turn the stack over to build on its other end.
 
-Right first time wins gold, mended wins silver, and a hint makes it bronze. Once the lamp has shown a wrong join, wrong joins stay marked in the stack. A cheese is judged whenever the lamp is on, which includes opening a game that was left with every slice stacked, even in a second tab. It keeps the first rosette that it wins. Its time counts two minutes at most between moves.
+Right first time wins gold, mended wins silver, and a hint makes it bronze. A hint makes one join, and brings along any slices that you've rightly joined to the one it moves. Once the lamp has shown a wrong join, wrong joins stay marked in the stack. A cheese is judged whenever the lamp is on, which includes opening a game that was left with every slice stacked. A second tab that's already open only follows the first, and never judges for it. It keeps the first rosette that it wins. Its time counts two minutes at most between moves.
 
-There are 999 cheeses of each size, and each has its own address to share. The browser keeps the last 24 games, and the best result for each size. The ? button lists the keys.
+There are 999 cheeses of each size, and each has its own address to share. The browser keeps 24 games, which always include the latest of each size, and the best result for each size. The ? button lists the keys. Under the lamp, left and right turn the whole cheese.
 
 ## The rules that it keeps
 
@@ -27,27 +36,31 @@ There are 999 cheeses of each size, and each has its own address to share. The b
 The proofs are about the files in site/src/rules/. They stop where the page draws or saves those values, and say nothing about a call that panics.
 
 - Holes are true cross sections. Straight from the knife, a face has one hole for each bubble that crosses it, of exactly the right size and in the right place, and no others. Each notch carries the holes 15 degrees clockwise, and a flip swaps the faces and mirrors them from top to bottom.
-- Every slice is there exactly once, on the grass or in the stack, after any moves.
+- Every slice is there exactly once, on the grass or in the stack, after any moves. A slice's neighbor below is the one under it in the stack, or the top one if it's from the grass.
 - Two slices that fit have the very same holes where they touch, and at least five of them. Any other slice, turn or facing leaves at least three of the lower slice's holes with nothing like them, unless the lower one is showing its wax, on which nothing fits. Holes are alike if they're within 7 degrees, a twentieth of the cheese's radius, and one and a half times in area. The proof is that the check below is enough, and that no cheese gets past without it.
 - A stack counts as solved if it's the whole cheese, at any turn, upright or upside down, and not otherwise.
 - Turning a slice carries just those above it, and leaves every join right or wrong as it was, except the one under it. Turning the whole stack over changes none of them.
-- Wrong joins appear as sheared bubbles. Behind every hole in the stack there's a bubble, which is sheared off there at a wrong join, and carries on through a right one. The only other place where one is sheared is the top or the bottom of the stack. A join of wax on wax has no bubble to shear, but even so, a full stack has a sheared bubble exactly when it isn't solved. A solved one has each bubble once, round and at its full size.
+- Wrong joins appear as sheared bubbles. Behind every hole in the stack there's a bubble, which is sheared off there at a wrong join, and carries on through a right one. The only other place where one is sheared is the top or the bottom of the stack. A join of wax on wax has no bubble to shear, but even so, a full stack has a sheared bubble exactly when it isn't solved. A solved one has each bubble once, round and at its full size. Working out the bubbles of any stack of up to twelve slices never panics or hangs.
 - A whole cheese under the lamp has won its rosette, however the lamp came on, and any other stack under it is remembered as wrong. Only a solved stack wins. It's bronze if a hint was taken, and otherwise silver if the lamp had shown a wrong join, and otherwise gold. No move forgets a hint or a wrong join, or changes a rosette or its time.
-- Keeping a game in the album counts its win toward the best result, and never loses or worsens a best result.
+- Until the rosette is won, the clock adds the time that it's given, up to two minutes at once, for its first 46 days. Measuring that time is only tested.
+- Keeping a game in the album counts its win toward the best result, and never loses, worsens or makes up a best result. It drops no game while there's room, and never one of another size that could be carried on.
+- A tab that follows another takes its game exactly as it was saved.
 
 **Checked as it runs**
 
 - Each cheese is checked as it's made, for holes that fix every join. One that fails is thrown away.
-- Saved games are checked as they're read, for having each slice of their cheese once. If any fails, the page starts with an empty album.
+- Saved games are checked as they're read, for having each slice of their cheese once. One that fails is left out.
 
 **Only tested**
 
 - The maker succeeds for all 3,996 cheeses. In each, the bubbles are apart and inside the rind, every bubble shows in at least two cuts, and at least three go right through each inner slice.
 - Every label still gives the bubbles and the scatter that it was published with. They're compared with recorded digests, both as native code and as the page's JavaScript.
 - A wrong stack has no bubbles beyond those that its holes call for.
-- Hints finish the cheese from any muddle.
-- That the page shows and saves the rosette, including after a reload, from the first screen and in a second tab, and that Undo doesn't take back a hint. If two tabs save within a few milliseconds, one's change can be lost.
-- All else that the page draws and does. Tests read pixels back from the slices, the board and the lamp, and compare them with geometry that's worked out separately. They also cover dragging, touch, keys, Undo, saving, two tabs and a phone's screen. Nothing checks how the sounds sound.
+- Hints finish the cheese from any muddle. Each one after the first slice adds a right join, and none spoils one or takes a slice off the stack.
+- A damaged game or result costs none of the others.
+- That the page shows and saves the rosette, including after a reload, from the first screen and in a second tab, and that Undo doesn't take back a hint.
+- A tab that nobody touches never changes what's saved, and a move is dropped if another tab has already played on with that cheese.
+- All else that the page draws and does. Tests read pixels back from the slices, the board and the lamp, and compare them with geometry that's worked out separately. They also cover dragging, touch, keys, Undo, saving, two tabs and screens from 320 pixels wide. No test covers the sounds.
 
 ## The code
 
