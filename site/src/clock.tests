@@ -1,5 +1,5 @@
-import test_tabs { BrowserTab, css, wait }
-import ./helpers { mild, open_cheese, stack_slices }
+import test_tabs { BrowserTab, css, open_blank_tab, wait }
+import ./helpers { game_with_stack, mild, open_cheese, saved_album, saved_text, stack_slices }
 
 with test_tabs
 
@@ -55,4 +55,86 @@ test "the time that one tab has counted isn't counted again by another" {
   wait(10s)
   second.click("Slice B")
   expect solve(second) == "Gold in 1:10"
+}
+
+// A and B are stacked, so there's something to pick up in every way.
+fn open_with_two_stacked() -> BrowserTab {
+  tab = open_blank_tab()
+  tab.set_frame_rate(5)
+  tab.store(:local, "album", saved_text(game_with_stack(mild, [0, 1])))
+  tab.visit("/?cheese=mild-7")
+  tab
+}
+
+fn saved_seconds(tab: BrowserTab) -> Int? { Int(try saved_album(tab).game(mild)?.played_ms) / 1000 }
+
+type Deed =
+  | pick_from_grass
+  | pick_from_stack
+  | pick_by_key
+  | press_board
+  | flip
+  | let_go
+  | reload
+  | leave_and_return
+
+// Returns whether a slice was picked up or moved.
+fn perform(tab: BrowserTab, deed: Deed) -> Bool {
+  was_holding = tab.is_enabled("Flip")
+  match deed {
+    :pick_from_grass => tab.click(one_not_in_hand(tab, "Slice C", "Slice D"))
+    :pick_from_stack => tab.click(one_not_in_hand(tab, "Slice A", "Slice B"))
+    :pick_by_key => tab.press("down")
+    :press_board => tab.click(css(".stage canvas"))
+    :flip => tab.press("f")
+    :let_go => tab.press(if tab.is_visible("Done") { "s" } else { "b" })
+    :reload => tab.reload()
+    :leave_and_return => for button in ["Put the Cheese Back", "Play Mild"] { tab.click(button) }
+  }
+
+  match deed {
+    :pick_from_grass | :pick_from_stack | :pick_by_key => true
+    :press_board => not was_holding
+    :flip | :let_go => was_holding
+    :reload | :leave_and_return => false
+  }
+}
+
+fn one_not_in_hand(tab: BrowserTab, first: Str, second: Str) -> Text {
+  if tab.attribute(first, "aria-pressed") == "true" { second } else { first }
+}
+
+data Step { pause_seconds: u8, is_in_second_tab: Bool, deed: Deed }
+
+fn expect_one_clock(steps: [Step]) {
+  tabs = [open_with_two_stacked(), open_cheese(mild)]
+  var now = 0, last_touch = 0, opened = [0, 0], played = 0
+  for step in steps {
+    pause = 1 + Int(step.pause_seconds)
+    wait(1s * pause)
+    now += pause
+    at = if step.is_in_second_tab { 1 } else { 0 }
+    if perform(tabs[at], step.deed) {
+      played += min(now - max(last_touch, opened[at]), 120)
+      last_touch = now
+    }
+
+    if step.deed is :reload | :leave_and_return { opened[at] = now }
+    expect saved_seconds(tabs[at]) == played
+  }
+}
+
+test "whatever is done in two tabs, the time between pick-ups and moves is saved once" (
+  steps: [Step; 12],
+) {
+  set_time_limit(5m)
+  expect_one_clock(steps)
+}
+
+test "each deed in one tab is timed rightly, and so is the next one in the other" {
+  set_time_limit(3m)
+  expect_one_clock(Deed.all.flat_map(deed => [
+    Step { pause_seconds: 2, is_in_second_tab: false, deed },
+    Step { pause_seconds: 4, is_in_second_tab: true, deed: :pick_by_key },
+  ]))
 }

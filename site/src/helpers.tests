@@ -65,6 +65,10 @@ pub fn saved_text(game: Game) -> Text {
   json.encode(album)
 }
 
+pub fn saved_album(tab: BrowserTab) -> Album {
+  json.try_decode<Album>(tab.stored(:local, "album") else "") else panic("no album was saved")
+}
+
 pub fn stack_letters(tab: BrowserTab) -> Text { tab.texts(css(".pile .letter")).join("") }
 pub fn heading(tab: BrowserTab) -> Text { tab.texts(css(".caption h2")).join("") }
 pub fn advice(tab: BrowserTab) -> Text { tab.texts(css(".caption p")).join("") }

@@ -1,7 +1,7 @@
 import json
 import test_tabs { BrowserTab, css, wait }
 import ./helpers {
-  advice, game_with_stack, heading, mild, open_cheese, pick_and_align, saved_text, stack_letters,
+  advice, game_with_stack, heading, mild, open_cheese, pick_and_align, saved_album, saved_text, stack_letters,
   stack_slices,
 }
 
@@ -113,10 +113,6 @@ test "no kind of move loses a save that it hasn't heard of, and the page shows w
     tab.reload()
     expect stack_letters(tab) == shown
   }
-}
-
-fn saved_album(tab: BrowserTab) -> Album {
-  json.try_decode<Album>(tab.stored(:local, "album") else "") else panic("no album was saved")
 }
 
 // The first version of the page saved this, with a mended slice still in hand.
