@@ -13,7 +13,6 @@ It's a web page that draws on 2D canvases, written in Stet. Stet's pages are exp
 
 The spec doesn't settle these, so each says what the page does today.
 
-- **Should comparing slices count on the clock?** Picking one up isn't a move, so five minutes of comparing count as two. A reload drops the time since the last move.
 - **Should every unfinished cheese be offered?** The first screen offers only the latest game of each size, if it's unfinished. An earlier one can be reached only by its address, until newer games push it out.
 - **Should a cheese be playable again?** Its address opens the saved game, even once it's won.
 - **Should each game be saved by itself?** They're saved together, so if moves are made in two tabs within a few milliseconds, one tab can lose its move, its Undo and the slice in its hand. Saving them apart would mean converting everyone's saves.
@@ -25,7 +24,9 @@ The spec doesn't settle these, so each says what the page does today.
 3. Drag to turn it, and flip it, until each dark ring on its underside fits a blue hole. Then stack it. A slice turns in 24 notches.
 4. Click a slice in the stack to change it, or drag its handle to move it. Turning a slice carries those above it too. If you began in the middle, turn the stack over to build on its other end.
 
-Right first time wins gold, mended wins silver, and a hint makes it bronze. A hint makes one join, and brings along any slices that you've rightly joined to the one it moves. Once the lamp has shown a wrong join, wrong joins stay marked in the stack. A cheese is judged whenever the lamp is on, which includes opening a game that was left with every slice stacked. A second tab that's already open only follows the first, and never judges for it. It keeps the first rosette that it wins. Its time counts two minutes at most between moves.
+Right first time wins gold, mended wins silver, and a hint makes it bronze. A hint makes one join, and brings along any slices that you've rightly joined to the one it moves. Once the lamp has shown a wrong join, wrong joins stay marked in the stack. A cheese is judged whenever the lamp is on, which includes opening a game that was left with every slice stacked. A second tab that's already open only follows the first, and never judges for it. It keeps the first rosette that it wins.
+
+Each pick-up and each move adds to the clock, and saves it. It adds the time since the last of them in any tab, or since this tab opened the cheese if that's later, up to two minutes. The time between the last of them and leaving or reloading is a break, and isn't counted. A tab that hears late of another's play, as a frozen one does, counts from when it hears. Pressing the slice that's already in hand isn't a pick-up, and a pick-up is no step for Undo.
 
 There are 999 cheeses of each size, and each has its own address to share. The browser keeps 24 games, which always include the latest of each size, and the best result for each size. The ? button lists the keys. Under the lamp, left and right turn the whole cheese.
 

@@ -1,3 +1,4 @@
+import random
 import test_tabs { BrowserTab, css, open_blank_tab, wait }
 import ./helpers { game_with_stack, mild, open_cheese, saved_album, saved_text, stack_slices }
 
@@ -66,7 +67,7 @@ fn open_with_two_stacked() -> BrowserTab {
   tab
 }
 
-fn saved_seconds(tab: BrowserTab) -> Int? { Int(try saved_album(tab).game(mild)?.played_ms) / 1000 }
+fn saved_ms(tab: BrowserTab) -> Int? { Int(try saved_album(tab).game(mild)?.played_ms) }
 
 type Deed =
   | pick_from_grass
@@ -104,37 +105,80 @@ fn one_not_in_hand(tab: BrowserTab, first: Str, second: Str) -> Text {
   if tab.attribute(first, "aria-pressed") == "true" { second } else { first }
 }
 
-data Step { pause_seconds: u8, is_in_second_tab: Bool, deed: Deed }
+data Step { pause: u8, is_in_last_tab: Bool, deed: Deed }
 
-fn expect_one_clock(steps: [Step]) {
-  tabs = [open_with_two_stacked(), open_cheese(mild)]
-  var now = 0, last_touch = 0, opened = [0, 0], played = 0
+// The tabs have just been opened, and each pause is in units of `unit_ms`.
+fn expect_one_clock(tabs: [BrowserTab], unit_ms: Int, steps: [Step]) {
+  var now = 0, last_touch = 0, opened = List.filled(tabs.size, 0), played = 0
   for step in steps {
-    pause = 1 + Int(step.pause_seconds)
-    wait(1s * pause)
-    now += pause
-    at = if step.is_in_second_tab { 1 } else { 0 }
+    pause_ms = (1 + Int(step.pause)) * unit_ms
+    wait(Duration.from_ms(pause_ms))
+    now += pause_ms
+    at = if step.is_in_last_tab { tabs.size - 1 } else { 0 }
     if perform(tabs[at], step.deed) {
-      played += min(now - max(last_touch, opened[at]), 120)
+      played += min(now - max(last_touch, opened[at]), 120_000)
       last_touch = now
     }
 
     if step.deed is :reload | :leave_and_return { opened[at] = now }
-    expect saved_seconds(tabs[at]) == played
+    expect saved_ms(tabs[at]) == played
   }
 }
 
-test "whatever is done in two tabs, the time between pick-ups and moves is saved once" (
-  steps: [Step; 12],
-) {
-  set_time_limit(5m)
-  expect_one_clock(steps)
+// One long run costs far less than the many short ones that a test's parameters would get.
+fn drawn_steps() -> List<Step> {
+  var draw = random.new(7)
+  List.filled_by(50, _ => Step {
+    pause: u8(draw.below(256)),
+    is_in_last_tab: draw.below(2) == 1,
+    deed: Deed.all[draw.below(Deed.all.size)],
+  })
+}
+
+test "whatever is done, the time between pick-ups and moves is saved, but not a break" {
+  set_time_limit(3m)
+  expect_one_clock([open_with_two_stacked()], 1000, drawn_steps())
+}
+
+// These pauses are short, since a long wait is slow while two tabs are open.
+test "whatever is done in two tabs, the time between pick-ups and moves is saved once" {
+  set_time_limit(3m)
+  expect_one_clock([open_with_two_stacked(), open_cheese(mild)], 2, drawn_steps())
 }
 
 test "each deed in one tab is timed rightly, and so is the next one in the other" {
   set_time_limit(3m)
-  expect_one_clock(Deed.all.flat_map(deed => [
-    Step { pause_seconds: 2, is_in_second_tab: false, deed },
-    Step { pause_seconds: 4, is_in_second_tab: true, deed: :pick_by_key },
-  ]))
+  steps = Deed.all.flat_map(deed => [
+    Step { pause: 2, is_in_last_tab: false, deed },
+    Step { pause: 4, is_in_last_tab: true, deed: :pick_by_key },
+  ])
+
+  expect_one_clock([open_with_two_stacked(), open_cheese(mild)], 100, steps)
+}
+
+// Another tab picks up a slice after a minute, and ten seconds later this one still hasn't heard.
+test "a pick-up that a tab missed isn't counted again, and costs it neither its move nor its Undo" {
+  set_time_limit(2m)
+  for key in ["down", "left", "s", "h", "ctrl+z"] {
+    tab = open_with_two_stacked()
+    for earlier_key in ["down", "f"] { tab.press(earlier_key) }
+    var theirs = saved_album(tab).game(mild) else panic("it wasn't saved")
+    theirs.pass_time(60_000)
+    wait(70s)
+    tab.store(:local, "album", saved_text(theirs), is_heard: false)
+    tab.press(key)
+    expect saved_ms(tab) == 60_000
+    expect (saved_album(tab).game(mild)?.arrangement == theirs.arrangement) == (key == "down")
+    expect tab.is_enabled("Undo") == (key != "ctrl+z")
+    tab.close()
+  }
+}
+
+test "play on another cheese in another tab takes nothing off this one's clock" {
+  (tab, other) = (open_cheese(mild), open_cheese(helpers.mature))
+  wait(2s)
+  other.click("Slice A")
+  wait(1s)
+  tab.click("Slice A")
+  expect saved_ms(tab) == 3000
 }

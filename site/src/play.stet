@@ -29,7 +29,9 @@ pub var last_hint: Hint? = none
 
 pub var history = undo.History<Position>.new()
 var is_turning = false
-var last_move = Clock.now()
+
+// Each moment before this has been counted, here or in another tab, or was part of a break.
+var clock_start = Clock.now()
 
 live saved = storage.slot("album", Album {}, from_text: read_album, on.outside_change: catch_up())
 pub live album = @saved.value
@@ -91,11 +93,13 @@ fn visit(chosen: Label) { router.push("?cheese={chosen.code()}") }
 fn catch_up() {
   latest = @album.game(@label) else return
   if latest.arrangement != @arrangement { forget_moves() }
+  if latest != @current { @clock_start = Clock.now() }
   @sitting.follow(latest)
 }
 
 fn open(opened: Game) {
   @sitting = Sitting(opened, none)
+  @clock_start = Clock.now()
   forget_moves()
   if @current != opened { save() }
 }
@@ -104,7 +108,6 @@ fn forget_moves() {
   @last_hint = none
   @history.clear()
   @is_turning = false
-  @last_move = Clock.now()
 }
 
 // The slices go by the letters of their spots, which say nothing about their order.
@@ -112,9 +115,13 @@ pub fn letter(spot: Spot) -> Text { "{Char(u8('A' + spot))}" }
 
 pub fn pick_up(spot: Spot) {
   if @held == spot { return }
-  @sitting = Sitting(@current, spot)
+  @saved.read_again()
+  @sitting = Sitting(clocked(@current), spot)
   @last_hint = none
   @is_turning = false
+
+  // Looking through a cheese that has won doesn't make it the latest game.
+  if @current.rosette is none { save() }
 }
 
 // Turns that follow one another are a single step to undo.
@@ -159,6 +166,7 @@ pub fn turn_over() { change(it => it.arrangement.turn_over()) }
 
 // The slice that the hint placed stays in hand, so that the player can see how it fits.
 pub fn take_hint() {
+  if was_overtaken() { return }
   var helped = copy @current
   given = helped.take_hint() else return
   spot = match given {
@@ -191,25 +199,26 @@ fn change(make_change: fn(edit Position)) {
 }
 
 fn go_to(position_after: Position, is_turn: Bool = false) {
+  if was_overtaken() { return }
   var moved = copy @current
   moved.rearrange(position_after.arrangement)
   finish_move(moved, position_after.held, is_turn: is_turn)
 }
 
-// Every move ends here.
-fn finish_move(take moved: Game, in_hand: Spot?, hint: Hint? = none, is_turn: Bool = false) {
-  // If another tab has just played on, this one follows it, and the move is out of date.
+// If another tab has just played on, this one follows it, and a move made here is out of date.
+// Picking up a slice there only adds to the time, so it overtakes nothing.
+fn was_overtaken() -> Bool {
   known = copy @current
   @saved.read_again()
-  if @current != known { return }
+  not @current.is_same_but_for_time(known)
+}
 
+// Every move ends here.
+fn finish_move(moved: Game, in_hand: Spot?, hint: Hint? = none, is_turn: Bool = false) {
   was_lit = @is_lit
   if moved.arrangement.stacked != @arrangement.stacked { sound.make(:thud) }
 
-  now = Clock.now()
-  moved.pass_time((now - @last_move).ms())
-  @last_move = now
-  @sitting = Sitting(moved, in_hand)
+  @sitting = Sitting(clocked(moved), in_hand)
   @last_hint = hint
   @is_turning = is_turn
   if @is_lit and not was_lit {
@@ -217,6 +226,14 @@ fn finish_move(take moved: Game, in_hand: Spot?, hint: Hint? = none, is_turn: Bo
   }
 
   save()
+}
+
+// Adds the time that hasn't been counted yet, and starts the clock afresh.
+fn clocked(take game: Game) -> Game {
+  now = Clock.now()
+  game.pass_time((now - @clock_start).ms())
+  @clock_start = now
+  game
 }
 
 fn save() {

@@ -1,8 +1,8 @@
 import json
 import test_tabs { BrowserTab, css, wait }
 import ./helpers {
-  advice, game_with_stack, heading, mild, open_cheese, pick_and_align, saved_album, saved_text, stack_letters,
-  stack_slices,
+  advice, game_with_stack, heading, mild, open_cheese, pick_and_align, saved_album, saved_text,
+  stack_letters, stack_slices,
 }
 
 with test_tabs
@@ -113,6 +113,36 @@ test "no kind of move loses a save that it hasn't heard of, and the page shows w
     tab.reload()
     expect stack_letters(tab) == shown
   }
+}
+
+test "picking up a slice loses no save that it hasn't heard of" {
+  set_time_limit(2m)
+  tab = open_cheese(mild)
+  for theirs in [
+    game_with_stack(mild, [2, 3, 4]),
+    game_with_stack(mild, [1, 0, 2, 3, 4]).judged(),
+    game_with_stack(mild, [0, 1, 2, 3, 4]).judged(),
+    game_with_stack(helpers.mature, [2, 3, 4]),
+  ] {
+    tab.store(:local, "album", none)
+    tab.reload()
+    wait(5s)
+    tab.store(:local, "album", saved_text(theirs), is_heard: false)
+    tab.click("Slice A")
+    expect saved_album(tab).game(theirs.label) == theirs
+    expect heading(tab) == "Slice A on the board"
+  }
+}
+
+test "picking up a slice of a cheese that has won saves nothing" {
+  tab = open_cheese(mild)
+  var kept = Album {}
+  kept.keep(game_with_stack(mild, [0, 1, 2, 3, 4]).judged())
+  kept.keep(game_with_stack(Label { level: :mild, batch: 8 }, [0]))
+  tab.store(:local, "album", json.encode(kept))
+  wait(1s)
+  tab.click("Slice B")
+  expect heading(tab) == "Slice B over slice A" and saved_album(tab) == kept
 }
 
 // The first version of the page saved this, with a mended slice still in hand.

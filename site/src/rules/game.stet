@@ -73,6 +73,10 @@ pub fn Game.pass_time(edit self, ms: Int) {
   @played_ms = u32.of(Int(@played_ms) + ms.clamp(0, longest_pause_ms)) else @played_ms
 }
 
+pub fn Game.is_same_but_for_time(self, other: Game) -> Bool {
+  self == Game { ..other, played_ms: @played_ms }
+}
+
 // Holds the stack up to the light, if every slice is in it.
 pub fn Game.judge(edit self) {
   spec had_won = old @rosette is not none
