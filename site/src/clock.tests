@@ -182,3 +182,15 @@ test "play on another cheese in another tab takes nothing off this one's clock" 
   tab.click("Slice A")
   expect saved_ms(tab) == 3000
 }
+
+// Back may bring a page out of the browser's cache just as it was left, with only this event.
+test "the time spent on another site isn't counted" {
+  tab = open_cheese(mild)
+  wait(5s)
+  tab.click("Slice A")
+  wait(30s)
+  tab.fire_event(css("html"), "pageshow")
+  wait(2s)
+  tab.click("Slice B")
+  expect saved_ms(tab) == 7000
+}
