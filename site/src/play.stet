@@ -71,6 +71,14 @@ task follow_address {
   open(@album.game(named) else Game(named))
 }
 
+// Back from another site may bring the page out of the browser's cache, without opening it again.
+task end_break {
+  loop {
+    await Window.wait_for(["pageshow"])
+    @clock_start = Clock.now()
+  }
+}
+
 pub fn start_or_resume(level: Level) {
   if @album.unfinished(level) is some(unfinished) {
     visit(unfinished.label)
