@@ -1,6 +1,7 @@
 import test_tabs { BrowserTab, css, open_blank_tab }
-import ./helpers { mature }
-import ./rules/level { Label }
+import ./helpers { game_with_stack, mature, saved_text }
+import ./rules/level { Label, Level }
+import ./rules/piece { SliceId }
 
 with test_tabs
 
@@ -45,6 +46,45 @@ test "sideways, each of twelve slices leaves the board and its buttons in view" 
 
   for letter in "ABCDEFGHIJKL".chars {
     tab.tap("Slice {letter}")
+    expect_board_and_buttons_in_view(tab, phone)
+  }
+}
+
+// From a small phone to a very large one, which is as wide as a small desktop.
+const sideways_phones: List<Phone> = [
+  Phone { width: 640, height: 360 },
+  Phone { width: 667, height: 375 },
+  Phone { width: 844, height: 390 },
+  Phone { width: 896, height: 414 },
+  Phone { width: 998, height: 448 },
+]
+
+test "sideways, every way to pick up a slice of any cheese leaves the board in view" {
+  set_time_limit(3m)
+  level = each(Level.all)
+  label = Label { level, batch: 999 }
+  slices = List.filled_by(level.slice_count, slice => SliceId(slice))
+  last = "Slice {play.letter(level.slice_count - 1)}"
+
+  // B lies on wax, which gets the longest advice.
+  begun = game_with_stack(label, slices.reversed()[..2])
+  wrong = game_with_stack(label, slices.reversed())
+  tab = open_on(sideways_phones[0], label)
+  for phone in sideways_phones {
+    tab.resize(phone.width, phone.height)
+    tab.store(:local, "album", saved_text(begun))
+    for slice in ["Slice C", last, "Slice A", "Slice B"] {
+      tab.tap(slice)
+      expect_board_and_buttons_in_view(tab, phone)
+    }
+
+    // This button is at the very end of the page.
+    tab.tap("Turn the stack over")
+    tab.press("down")
+    expect_board_and_buttons_in_view(tab, phone)
+
+    tab.store(:local, "album", saved_text(wrong.judged()))
+    tab.tap("Mend it")
     expect_board_and_buttons_in_view(tab, phone)
   }
 }
