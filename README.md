@@ -30,6 +30,8 @@ Each pick-up and each move adds to the clock, and saves it. It adds the time sin
 
 There are 999 cheeses of each size, and each has its own address to share. The browser keeps 24 games, which always include the latest of each size, and the best result for each size. The ? button lists the keys. Under the lamp, left and right turn the whole cheese.
 
+On a phone held sideways, the board and its buttons stay in view while the grass and the stack scroll beside them. That's any window that's wider than it's high, under 1,024 pixels wide and under 480 high. The board is at least 224 pixels across from 640 by 360 up, and shrinks to fit below that.
+
 ## The rules that it keeps
 
 **Proved**

@@ -54,3 +54,16 @@
   .controls { gap: 0.3rem }
   .controls .primary { min-width: 5rem }
 }
+
+/* On a phone held sideways the buttons go beside the picture, and the bench fills the height. */
+@media (width < 64rem) and (height < 30rem) and (orientation: landscape) {
+  .bench { display: grid; grid-template: auto minmax(0, 1fr) / minmax(0, 1fr) auto; gap: 0.2rem 0.4rem }
+  .caption { grid-column: 1 / -1; min-height: 3.25rem }
+  .caption h2 { font-size: 1.05rem; line-height: 1.2 }
+  .caption p { font-size: 0.78rem; line-height: 1.2 }
+  .stage { height: 100% }
+  .controls { display: grid; grid-area: 2 / 2; grid-template-columns: 3rem 3rem; gap: 0.3rem }
+  .controls button { width: auto; padding-inline: 0 }
+  .controls button:not(.icon) { grid-column: 1 / -1 }
+  .controls:empty { display: none }
+}

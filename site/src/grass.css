@@ -33,9 +33,13 @@ canvas { display: block; width: 100%; border-radius: 50%; box-shadow: 0 4px 4px 
 
 .letter { position: absolute; top: 0; left: 0 }
 
-@media (width < 56rem) {
+@media (width < 56rem), (width < 64rem) and (height < 30rem) and (orientation: landscape) {
   .grass { container-type: inline-size }
   ul { --across: 4; --size: min(100cqw / var(--across) - 1px, 10rem) }
   ul.crowded { --across: 5 }
   .letter { width: 1.15rem; height: 1.15rem; font-size: 0.68rem }
+}
+
+@media (width < 64rem) and (height < 30rem) and (orientation: landscape) {
+  ul.crowded { --across: 4 }
 }

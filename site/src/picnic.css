@@ -48,3 +48,18 @@ main {
     padding: 0 0.6rem 1rem;
   }
 }
+
+/* On a phone held sideways the bench stays put, and the other parts scroll past beside it. */
+@media (width < 64rem) and (height < 30rem) and (orientation: landscape) {
+  .play { height: 100dvh; min-height: 0 }
+
+  main, .night main, .night main:has(> :global(.prize)) {
+    grid-template: repeat(2, max-content) / minmax(0, 11fr) minmax(0, 9fr);
+    gap: 0.75rem;
+    padding: 0 0.6rem 0.25rem;
+    overflow-y: auto;
+    container-type: size;
+  }
+
+  main > :global(.bench) { position: sticky; top: 0; grid-area: 1 / 1 / -1; height: 100cqh }
+}

@@ -1,5 +1,5 @@
-import test_tabs { BrowserTab, css, open_blank_tab }
-import ./helpers { game_with_stack, mature, saved_text }
+import test_tabs { BrowserTab, css, open_blank_tab, wait }
+import ./helpers { game_with_stack, mature, saved_text, stack_letters }
 import ./rules/level { Label, Level }
 import ./rules/piece { SliceId }
 
@@ -87,4 +87,20 @@ test "sideways, every way to pick up a slice of any cheese leaves the board in v
     tab.tap("Mend it")
     expect_board_and_buttons_in_view(tab, phone)
   }
+}
+
+test "sideways, a finger scrolls down to the stack, whose slices can still be dragged" {
+  phone = Phone { width: 667, height: 375 }
+  tab = open_on(phone, mature)
+  tab.store(:local, "album", saved_text(game_with_stack(mature, [0, 1, 2])))
+  before = tab.bounding_box(css(".pile"))
+  tab.finger_down("Slice H", 30.0, 30.0)
+  tab.finger_move("Slice H", 30.0, -60.0)
+  tab.finger_up()
+  expect tab.bounding_box(css(".pile")).y < before.y - 50.0
+
+  tab.drag("Move slice A", "Move slice B")
+  wait(1s)
+  expect stack_letters(tab) == "CAB"
+  expect_board_and_buttons_in_view(tab, phone)
 }

@@ -19,6 +19,6 @@ hgroup p { margin: 0.25rem 0 0; color: inherit }
 
 @keyframes pin { from { opacity: 0; scale: 0.2; rotate: -40deg } }
 
-@media (width < 56rem) {
+@media (width < 56rem), (width < 64rem) and (height < 30rem) and (orientation: landscape) {
   .prize { --ribbon-width: 4.5rem; gap: 0.6rem }
 }

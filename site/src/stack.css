@@ -62,7 +62,7 @@ h2 { color: inherit; font: 700 1.2rem var(--font-heading) }
 /* A wrong join is marked where it is, between a slice and the one below. */
 .fault { position: absolute; inset: 100% 0 auto -2rem; z-index: 20; border-top: 3px dashed #e0261a; pointer-events: none }
 
-@media (width < 56rem) {
+@media (width < 56rem), (width < 64rem) and (height < 30rem) and (orientation: landscape) {
   .panel { justify-self: center; width: min(100%, 26rem) }
   .pile { flex: none; height: calc(var(--slices) * 2.4rem + 4.5rem) }
 }

@@ -64,7 +64,7 @@ view StackedSlice(spot: Spot) {
   </button>
 }
 
-// On a phone the board is further up the page, out of sight.
+// On an upright phone the board is further up the page, out of sight.
 fn choose(spot: Spot) {
   play.pick_up(spot)
   Window.scroll("html", 0, 0)

@@ -18,3 +18,8 @@ h1 a:hover { text-decoration: underline }
   .label { min-width: 0; overflow: hidden; font-size: 0.85rem; text-overflow: ellipsis }
   .tools button { width: 2.25rem; min-width: 0; padding: 0 }
 }
+
+/* A phone held sideways needs its height for the board. */
+@media (width < 64rem) and (height < 30rem) and (orientation: landscape) {
+  header { padding-block: 0.25rem }
+}
