@@ -1,5 +1,9 @@
+import json
+import random
 import test_tabs { BrowserTab, css, open_blank_tab, open_tab, wait }
-import ./helpers { color_in, mild, open_cheese, stack_letters, stack_slices }
+import ./helpers { color_in, game_with_stack, mild, open_cheese, stack_letters, stack_slices }
+import ./rules/album { Album }
+import ./rules/piece { SliceId }
 
 with test_tabs
 
@@ -49,4 +53,39 @@ test "half-done cheeses that their card doesn't offer are listed, the latest fir
   expect tab.count(css(".half-done")) == 1
   tab.click("Vintage No. 7, 3 of 12 stacked")
   expect tab.is_visible("Vintage No. 7") and stack_letters(tab) == "CBA"
+}
+
+// A full album, whose games are untouched, begun, stacked wrongly or won.
+fn drawn_album(seed: Int) -> Album {
+  var draw = random.new(seed), album = Album {}
+  for batch in 976..=999 {
+    level = Level.all[draw.below(Level.all.size)]
+    whole = List.filled_by(level.slice_count, slice => SliceId(slice))
+    stacks: List<List<SliceId>> = [[], [1], whole.reversed(), whole]
+    album.keep(game_with_stack(Label { level, batch }, stacks[draw.below(stacks.size)]).judged())
+  }
+
+  album
+}
+
+test "each game with a slice stacked and no rosette is reached by just one button" {
+  set_time_limit(3m)
+  album = drawn_album(each(1, 2))
+  tab = open_blank_tab()
+  tab.set_reduced_motion(true)
+  tab.set_frame_rate(5)
+  tab.resize(320, 700)
+  tab.store(:local, "album", json.encode(album))
+  tab.visit("/")
+  expect not tab.overflows_horizontally(css("html"))
+
+  var reached = List<Text>()
+  for button in Level.all.map(level => "Play {level.title}") + listed(tab) {
+    tab.click(button)
+    if stack_letters(tab) != "" { reached.push(tab.address()) }
+    tab.back()
+  }
+
+  half_done = album.games.filter(game => game.rosette is none and game.arrangement.stacked.size > 0)
+  expect reached.sorted() == half_done.map(game => "/?cheese={game.label.code()}").sorted()
 }
