@@ -13,7 +13,6 @@ It's a web page that draws on 2D canvases, written in Stet. Stet's pages are exp
 
 The spec doesn't settle these, so each says what the page does today.
 
-- **Should every unfinished cheese be offered?** The first screen offers only the latest game of each size, if it's unfinished. An earlier one can be reached only by its address, until newer games push it out.
 - **Should a cheese be playable again?** Its address opens the saved game, even once it's won.
 - **Should each game be saved by itself?** They're saved together, so if moves are made in two tabs within a few milliseconds, one tab can lose its move, its Undo and the slice in its hand. Saving them apart would mean converting everyone's saves.
 
@@ -28,7 +27,9 @@ Right first time wins gold, mended wins silver, and a hint makes it bronze. A hi
 
 Each pick-up and each move adds to the clock, and saves it. It adds the time since the last of them in any tab, or since this tab opened the cheese if that's later, up to two minutes. The time between the last of them and leaving or reloading is a break, and isn't counted. A tab that hears late of another's play, as a frozen one does, counts from when it hears. Pressing the slice that's already in hand isn't a pick-up, and a pick-up is no step for Undo.
 
-There are 999 cheeses of each size, and each has its own address to share. The browser keeps 24 games, which always include the latest of each size, and the best result for each size. The ? button lists the keys. Under the lamp, left and right turn the whole cheese.
+There are 999 cheeses of each size, and each has its own address to share. The browser keeps 24 games, which always include the latest of each size, and the best result for each size. A size's card carries on its latest game, unless that has won. Every other game with a slice stacked and no rosette is listed under the cards, the one played last first. Picking up a slice counts as playing, except in a cheese that has won.
+
+The ? button lists the keys. Under the lamp, left and right turn the whole cheese.
 
 On a phone held sideways, the board and its buttons stay in view while the grass and the stack scroll beside them. That's any window that's wider than it's high, under 1,024 pixels wide and under 480 high. The board is at least 224 pixels across from 640 by 360 up, and shrinks to fit below that.
 

@@ -49,6 +49,20 @@ h2 { grid-column: 1 / -1; margin: 0; color: inherit; font: 700 1.3rem var(--font
 .about small { color: #6d5a3c }
 .note { --ribbon-width: 1.1rem; display: flex; align-items: center; gap: 0.35rem; color: #a52c1b; font-size: 0.82rem; font-weight: 600 }
 
+.half-done {
+  display: grid;
+  grid-column: 1 / -1;
+  grid-template-columns: repeat(auto-fill, minmax(15rem, 1fr));
+  gap: 0.5rem 1rem;
+  margin: 0;
+  padding: 0;
+  list-style: none;
+}
+
+.half-done li { margin: 0 }
+.half-done button { width: 100%; min-height: 2.75rem; background: var(--cream); color: inherit; box-shadow: 0 2px 4px rgb(20 50 10 / 0.3) }
+.half-done button:hover { background: white }
+
 @media (width < 64rem) {
   section { grid-template-columns: repeat(2, minmax(0, 17.5rem)) }
 }

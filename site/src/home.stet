@@ -22,6 +22,7 @@ pub view Home() {
     <section>
       <h2>"Choose a cheese to restack"</h2>
       for level in Level.all { <LevelCard level={level}/> }
+      <HalfDone/>
     </section>
   </main>
 }
@@ -83,6 +84,24 @@ view LevelCard(level: Level) {
       }
     </span>
   </button>
+}
+
+view HalfDone() {
+  live games = play.album.set_aside()
+
+  if not @games.is_empty() {
+    <h2>"Or carry on with an earlier one"</h2>
+    <ul class="half-done">
+      for game in @games key game.label {
+        (stacked, slices) = (game.arrangement.stacked.size, game.arrangement.slice_count())
+        <li>
+          <button on.click={play.visit(game.label)}>
+            "{game.label.title()}, {stacked} of {slices} stacked"
+          </button>
+        </li>
+      }
+    </ul>
+  }
 }
 
 fn paint(canvas: HTMLCanvasElement, level: Level) {

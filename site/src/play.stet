@@ -95,7 +95,7 @@ pub fn start_new(level: Level) {
   }
 }
 
-fn visit(chosen: Label) { router.push("?cheese={chosen.code()}") }
+pub fn visit(chosen: Label) { router.push("?cheese={chosen.code()}") }
 
 // If another tab has played on with this cheese, this one follows, and so won't undo its work.
 fn catch_up() {

@@ -13,7 +13,7 @@ pub view Toolbar() {
         <Icon name={icons.chevron_left}/><span class="words">"Put the Cheese Back"</span>
       </a>
     </h1>
-    <p class="label">"{play.label.level.title} No. {play.label.batch}"</p>
+    <p class="label">{play.label.title()}</p>
     <div class="tools">
       <button
         data-tip="Makes one join for you, but makes the prize bronze"

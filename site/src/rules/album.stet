@@ -35,6 +35,22 @@ pub fn Album.unfinished(self, level: Level) -> Game? {
   if latest.rosette is none { latest } else { none }
 }
 
+// The half-done games that `unfinished` doesn't offer.
+pub fn Album.set_aside(self) -> List<Game> {
+  // Every game with a slice stacked and no rosette is offered, by its kind or here but not by both.
+  claim every game in @games {
+    if game.rosette is none and game.arrangement.stacked.size > 0 {
+      result.has(game) != (@unfinished(game.label.level) == game)
+    }
+  }
+
+  // Nothing else is here, and the one that was played last comes first.
+  claim every game in result { game.rosette is none and game.arrangement.stacked.size > 0 }
+  claim result == @games.filter(game => result.has(game))
+
+  @games.filter(game => game.is_half_done() and @unfinished(game.label.level) != game)
+}
+
 fn latest_of(games: [Game], level: Level) -> Game? {
   games.first_where(game => game.label.level == level)
 }

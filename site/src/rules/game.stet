@@ -73,6 +73,8 @@ pub fn Game.pass_time(edit self, ms: Int) {
   @played_ms = u32.of(Int(@played_ms) + ms.clamp(0, longest_pause_ms)) else @played_ms
 }
 
+pub fn Game.is_half_done(self) -> Bool { @rosette is none and not @arrangement.stacked.is_empty() }
+
 pub fn Game.is_same_but_for_time(self, other: Game) -> Bool {
   self == Game { ..other, played_ms: @played_ms }
 }

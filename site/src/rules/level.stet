@@ -20,6 +20,8 @@ pub type Batch = Int where 1 <= it <= max_batch
 pub data Label { level: Level, batch: Batch }
 pub Label is Json
 
+pub fn Label.title(self) -> Text { "{@level.title} No. {@batch}" }
+
 pub fn Label.code(self) -> Text { "{@level.name}-{@batch}" }
 
 pub fn Label.from_code(code: Str) -> Label? {
