@@ -5,9 +5,12 @@ import ./home { Home }
 import ./keys
 import ./picnic { Picnic }
 import ./play
+import ./sound { BrowserSpeaker, Speaker }
 
 // The built site works from any folder.
 const config = site.Config { base: "./" }
+
+with Speaker = BrowserSpeaker {}
 
 view Page() {
   live is_playing = play.wanted == play.label

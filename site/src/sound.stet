@@ -5,7 +5,7 @@ import storage
 pub type Sound = tick | flip | thud | fanfare | groan
 
 // A note slides from one pitch to another as it dies away.
-data Note { from_hertz: F64, to_hertz: F64, seconds: F64, volume: F64, delay: F64 = 0.0 }
+pub data Note { from_hertz: F64, to_hertz: F64, seconds: F64, volume: F64, delay: F64 = 0.0 }
 
 live muted = storage.slot("muted", false, shows_notice: false)
 pub live is_muted = @muted.value
@@ -13,13 +13,16 @@ pub live is_muted = @muted.value
 // A browser allows sound only after a click or a key press, so this is made for the first note.
 var audio: AudioContext? = none
 
+// Every sound leaves through this, so that a test can listen.
+pub port Speaker {
+  start(notes: [Note])
+}
+
 pub fn toggle() { @muted.set(not @is_muted) }
 
 pub fn make(sound: Sound) {
   if @is_muted { return }
-  if @audio is none and window.supports("AudioContext") { @audio = AudioContext() }
-  context = @audio else return
-  for note in notes_of(sound) { schedule(context, note) }
+  Speaker.start(notes_of(sound))
 }
 
 fn notes_of(sound: Sound) -> List<Note> {
@@ -41,6 +44,18 @@ fn tune(pitches: [F64], beat: F64) -> List<Note> {
     volume: 0.13,
     delay: 0.5 + beat * F64(at),
   })
+}
+
+pub data BrowserSpeaker {}
+
+pub BrowserSpeaker is Speaker {
+  fn start(self, notes: [Note]) { play_aloud(notes) }
+}
+
+fn play_aloud(notes: [Note]) {
+  if @audio is none and window.supports("AudioContext") { @audio = AudioContext() }
+  context = @audio else return
+  for note in notes { schedule(context, note) }
 }
 
 fn schedule(context: AudioContext, note: Note) {
