@@ -9,13 +9,6 @@ It's a web page that draws on 2D canvases, written in Stet. Stet's pages are exp
     stet prove             # proves the claims
     stet release           # writes the site to site/dist
 
-## Open questions
-
-The spec doesn't settle these, so each says what the page does today.
-
-- **Should a cheese be playable again?** Its address opens the saved game, even once it's won.
-- **Should each game be saved by itself?** They're saved together, so if moves are made in two tabs within a few milliseconds, one tab can lose its move, its Undo and the slice in its hand. Saving them apart would mean converting everyone's saves.
-
 ## How to play
 
 1. Choose a cheese, of 5, 7, 9 or 12 slices. In the two smaller ones, a hole lights up when it meets its partner.
@@ -27,7 +20,9 @@ Right first time wins gold, mended wins silver, and a hint makes it bronze. A hi
 
 Each pick-up and each move adds to the clock, and saves it. It adds the time since the last of them in any tab, or since this tab opened the cheese if that's later, up to two minutes. The time between the last of them and leaving or reloading is a break, and isn't counted. A tab that hears late of another's play, as a frozen one does, counts from when it hears. Pressing the slice that's already in hand isn't a pick-up, and a pick-up is no step for Undo.
 
-There are 999 cheeses of each size, and each has its own address to share. The browser keeps 24 games, which always include the latest of each size, and the best result for each size. A size's card carries on its latest game, unless that has won. Every other game with a slice stacked and no rosette is listed under the cards, the one played last first. Picking up a slice counts as playing, except in a cheese that has won.
+There are 999 cheeses of each size, and each has its own address to share. That opens the saved game if there is one, so a cheese that has won opens finished. The browser keeps 24 games, which always include the latest of each size, and the best result for each size. A size's card carries on its latest game, unless that has won. Every other game with a slice stacked and no rosette is listed under the cards, the one played last first. Picking up a slice counts as playing, except in a cheese that has won.
+
+Games are saved together. So if slices are picked up or moved in two tabs within a few milliseconds, one tab can lose its move, its Undo and the slice in its hand.
 
 The ? button lists the keys. Under the lamp, left and right turn the whole cheese.
 
@@ -48,6 +43,7 @@ The proofs are about the files in site/src/rules/. They stop where the page draw
 - A whole cheese under the lamp has won its rosette, however the lamp came on, and any other stack under it is remembered as wrong. Only a solved stack wins. It's bronze if a hint was taken, and otherwise silver if the lamp had shown a wrong join, and otherwise gold. No move forgets a hint or a wrong join, or changes a rosette or its time.
 - Until the rosette is won, the clock adds the time that it's given, up to two minutes at once, for its first 46 days. Measuring that time is only tested.
 - Keeping a game in the album counts its win toward the best result, and never loses, worsens or makes up a best result. It drops no game while there's room, and never one of another size that could be carried on.
+- Every game in the album that has a slice stacked and no rosette is offered, either as the latest of its size or in the list, and not as both. The list has nothing else, and is in the album's order. That the first screen shows these and opens them is only tested.
 - A tab that follows another takes its game exactly as it was saved.
 
 **Checked as it runs**
@@ -63,8 +59,10 @@ The proofs are about the files in site/src/rules/. They stop where the page draw
 - Hints finish the cheese from any muddle. Each one after the first slice adds a right join, and none spoils one or takes a slice off the stack.
 - A damaged game or result costs none of the others.
 - That the page shows and saves the rosette, including after a reload, from the first screen and in a second tab, and that Undo doesn't take back a hint.
-- A tab that nobody touches never changes what's saved, and a move is dropped if another tab has already played on with that cheese.
-- All else that the page draws and does. Tests read pixels back from the slices, the board and the lamp, and compare them with geometry that's worked out separately. They also cover dragging, touch, keys, Undo, saving, two tabs and screens from 320 pixels wide. No test covers the sounds.
+- A tab that nobody touches never changes what's saved, and a move is dropped if another tab has already played on with that cheese. A pick-up there doesn't drop it. Picking up a slice never loses what another tab has saved.
+- The clock counts every kind of pick-up and move, but no break, and no stretch of time twice in two tabs.
+- Mute silences every sound. A whole cheese gets the fanfare, and a wrong one gets the groan. The tests listen to the notes that the page asks for, and not to the browser playing them.
+- All else that the page draws and does. Tests read pixels back from the slices, the board and the lamp, and compare them with geometry that's worked out separately. They also cover dragging, touch, keys, Undo, saving, two tabs, screens from 320 pixels wide and phones held sideways.
 
 ## The code
 
