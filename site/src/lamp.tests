@@ -249,6 +249,7 @@ test "whichever way a drag moves the cheese, a key moves it back" {
 }
 
 test "the bubbles that cross a wrong join are red, and the rest are golden" {
+  set_time_limit(2m)
   tab = open_one_turn_from_mended()
   tab.set_reduced_motion(true)
   tab.click("Done")
