@@ -42,8 +42,8 @@ The proofs are about the files in site/src/rules/. They stop where the page draw
 - Wrong joins appear as sheared bubbles. Behind every hole in the stack there's a bubble, which is sheared off there at a wrong join, and carries on through a right one. The only other place where one is sheared is the top or the bottom of the stack. A join of wax on wax has no bubble to shear, but even so, a full stack has a sheared bubble exactly when it isn't solved. A solved one has each bubble once, round and at its full size. Working out the bubbles of any stack of up to twelve slices never panics or hangs.
 - A whole cheese under the lamp has won its rosette, however the lamp came on, and any other stack under it is remembered as wrong. Only a solved stack wins. It's bronze if a hint was taken, and otherwise silver if the lamp had shown a wrong join, and otherwise gold. No move forgets a hint or a wrong join, or changes a rosette or its time.
 - Until the rosette is won, the clock adds the time that it's given, up to two minutes at once, for its first 46 days. Measuring that time is only tested.
-- Keeping a game in the album counts its win toward the best result, and never loses, worsens or makes up a best result. It drops no game while there's room, and never one of another size that could be carried on.
-- Every game in the album that has a slice stacked and no rosette is offered, either as the latest of its size or in the list, and not as both. The list has nothing else, and is in the album's order. That the first screen shows these and opens them is only tested.
+- Keeping a game in the album counts its win toward the best result, and never loses, worsens or makes up a best result. It drops no game while there's room, and never the one that another size's card offers.
+- Every game in the album that has a slice stacked and no rosette is offered, either by its size's card or by the list, and not by both. The list has nothing else, and is in the album's order. That a card offers the latest game, and that the first screen shows and opens these, is only tested.
 - A tab that follows another takes its game exactly as it was saved.
 
 **Checked as it runs**
