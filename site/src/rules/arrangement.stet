@@ -1,4 +1,4 @@
-// Where the slices are: which of them are in the stack, and how each one is lying.
+// Where the slices are: which of them are in the stack or in a pile, and how each one is lying.
 import json { Json }
 import ./piece {
   Piece, SliceCount, SliceId, fits, has_two_answers, is_upright, is_upside_down, is_whole,
@@ -9,9 +9,13 @@ import ./piece {
 // spot also serves as its name.
 pub type Spot = Int
 
-// `pieces` has the slice of each spot, and `stacked` has the spots of the stack, from the bottom
-// up.
-pub type Arrangement { pub readonly pieces: List<Piece>, pub readonly stacked: List<Spot> }
+// `pieces` has the slice of each spot. `stacked` has the spots of the stack, from the bottom up,
+// and so does each of the `piles` on the grass. A slice that's in none of them is loose.
+pub type Arrangement {
+  pub readonly pieces: List<Piece>,
+  pub readonly stacked: List<Spot>,
+  pub readonly piles: List<List<Spot>> = [],
+}
   claim 2 <= @pieces.size <= max_slices
   // There are as many pieces as slices, and no two are the same slice, so each is there just once.
   // allow(slow-guard): There are twelve pieces at most.
@@ -23,13 +27,31 @@ pub type Arrangement { pub readonly pieces: List<Piece>, pub readonly stacked: L
   claim every a in 0..@stacked.size {
     0 <= @stacked[a] < @pieces.size and every b in 0..a { @stacked[a] != @stacked[b] }
   }
+  // A pile has at least two pieces. None is in it twice, or in the stack too.
+  // allow(slow-guard): A spot is bound to repeat by the thirteenth.
+  claim every pile in @piles {
+    pile.size >= 2 and every a in 0..pile.size {
+      0 <= pile[a] < @pieces.size
+        and not @stacked.has(pile[a])
+        and every b in 0..a { pile[a] != pile[b] }
+    }
+  }
+  // No piece is in two piles.
+  // allow(slow-guard): A spot is bound to repeat by the seventh pile.
+  claim every a in 0..@piles.size {
+    every b in 0..a {
+      every spot in @piles[a] { not @piles[b].has(spot) }
+    }
+  }
 
 // A saved arrangement that breaks a claim isn't read.
 pub Arrangement is Json
 
 // All of the slices on the grass, or none if these pieces aren't each slice once.
 pub fn Arrangement.loose(take pieces: List<Piece>) -> Arrangement? {
-  claim if result is some(made) { made.pieces == pieces and made.stacked.is_empty() }
+  claim if result is some(made) {
+    made.pieces == pieces and made.stacked.is_empty() and made.piles.is_empty()
+  }
 
   if not (2 <= pieces.size <= max_slices) { return none }
   for at, piece in pieces {
@@ -43,7 +65,26 @@ pub fn Arrangement.loose(take pieces: List<Piece>) -> Arrangement? {
 
 pub fn Arrangement.slice_count(self) -> SliceCount { @pieces.size }
 
-pub fn Arrangement.stack(self) -> List<Piece> { @stacked.map(spot => @pieces[spot]) }
+pub fn Arrangement.pieces_at(self, spots: [Spot]) -> List<Piece> {
+  spots.map(spot => @pieces[spot])
+}
+
+pub fn Arrangement.stack(self) -> List<Piece> { @pieces_at(@stacked) }
+
+// What's picked up with this slice, from the bottom up: its whole pile, or else just itself.
+pub fn Arrangement.handful(self, spot: Spot) -> List<Spot> {
+  claim every pile in @piles {
+    if pile.has(spot) { result == pile }
+  }
+
+  claim if not @is_piled(spot) { result == [spot] }
+
+  @piles.first_where(pile => pile.has(spot)) else [spot]
+}
+
+spec fn Arrangement.is_piled(self, spot: Spot) -> Bool {
+  any pile in @piles { pile.has(spot) }
+}
 
 pub fn Arrangement.is_full(self) -> Bool { @stacked.size == @pieces.size }
 
@@ -68,51 +109,83 @@ pub fn Arrangement.neighbor_below(self, spot: Spot) -> Spot? {
   if place == 0 { none } else { @stacked[place - 1] }
 }
 
-// Puts a slice in the stack with `place` others below it, whether or not it was there already.
+// Puts a slice in the stack with `place` others below it, whether or not it was there already. If
+// it's in a pile, the whole pile goes there, and is a pile no longer.
 pub fn Arrangement.put(edit self, spot: Spot, place: Size) {
   require 0 <= spot < @pieces.size
+  spec others = (old @stacked).filter(other => other != spot)
+  spec below = min(place, others.size)
   claim @pieces == old @pieces
-  claim @stacked[min(place, @stacked.size - 1)] == spot
-  claim @stacked.filter(other => other != spot) == (old @stacked).filter(other => other != spot)
+  claim @stacked == others[..below] + (old self).handful(spot) + others[below..]
+  claim @piles == (old @piles).filter(pile => not pile.has(spot))
 
+  moved = copy @handful(spot)
   @take_off(spot)
-  @stacked.insert(min(place, @stacked.size), spot)
+  @piles.retain(pile => not pile.has(spot))
+  at = min(place, @stacked.size)
+  @stacked = @stacked[..at] + moved + @stacked[at..]
 }
 
 pub fn Arrangement.take_off(edit self, spot: Spot) {
-  claim @pieces == old @pieces
+  claim @pieces == old @pieces and @piles == old @piles
   claim @stacked == (old @stacked).filter(other => other != spot)
 
   @stacked.retain(other => other != spot)
 }
 
+// Lifts the slices from this place in the stack up, on to the grass, in their order and as they
+// lie.
+pub fn Arrangement.set_aside(edit self, place: Size) {
+  require place <= @stacked.size
+  spec lifted = (old @stacked)[place..]
+  claim @pieces == old @pieces
+  claim @stacked == (old @stacked)[..place]
+  claim @piles == if lifted.size >= 2 { old @piles + [lifted.list()] } else { old @piles }
+
+  pile = @stacked.split_off(place)
+  if pile.size >= 2 { @piles.push(pile) }
+}
+
+// A pile goes over as a whole, and so stands on its head.
 pub fn Arrangement.flip(edit self, spot: Spot) {
   require 0 <= spot < @pieces.size
   claim @stacked == old @stacked
+  claim @piles == (old @piles).map(pile => if pile.has(spot) { pile.reversed() } else { pile })
   claim every other, piece in old @pieces {
-    @pieces[other] == if other == spot { piece.flipped() } else { piece }
+    @pieces[other] == if (old self).handful(spot).has(other) { piece.flipped() } else { piece }
   }
 
-  @pieces[spot] = @pieces[spot].flipped()
+  moved = @handful(spot)
+  @pieces = List.filled_by(@pieces.size, other => if moved.has(other) {
+    @pieces[other].flipped()
+  } else {
+    @pieces[other]
+  })
+
+  @piles = @piles.map(pile => if pile.has(spot) { pile.reversed() } else { pile })
 }
 
-// The slices above this one ride round on it, so mending one join never spoils another.
+// A pile turns as a whole. In the stack, the slices above this one ride round on it, so mending one
+// join never spoils another.
 pub fn Arrangement.turn(edit self, spot: Spot, steps: Int) {
   require 0 <= spot < @pieces.size
-  claim @stacked == old @stacked
+  claim @stacked == old @stacked and @piles == old @piles
   claim @pieces[spot] == (old @pieces[spot]).turned(steps)
   claim every other, piece in old @pieces {
     @pieces[other]
-      == if other == spot or @is_above(other, spot) { piece.turned(steps) } else { piece }
+      == if @handful(spot).has(other) or @is_above(other, spot) {
+        piece.turned(steps)
+      } else {
+        piece
+      }
   }
 
   claim every at in 1..@stacked.size {
     @stacked[at] == spot or @fits_at(at) == (old self).fits_at(at)
   }
 
-  place = @stacked.find(spot) else @stacked.size
-  riders = @stacked[place..]
-  @pieces = List.filled_by(@pieces.size, other => if other == spot or riders.has(other) {
+  moved = if @stacked.find(spot) is some(place) { @stacked[place..].list() } else { @handful(spot) }
+  @pieces = List.filled_by(@pieces.size, other => if moved.has(other) {
     @pieces[other].turned(steps)
   } else {
     @pieces[other]
@@ -127,7 +200,7 @@ spec fn Arrangement.is_above(self, upper: Spot, lower: Spot) -> Bool {
 
 // Stands the whole stack on its head, so that it can be built on from its other end.
 pub fn Arrangement.turn_over(edit self) {
-  claim @stacked == (old @stacked).reversed()
+  claim @stacked == (old @stacked).reversed() and @piles == old @piles
   claim every spot, piece in old @pieces {
     @pieces[spot] == if @stacked.has(spot) { piece.flipped() } else { piece }
   }
