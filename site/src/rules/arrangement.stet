@@ -2,7 +2,7 @@
 import json { Json }
 import ./piece {
   Piece, SliceCount, SliceId, fits, has_two_answers, is_upright, is_upside_down, is_whole,
-  max_slices,
+  max_slices, wrong_joins,
 }
 
 // A place on the grass, counted from 0. A slice keeps its spot even while it's in the stack, so the
@@ -144,6 +144,33 @@ pub fn Arrangement.set_aside(edit self, place: Size) {
 
   pile = @stacked.split_off(place)
   if pile.size >= 2 { @piles.push(pile) }
+}
+
+// Makes a pile of this slice and those that are rightly joined to it, wherever they are. The stack
+// closes up behind them. If they're from a pile, what was below them and what was above stay apart.
+pub fn Arrangement.lift_block(edit self, spot: Spot) {
+  require 0 <= spot < @pieces.size
+
+  is_stacked = @stacked.has(spot)
+  (below, block, above) = @split_at_block(if is_stacked { @stacked } else { @handful(spot) }, spot)
+  if is_stacked {
+    @stacked = below + above
+    if block.size >= 2 { @piles.push(block) }
+  } else {
+    @piles.retain(pile => not pile.has(spot))
+    for part in [below, block, above] {
+      if part.size >= 2 { @piles.push(part) }
+    }
+  }
+}
+
+// The run of right joins that has this slice in it, between what's below it and what's above.
+fn Arrangement.split_at_block(self, spots: [Spot], spot: Spot) -> (List<Spot>, List<Spot>, List<Spot>) {
+  place = spots.find(spot) else panic("the slice is among these")
+  breaks = wrong_joins(@pieces_at(spots))
+  start = breaks.last_where(at => at <= place) else 0
+  end = breaks.first_where(at => at > place) else spots.size
+  (spots[..start], spots[start..end], spots[end..])
 }
 
 // A pile goes over as a whole, and so stands on its head.

@@ -1,6 +1,6 @@
 // A hint makes one join for the player, always building up from the bottom of their stack.
 import ./arrangement { Arrangement, Spot }
-import ./piece { Piece, SliceCount, fits, wrong_joins }
+import ./piece { Piece, SliceCount, fits }
 
 // `start` put an end on the empty plate, and `join` put a slice on the one that it belongs on.
 pub type Hint = start(Spot) | join(upper: Spot, lower: Spot)
@@ -8,44 +8,27 @@ pub type Hint = start(Spot) | join(upper: Spot, lower: Spot)
 // Returns none, and changes nothing, if the cheese is whole already.
 pub fn give_hint(edit arrangement: Arrangement) -> Hint? {
   if arrangement.is_solved() { return none }
-  if arrangement.stacked.is_empty() {
-    return :start(set_in(edit arrangement, Piece { slice: 0 }, 0))
+  bottom =
+    arrangement.stacked.first() else return :start(set_in(edit arrangement, Piece { slice: 0 }))
+
+  // The slices that are joined rightly at the bottom wait on the grass while the next one goes in.
+  // If they end in wax, their other end is free.
+  arrangement.lift_block(bottom)
+  if next_piece(arrangement.pieces[top_of(arrangement, bottom)], arrangement.slice_count())
+      is none {
+    arrangement.flip(bottom)
   }
 
-  // This many slices at the bottom are joined rightly. If they end in wax, their other end is free.
-  before = copy arrangement
-  sound = wrong_joins(arrangement.stack()).first() else arrangement.stacked.size
-  if next_piece(arrangement.stack()[sound - 1], arrangement.slice_count()) is none {
-    turn_bottom_over(edit arrangement, sound)
-  }
-
-  // The next slice brings along those that the player has already joined to it.
-  upper = extend(edit arrangement, sound)
-  for place in sound + 1..sound + block_size(before, upper) { _ = extend(edit arrangement, place) }
-  :join(upper: upper, lower: arrangement.stacked[sound - 1])
-}
-
-fn turn_bottom_over(edit arrangement: Arrangement, count: Int) {
-  above = copy arrangement.stacked[count..]
-  for spot in above { arrangement.take_off(spot) }
-  arrangement.turn_over()
-  for spot in above { arrangement.put(spot, arrangement.stacked.size) }
-}
-
-// Fills this place in the stack with the slice that fits the one below it.
-fn extend(edit arrangement: Arrangement, place: Int) -> Spot {
-  next = next_piece(arrangement.stack()[place - 1], arrangement.slice_count())
+  lower = top_of(arrangement, bottom)
+  next = next_piece(arrangement.pieces[lower], arrangement.slice_count())
     else panic("a hint never builds on wax")
-  set_in(edit arrangement, next, place)
+  upper = set_in(edit arrangement, next)
+  arrangement.put(bottom, 0)
+  :join(upper: upper, lower: lower)
 }
 
-// How many slices are in the run of right joins that has this one in it.
-fn block_size(arrangement: Arrangement, spot: Spot) -> Int {
-  place = arrangement.stacked.find(spot) else return 1
-  breaks = wrong_joins(arrangement.stack())
-  start = breaks.last_where(at => at <= place) else 0
-  end = breaks.first_where(at => at > place) else arrangement.stacked.size
-  end - start
+fn top_of(arrangement: Arrangement, spot: Spot) -> Spot {
+  arrangement.handful(spot).last() else panic("a handful is never empty")
 }
 
 // The one slice that fits on this one, lying as it must, or none if this one has its wax up.
@@ -59,13 +42,14 @@ fn next_piece(lower: Piece, slice_count: SliceCount) -> Piece? {
   if 0 <= slice < slice_count { Piece { ..lower, slice } } else { none }
 }
 
-// Finds the slice, makes it lie as `wanted` does, and puts it at that place in the stack.
-fn set_in(edit arrangement: Arrangement, wanted: Piece, place: Size) -> Spot {
+// Finds the slice, makes it lie as `wanted` does, and puts it at the bottom of the stack. It
+// brings along those that the player has rightly joined to it, in the stack or in a pile.
+fn set_in(edit arrangement: Arrangement, wanted: Piece) -> Spot {
   spot = arrangement.pieces.find_where(piece => piece.slice == wanted.slice)
     else panic("every slice has a spot")
-  arrangement.take_off(spot)
+  arrangement.lift_block(spot)
   if arrangement.pieces[spot].is_flipped != wanted.is_flipped { arrangement.flip(spot) }
   arrangement.turn(spot, wanted.turn - arrangement.pieces[spot].turn)
-  arrangement.put(spot, place)
+  arrangement.put(spot, 0)
   spot
 }
