@@ -55,6 +55,14 @@
   .controls .primary { min-width: 5rem }
 }
 
+/* On a phone, a button's two words go one above the other, to make room for all six buttons. */
+@media (width < 29rem), (width < 64rem) and (height < 30rem) and (orientation: landscape) {
+  .controls { flex-wrap: nowrap; width: 100% }
+  .controls button { flex: none; padding-inline: 0.4rem }
+  .controls .two-words { width: 3rem; padding: 0; line-height: 1.1; white-space: normal }
+  .controls .primary { flex: 0 1 5rem; min-width: 2.75rem; padding: 0; line-height: 1.1; white-space: normal }
+}
+
 /* On a phone held sideways the buttons go beside the picture, and the bench fills the height. */
 @media (width < 64rem) and (height < 30rem) and (orientation: landscape) {
   .bench { display: grid; grid-template: auto minmax(0, 1fr) / minmax(0, 1fr) auto; gap: 0.2rem 0.4rem }
@@ -64,6 +72,5 @@
   .stage { height: 100% }
   .controls { display: grid; grid-area: 2 / 2; grid-template-columns: 3rem 3rem; gap: 0.3rem }
   .controls button { width: auto; padding-inline: 0 }
-  .controls button:not(.icon) { grid-column: 1 / -1 }
-  .controls:empty { display: none }
+  .controls button:not(.icon, .two-words), .controls .two-words:first-child { grid-column: 1 / -1; width: auto }
 }

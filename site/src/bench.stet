@@ -2,11 +2,11 @@
 import browser
 import icons { Icon }
 import ./grip { Grip }
-import ./motion { Motion, Scene }
+import ./motion { Handful, Motion, Scene }
 import ./paint/board { board_width, paint_board }
 import ./paint/pen { fresh_pen }
 import ./paint/slice { is_rind }
-import ./play { letter }
+import ./play { letter, name_of }
 import ./rules/arrangement { Spot }
 import ./rules/bubble { stray_count }
 import ./rules/piece { Piece }
@@ -19,15 +19,19 @@ var has_last_press_turned = false
 
 live scene = Scene {
   below: piece_at(play.below),
-  held: piece_at(play.held),
+  held: ends_of(play.in_hand),
   slack: (@grip?.slack else 0.0),
 }
 
 fn piece_at(spot: Spot?) -> Piece? { play.arrangement.pieces[try spot] }
 
+fn ends_of(spots: [Spot]) -> Handful? {
+  Handful { lowest: try piece_at(spots.first()), highest: try piece_at(spots.last()) }
+}
+
 live heading = match (play.held, play.below) {
-  (some(held), some(below)) => "Slice {letter(held)} over slice {letter(below)}"
-  (some(held), none) => "Slice {letter(held)} on the board"
+  (some(_), some(below)) => "{name_of(play.in_hand)} over slice {letter(below)}"
+  (some(_), none) => "{name_of(play.in_hand)} on the board"
   (none, some(top)) => "Slice {letter(top)} is on top"
   (none, none) => "Pick up a slice"
 }
@@ -37,7 +41,7 @@ live advice = match (@scene.held, @scene.below) {
   (some(_), none) => "This one goes at the bottom. Flip it if you like, so that holes face up."
   (_, some(below)) if is_rind(play.cheese, below.top()) => describe_wax()
   (none, some(_)) => "Look for a slice with the same holes, a little larger or smaller."
-  (some(held), some(below)) => describe_join(below, held)
+  (some(held), some(below)) => describe_join(below, held.lowest)
 }
 
 // Turning the stack over helps only while nothing is stacked on the wax.
@@ -172,11 +176,22 @@ view Controls() {
     <button disabled={@is_empty_handed} on.click={play.flip()}>
       <Icon name={icons.flip_horizontal_2}/>"Flip"
     </button>
-    <button disabled={@is_empty_handed} on.click={play.put_back()}>
+    <button class="two-words" disabled={@is_empty_handed} on.click={play.put_back()}>
       if play.is_held_stacked { "Take off" } else { "Put back" }
     </button>
+    <SetAside/>
     <button class="primary" disabled={@is_empty_handed} on.click={play.lay_down()}>
       if play.is_held_stacked { "Done" } else { "Stack it" }
     </button>
   </div>
+}
+
+pub view SetAside() {
+  <button
+    class="two-words"
+    disabled={play.arrangement.stacked.is_empty()}
+    on.click={play.set_aside()}
+  >
+    "Set aside"
+  </button>
 }

@@ -62,6 +62,44 @@ test "the view through a slice shows the holes below in blue, and its underside'
   }
 }
 
+test "a pile in hand has its bottom slice's underside and its top slice's top, even once flipped" {
+  set_time_limit(2m)
+  tab = open_cheese(mature)
+  stack_slices(tab, mature, [1, 6, 4])
+  tab.click("Set aside")
+  stack_slices(tab, mature, [8])
+  for button in ["Pile I-G-A", "Turn right"] { tab.click(button) }
+  for (underside, top, turn, is_mirrored) in [(1, 5, 1, false), (5, 1, -1, true)] {
+    wait(1s)
+    rings = expected_holes(mature, underside, turn: turn, is_mirrored: is_mirrored)
+    for ring in rings {
+      expect is_dark(board_color(tab, ring.x, ring.y - ring.radius))
+    }
+
+    // With nothing below it, the pile is solid, and its holes are brown.
+    tab.click("Set aside")
+    wait(1s)
+    for hole in expected_holes(mature, top, turn: turn, is_mirrored: is_mirrored) {
+      expect board_color(tab, hole.x + hole.radius - 18.0, hole.y).g < 170
+      expect board_color(tab, hole.x + hole.radius + 18.0, hole.y).g > 190
+    }
+
+    for button in ["Undo", "Flip"] { tab.click(button) }
+  }
+}
+
+test "the holes light up for a pile's bottom slice, whatever lies on that" {
+  tab = open_cheese(mild)
+  stack_slices(tab, mild, [1, 3])
+  tab.click("Set aside")
+  stack_slices(tab, mild, [0])
+  tab.click("Pile C-D")
+  wait(1s)
+  holes = expected_holes(mild, 1)
+  expect advice(tab) == "All {holes.size} holes meet. It fits!"
+  for hole in holes { expect is_green(board_color(tab, hole.x, hole.y)) }
+}
+
 test "an older cheese doesn't say when a slice fits" {
   tab = open_cheese(mature)
   stack_slices(tab, mature, [0])

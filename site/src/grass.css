@@ -31,13 +31,37 @@ button[aria-pressed=true] canvas { box-shadow: 0 0 0 4px white, 0 0 16px 6px rgb
 
 canvas { display: block; width: 100%; border-radius: 50%; box-shadow: 0 4px 4px rgb(20 50 10 / 0.45) }
 
-.letter { position: absolute; top: 0; left: 0 }
+.letter, .count { position: absolute; top: 0; left: 0 }
+
+.count {
+  padding: 0 0.4em;
+  border-radius: 1em;
+  background: var(--ink);
+  color: var(--cream);
+  font: 700 0.85rem / 1.75 var(--font-sans);
+  box-shadow: 0 0 0 1.5px var(--cream);
+}
+
+/* A pile's top is as large as a slice, and the rims below it lean into the corner of its place. */
+.thick canvas {
+  --rim: calc(var(--size) * 0.052);
+  --depth: calc(2 * var(--rim));
+  --seam: calc(var(--rim) + 1px);
+  --rims: 1px 1px #f8d25e, var(--rim) var(--rim) var(--wax), var(--seam) var(--seam) #f8d25e, var(--depth) var(--depth) var(--wax);
+  translate: -4% -4%;
+  box-shadow: var(--rims), var(--depth) calc(var(--depth) + 4px) 4px rgb(20 50 10 / 0.45);
+}
+
+.thick[aria-pressed=true] canvas {
+  box-shadow: var(--rims), 0 0 0 4px white, var(--depth) var(--depth) 0 4px white, var(--rim) var(--rim) 16px 12px rgb(255 255 220 / 0.8);
+}
 
 @media (width < 56rem), (width < 64rem) and (height < 30rem) and (orientation: landscape) {
   .grass { container-type: inline-size }
   ul { --across: 4; --size: min(100cqw / var(--across) - 1px, 10rem) }
   ul.crowded { --across: 5 }
   .letter { width: 1.15rem; height: 1.15rem; font-size: 0.68rem }
+  .count { font-size: 0.68rem }
 }
 
 @media (width < 64rem) and (height < 30rem) and (orientation: landscape) {

@@ -1,7 +1,7 @@
-// The slices that are lying on the grass.
+// The slices and piles that are lying on the grass.
 import browser
 import ./paint/pen { fresh_pen }
-import ./paint/slice { paint_slice, rind }
+import ./paint/slice { paint_slice, rind, wax_of }
 import ./play
 import ./rules/arrangement { Spot }
 import ./rules/piece { Piece }
@@ -9,26 +9,31 @@ import ./rules/piece { Piece }
 pub view Grass() {
   <section class="grass" aria-label="On the grass">
     <ul class.crowded={play.arrangement.slice_count() > 8}>
-      for spot, piece in play.arrangement.pieces key spot {
-        <li>
-          if not play.arrangement.stacked.has(spot) {
-            <LooseSlice spot={spot} piece={piece}/>
-          }
-        </li>
+      for spot in 0..play.arrangement.slice_count() {
+        <li><Lying spot={spot}/></li>
       }
     </ul>
   </section>
 }
 
-view LooseSlice(spot: Spot, piece: Piece) {
+view Lying(spot: Spot) {
+  spots = play.arrangement.lying_at(spot)
+  top = play.arrangement.pieces.get(spots.last() else return) else return
+
   <button
     class="plain"
-    aria-label="Slice {play.letter(spot)}"
-    aria-pressed={play.held == spot}
+    class.thick={spots.size > 1}
+    style.--wax={wax_of(play.label.level).dark}
+    aria-label={play.name_of(spots)}
+    aria-pressed={play.in_hand.has(spot)}
     on.click={play.pick_up(spot)}
   >
-    <canvas key={piece} width="360" height="360" on.mount={paint(element, piece)}></canvas>
-    <span class="letter">{play.letter(spot)}</span>
+    <canvas key={top} width="360" height="360" on.mount={paint(element, top)}></canvas>
+    if spots.size > 1 {
+      <span class="count">"×{spots.size}"</span>
+    } else {
+      <span class="letter">{play.letter(spot)}</span>
+    }
   </button>
 }
 

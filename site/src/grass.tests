@@ -1,5 +1,5 @@
 import test_tabs { css, wait }
-import ./helpers { color_in, expected_holes, find_slice, mild, open_cheese }
+import ./helpers { color_in, expected_holes, find_slice, mild, open_cheese, stack_slices }
 
 with test_tabs
 
@@ -15,6 +15,21 @@ test "a slice shows the cross sections of the bubbles at its upper cut, at their
       expect color_in(tab, canvas, 2100.0, hole.x + hole.radius + 18.0, hole.y).g > 190
     }
   }
+}
+
+test "a pile shows its top slice's holes, and is drawn thick, with its count" {
+  tab = open_cheese(mild)
+  stack_slices(tab, mild, [1, 0, 2])
+  tab.click("Set aside")
+  wait(1s)
+  for hole in expected_holes(mild, 3) {
+    canvas = css("[aria-label='Pile C-E-B'] canvas")
+    expect color_in(tab, canvas, 2100.0, hole.x + hole.radius - 18.0, hole.y).g < 170
+    expect color_in(tab, canvas, 2100.0, hole.x + hole.radius + 18.0, hole.y).g > 190
+  }
+
+  expect tab.texts(css(".grass .thick")) == ["×3"]
+  expect tab.texts(css(".grass .letter")) == ["A", "D"]
 }
 
 test "a slice leaves the grass when it's stacked, and the others stay where they are" {

@@ -11,6 +11,7 @@ import ./rules/piece { Piece, SliceId }
 
 pub const mild = Label { level: :mild, batch: 7 }
 pub const mature = Label { level: :mature, batch: 7 }
+pub const vintage = Label { level: :vintage, batch: 7 }
 
 pub fn open_cheese(label: Label) -> BrowserTab {
   tab = open_tab("/?cheese={label.code()}")
@@ -70,6 +71,15 @@ pub fn saved_album(tab: BrowserTab) -> Album {
 }
 
 pub fn stack_letters(tab: BrowserTab) -> Text { tab.texts(css(".pile .letter")).join("") }
+
+// The name of what lies in each place on the grass, or "" if nothing does.
+pub fn on_grass(tab: BrowserTab) -> List<Text> {
+  List.filled_by(tab.count(css(".grass li")), at => {
+    button = css(".grass li:nth-child({at + 1}) button")
+    if tab.count(button) == 0 { "" } else { tab.attribute(button, "aria-label") else "" }
+  })
+}
+
 pub fn heading(tab: BrowserTab) -> Text { tab.texts(css(".caption h2")).join("") }
 pub fn advice(tab: BrowserTab) -> Text { tab.texts(css(".caption p")).join("") }
 

@@ -14,6 +14,7 @@ pub type Shortcut =
   | flip
   | lay_down
   | put_back
+  | set_aside
   | turn_over
   | tip_forward
   | tip_back
@@ -29,6 +30,7 @@ pub const commands: List<Command<Shortcut>> = [
   Command { id: :flip, label: "Flip", keys: "f" },
   Command { id: :lay_down, label: "Stack it", keys: "s" },
   Command { id: :put_back, label: "Put it back", keys: "b" },
+  Command { id: :set_aside, label: "Set aside", keys: "a" },
   Command { id: :turn_over, label: "Turn the stack over", keys: "o" },
   Command { id: :tip_forward, label: "Tip the lit cheese forward", keys: "shift+down" },
   Command { id: :tip_back, label: "Tip it back", keys: "shift+up" },
@@ -48,6 +50,7 @@ pub fn press(event: KeyEvent) {
     :flip => play.flip()
     :lay_down => play.lay_down()
     :put_back => play.put_back()
+    :set_aside => if not event.repeat { play.set_aside() }
     :turn_over => play.turn_over()
     :tip_forward => look_around(0.0, degrees_a_press)
     :tip_back => look_around(0.0, -degrees_a_press)
@@ -62,13 +65,12 @@ fn turn(steps: Int) {
   if play.is_lit { look_around(F64(steps) * degrees_a_press, 0.0) } else { play.turn(steps) }
 }
 
-// Goes round the slices on the grass, or once there are none, down the stack.
+// Goes round the slices and piles on the grass, or once there are none, down the stack.
 fn pick_along(direction: Int) {
-  stacked = play.arrangement.stacked
-  loose = List
+  on_grass = List
     .filled_by(play.arrangement.slice_count(), spot => spot)
-    .filter(spot => not stacked.has(spot))
-  spots = if loose.is_empty() { stacked.reversed() } else { loose }
-  from = spots.find_where(spot => play.held == spot) else if direction > 0 { -1 } else { 0 }
+    .filter(spot => not play.arrangement.lying_at(spot).is_empty())
+  spots = if on_grass.is_empty() { play.arrangement.stacked.reversed() } else { on_grass }
+  from = spots.find_where(spot => play.in_hand.has(spot)) else if direction > 0 { -1 } else { 0 }
   play.pick_up(spots[(from + direction).floor_mod(spots.size)])
 }

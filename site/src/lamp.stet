@@ -1,6 +1,7 @@
 // Takes the bench's place once every slice is stacked, and shows what's inside the cheese.
 import browser
 import icons { Icon }
+import ./bench { SetAside }
 import ./paint/camera { Camera }
 import ./paint/glass { glass_width, paint_glass }
 import ./paint/pen { fresh_pen }
@@ -75,6 +76,7 @@ pub view Lamp() {
       ></canvas>
     </div>
     <div class="controls">
+      <SetAside/>
       if play.wrong_spots.first() is some(spot) {
         <button class="primary" on.click={play.pick_up(spot)}>
           <Icon name={icons.wrench}/>"Mend it"

@@ -20,7 +20,7 @@ fn expect_board_and_buttons_in_view(tab: BrowserTab, phone: Phone) {
   board = tab.bounding_box(css(".stage canvas"))
   buttons = tab.bounding_boxes(css(".controls button"))
   expect board.width >= 224.0 and board.height >= 224.0
-  expect buttons.size == 5 and not buttons.any(button => button.overlaps(board))
+  expect buttons.size == 6 and not buttons.any(button => button.overlaps(board))
   for box in buttons + [board] {
     expect box.x >= 0.0 and box.x + box.width <= F64(phone.width)
     expect box.y >= 0.0 and box.y + box.height <= F64(phone.height)

@@ -21,8 +21,10 @@ const first_label = Label { level: :mild, batch: 1 }
 var sitting = Sitting(Game(first_label), none)
 pub live current = @sitting.game
 
-// The slice that's on the board. It may be from the grass or in the stack.
+// The slice that's on the board. It may be from the grass or in the stack, and if it's in a pile,
+// all of that is in hand.
 pub live held = @sitting.held
+pub live in_hand: List<Spot> = if @held is some(spot) { @arrangement.handful(spot) } else { [] }
 
 // The hint that was just given, until the player does something else.
 pub var last_hint: Hint? = none
@@ -121,8 +123,13 @@ fn forget_moves() {
 // The slices go by the letters of their spots, which say nothing about their order.
 pub fn letter(spot: Spot) -> Text { "{Char(u8('A' + spot))}" }
 
+// The name of a slice, or of a pile whose spots are given from the bottom up.
+pub fn name_of(spots: [Spot]) -> Text {
+  if spots is [spot] { "Slice {letter(spot)}" } else { "Pile {spots.map(letter).join("-")}" }
+}
+
 pub fn pick_up(spot: Spot) {
-  if @held == spot { return }
+  if @in_hand.has(spot) { return }
   @saved.read_again()
   @sitting = Sitting(clocked(@current), spot)
   @last_hint = none
@@ -148,7 +155,7 @@ pub fn flip() {
   sound.make(:flip)
 }
 
-// Lets go of the held slice, which goes on top of the stack unless it's in the stack already.
+// Lets go of what's in hand, which goes on top of the stack unless it's in the stack already.
 pub fn lay_down() {
   spot = @held else return
   change(it => {
@@ -165,6 +172,16 @@ pub fn put_back() {
   change(it => {
     it.arrangement.take_off(spot)
     it.held = none
+  })
+}
+
+// Lifts the stack from the held slice up, and lets go. If that isn't stacked, it lifts all of it.
+pub fn set_aside() {
+  if @arrangement.stacked.is_empty() { return }
+  place = @arrangement.stacked.find_where(spot => @held == spot)
+  change(it => {
+    it.arrangement.set_aside(place else 0)
+    if place is not none { it.held = none }
   })
 }
 
@@ -222,11 +239,11 @@ fn was_overtaken() -> Bool {
 }
 
 // Every move ends here.
-fn finish_move(moved: Game, in_hand: Spot?, hint: Hint? = none, is_turn: Bool = false) {
+fn finish_move(moved: Game, now_held: Spot?, hint: Hint? = none, is_turn: Bool = false) {
   was_lit = @is_lit
   if moved.arrangement.stacked != @arrangement.stacked { sound.make(:thud) }
 
-  @sitting = Sitting(clocked(moved), in_hand)
+  @sitting = Sitting(clocked(moved), now_held)
   @last_hint = hint
   @is_turning = is_turn
   if @is_lit and not was_lit {

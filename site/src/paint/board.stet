@@ -1,7 +1,7 @@
 // The board, where a slice is held over its neighbor and the light shines through it.
 import browser
 import math { pi, tau }
-import ../motion { Motion }
+import ../motion { Handful, Motion }
 import ../rules/cheese { Cheese }
 import ../rules/level { Level }
 import ../rules/piece { Piece, notches }
@@ -26,14 +26,14 @@ pub fn paint_board(pen: Pen, cheese: Cheese, level: Level, motion: Motion) {
 
   // Until it's halfway over, a slice that's being flipped still shows the side that it did before.
   shown = if motion.flip > 0.5 { held.flipped() } else { held }
-  if below is some(neighbor) { paint_neighbor(pen, cheese, level, neighbor, held) }
+  if below is some(neighbor) { paint_neighbor(pen, cheese, level, neighbor, held.lowest) }
   isolated(pen, () => {
     size = 1.0 + 0.14 * motion.drop
     pen.global_alpha = 1.0 - motion.drop
     pen.scale(size, size * (motion.flip * pi).cos().abs())
     pen.rotate((motion.scene.slack + motion.swing).to_radians())
     if below is none {
-      paint_slice(pen, cheese, level, shown)
+      paint_slice(pen, cheese, level, shown.highest)
     } else {
       paint_see_through(pen, cheese, level, shown)
     }
@@ -99,7 +99,7 @@ fn paint_neighbor(pen: Pen, cheese: Cheese, level: Level, neighbor: Piece, held:
 }
 
 // The holes in the top are faint, and those in the underside, which have to match, are bold.
-fn paint_see_through(pen: Pen, cheese: Cheese, level: Level, piece: Piece) {
+fn paint_see_through(pen: Pen, cheese: Cheese, level: Level, held: Handful) {
   paint_disc(pen, paste, "rgb(255 214 80 / 0.18)")
   paint_ring(
     pen,
@@ -107,17 +107,17 @@ fn paint_see_through(pen: Pen, cheese: Cheese, level: Level, piece: Piece) {
     wax_of(level).light,
     rind.radius - paste.radius,
   )
-  if is_rind(cheese, piece.top()) {
+  if is_rind(cheese, held.highest.top()) {
     isolated(pen, () => {
       pen.global_alpha *= 0.16
-      paint_end(pen, level, piece.turn)
+      paint_end(pen, level, held.highest.turn)
     })
   }
 
-  for hole in cheese.holes(piece.top()) {
+  for hole in cheese.holes(held.highest.top()) {
     paint_disc(pen, Circle.of(hole), "rgb(240 175 40 / 0.1)")
     paint_ring(pen, Circle.of(hole), "rgb(205 135 20 / 0.6)", 6.0)
   }
 
-  for hole in cheese.holes(piece.underside()) { paint_ring(pen, Circle.of(hole), "#3a2a14", 18.0) }
+  for hole in cheese.holes(held.lowest.underside()) { paint_ring(pen, Circle.of(hole), "#3a2a14", 18.0) }
 }

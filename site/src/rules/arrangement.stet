@@ -82,6 +82,12 @@ pub fn Arrangement.handful(self, spot: Spot) -> List<Spot> {
   @piles.first_where(pile => pile.has(spot)) else [spot]
 }
 
+// What lies in this place on the grass. A pile lies in the earliest place of any of its slices.
+pub fn Arrangement.lying_at(self, spot: Spot) -> List<Spot> {
+  spots = @handful(spot)
+  if @stacked.has(spot) or spots.any(other => other < spot) { [] } else { spots }
+}
+
 spec fn Arrangement.is_piled(self, spot: Spot) -> Bool {
   any pile in @piles { pile.has(spot) }
 }
