@@ -42,6 +42,19 @@ canvas { display: block; width: 100%; border-radius: 50%; box-shadow: 0 4px 4px 
   box-shadow: 0 0 0 1.5px var(--cream);
 }
 
+.fault {
+  position: absolute;
+  right: 0;
+  bottom: 0;
+  width: 1.75em;
+  border-radius: 50%;
+  background: #e0261a;
+  color: white;
+  font: 800 0.85rem / 1.75 var(--font-sans);
+  text-align: center;
+  box-shadow: 0 0 0 2px white;
+}
+
 /* A pile's top is as large as a slice, and the rims below it lean into the corner of its place. */
 .thick canvas {
   --rim: calc(var(--size) * 0.052);
@@ -61,7 +74,7 @@ canvas { display: block; width: 100%; border-radius: 50%; box-shadow: 0 4px 4px 
   ul { --across: 4; --size: min(100cqw / var(--across) - 1px, 10rem) }
   ul.crowded { --across: 5 }
   .letter { width: 1.15rem; height: 1.15rem; font-size: 0.68rem }
-  .count { font-size: 0.68rem }
+  .count, .fault { font-size: 0.68rem }
 }
 
 @media (width < 64rem) and (height < 30rem) and (orientation: landscape) {

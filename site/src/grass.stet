@@ -19,12 +19,14 @@ pub view Grass() {
 view Lying(spot: Spot) {
   spots = play.arrangement.lying_at(spot)
   top = play.arrangement.pieces.get(spots.last() else return) else return
+  is_marked = play.current.marks_pile(spot)
 
   <button
     class="plain"
     class.thick={spots.size > 1}
     style.--wax={wax_of(play.label.level).dark}
     aria-label={play.name_of(spots)}
+    aria-describedby={if is_marked { "fault-{spot}" } else { none }}
     aria-pressed={play.in_hand.has(spot)}
     on.click={play.pick_up(spot)}
   >
@@ -33,6 +35,9 @@ view Lying(spot: Spot) {
       <span class="count">"×{spots.size}"</span>
     } else {
       <span class="letter">{play.letter(spot)}</span>
+    }
+    if is_marked {
+      <span id="fault-{spot}" class="fault" role="img" aria-label="This pile has a wrong join">"!"</span>
     }
   </button>
 }

@@ -2,7 +2,7 @@
 // E, I, D, F, A, H, G, B, C.
 import test_tabs { BrowserTab, css, wait }
 import ./helpers {
-  advice, heading, mature, mild, on_grass, open_cheese, stack_letters, stack_slices,
+  advice, heading, mature, mild, on_grass, open_cheese, pick_and_align, stack_letters, stack_slices,
 }
 
 with test_tabs
@@ -125,6 +125,57 @@ test "a hint takes just the rightly joined slices out of a pile" {
   }
 
   expect prize(tab) == "Bronze in 0:00"
+}
+
+fn marked_piles(tab: BrowserTab) -> Int { tab.count(css(".grass .fault")) }
+
+// Stacks B, D and A of Mild No. 7, with D and A together a notch out.
+fn stack_a_notch_out(tab: BrowserTab) {
+  stack_slices(tab, mild, [2])
+  for slice in [3, 4] {
+    pick_and_align(tab, mild, slice)
+    for button in ["Turn right", "Stack it"] { tab.click(button) }
+  }
+}
+
+test "once the lamp has shown a wrong join, a pile that has one is marked" {
+  set_time_limit(2m)
+  tab = open_cheese(mild)
+  stack_slices(tab, mild, [0, 1])
+  stack_a_notch_out(tab)
+  expect heading(tab) == "1 join is wrong"
+  for button in ["Slice B", "Set aside"] { tab.click(button) }
+  expect tab.count(css(".night")) == 0 and heading(tab) == "Slice C is on top"
+
+  // The other pile is right, and has no mark.
+  tab.click("Set aside")
+  expect tab.count(css("[aria-label='Pile B-D-A'] .fault")) == 1 and marked_piles(tab) == 1
+  expect tab.attribute("Pile B-D-A", "aria-describedby") == tab.attribute(css(".fault"), "id")
+
+  for button in ["Pile E-C", "Stack it", "Pile B-D-A", "Stack it"] { tab.click(button) }
+  expect heading(tab) == "1 join is wrong"
+  for button in ["Mend it", "Turn left", "Done"] { tab.click(button) }
+  expect prize(tab) == "Silver in 0:00"
+}
+
+test "until then a wrong pile has no mark, even with no slice left loose, and costs no gold" {
+  set_time_limit(2m)
+  tab = open_cheese(mild)
+  stack_a_notch_out(tab)
+  tab.click("Set aside")
+  expect on_grass(tab)[0] == "Pile B-D-A" and marked_piles(tab) == 0
+  expect tab.attribute("Pile B-D-A", "aria-describedby") is none
+
+  stack_slices(tab, mild, [0, 1])
+  tab.click("Set aside")
+  tab.reload()
+  expect tab.count(css(".night")) == 0 and marked_piles(tab) == 0
+  for button in ["Pile B-D-A", "Stack it", "Slice D", "Turn left", "Done", "Set aside"] {
+    tab.click(button)
+  }
+
+  for button in ["Pile E-C", "Stack it", "Pile B-D-A", "Stack it"] { tab.click(button) }
+  expect prize(tab) == "Gold in 0:00"
 }
 
 test "picking up a pile counts on the clock, and a cheese that has won can be set aside" {

@@ -1,9 +1,10 @@
 // One attempt at one cheese, and the rosette that it wins.
 import json { Json }
-import ./arrangement { Arrangement }
+import ./arrangement { Arrangement, Spot }
 import ./hint { Hint, give_hint }
 import ./level { Label }
 import ./maker
+import ./piece { fits, wrong_joins }
 
 // They're listed from the best down.
 pub table Rosette | title: Str | reason: Str {
@@ -74,6 +75,17 @@ pub fn Game.pass_time(edit self, ms: Int) {
 }
 
 pub fn Game.is_half_done(self) -> Bool { @rosette is none and not @arrangement.stacked.is_empty() }
+
+// Nothing gives away a pile's joins until the lamp has shown a wrong one in this game.
+pub fn Game.marks_pile(self, spot: Spot) -> Bool {
+  require 0 <= spot < @arrangement.pieces.size
+  spec pile = @arrangement.handful(spot)
+  claim result == (@has_been_wrong and any at in 1..pile.size {
+    not fits(@arrangement.pieces[pile[at - 1]], @arrangement.pieces[pile[at]])
+  })
+
+  @has_been_wrong and not wrong_joins(@arrangement.pieces_at(@arrangement.handful(spot))).is_empty()
+}
 
 pub fn Game.is_same_but_for_time(self, other: Game) -> Bool {
   self == Game { ..other, played_ms: @played_ms }
