@@ -60,7 +60,7 @@ h2 { grid-column: 1 / -1; margin: 0; color: inherit; font: 700 1.3rem var(--font
 }
 
 .half-done li { margin: 0 }
-.half-done button { width: 100%; min-height: 2.75rem; background: var(--cream); color: inherit; box-shadow: 0 2px 4px rgb(20 50 10 / 0.3) }
+.half-done button { width: 100%; height: 100%; min-height: 2.75rem; background: var(--cream); color: inherit; white-space: normal; box-shadow: 0 2px 4px rgb(20 50 10 / 0.3) }
 .half-done button:hover { background: white }
 
 @media (width < 64rem) {

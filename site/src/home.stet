@@ -5,7 +5,7 @@ import ./paint/pen { fresh_pen }
 import ./paint/wheel { paint_wheel }
 import ./play
 import ./rosette { Ribbon }
-import ./rules/game { minutes_and_seconds }
+import ./rules/game { Game, minutes_and_seconds }
 import ./rules/level { Label, Level }
 import ./rules/maker
 import ./screen { prefers_stillness }
@@ -75,7 +75,9 @@ view LevelCard(level: Level) {
         if level.has_lights { "Matches light up" } else { "By eye alone" }
       </small>
       if play.album.unfinished(level) is some(game) {
-        <span class="note">"Carry on: {game.arrangement.stacked.size} stacked"</span>
+        <span class="note">
+          "Carry on: {game.arrangement.stacked.size} stacked{in_piles(game)}"
+        </span>
       } else if play.album.best(level) is some(best) {
         <span class="note">
           <Ribbon rosette={best.rosette}/>
@@ -87,7 +89,7 @@ view LevelCard(level: Level) {
 }
 
 view HalfDone() {
-  live games = play.album.set_aside()
+  live games = play.album.earlier_games()
 
   if not @games.is_empty() {
     <h2>"Or carry on with an earlier one"</h2>
@@ -96,12 +98,17 @@ view HalfDone() {
         (stacked, slices) = (game.arrangement.stacked.size, game.arrangement.slice_count())
         <li>
           <button on.click={play.visit(game.label)}>
-            "{game.label.title()}, {stacked} of {slices} stacked"
+            "{game.label.title()}, {stacked} of {slices} stacked{in_piles(game)}"
           </button>
         </li>
       }
     </ul>
   }
+}
+
+fn in_piles(game: Game) -> Text {
+  count = game.arrangement.piled_count()
+  if count == 0 { "" } else { ", {count} in piles" }
 }
 
 fn paint(canvas: HTMLCanvasElement, level: Level) {

@@ -1,7 +1,10 @@
 import json
 import random
 import test_tabs { BrowserTab, css, open_blank_tab, open_tab, wait }
-import ./helpers { color_in, game_with_stack, mild, open_cheese, stack_letters, stack_slices }
+import ./helpers {
+  color_in, game_with_stack, mild, on_grass, open_cheese, saved_album, stack_letters, stack_slices,
+  vintage,
+}
 import ./rules/album { Album }
 import ./rules/piece { SliceId }
 
@@ -53,6 +56,56 @@ test "half-done cheeses that their card doesn't offer are listed, the latest fir
   expect tab.count(css(".half-done")) == 1
   tab.click("Vintage No. 7, 3 of 12 stacked")
   expect tab.is_visible("Vintage No. 7") and stack_letters(tab) == "CBA"
+}
+
+test "a game with a pile is half done, opens as it was left, and is followed by a second tab" {
+  set_time_limit(2m)
+  tab = open_cheese(vintage)
+  for letter in "HKDL".chars {
+    for button in ["Slice {letter}", "Stack it"] { tab.click(button) }
+  }
+
+  for button in ["Set aside", "Slice I", "Stack it", "Put the Cheese Back"] { tab.click(button) }
+  expect tab.texts(css("#about-vintage .note")) == ["Carry on: 1 stacked, 4 in piles"]
+  for button in ["Play Vintage", "Slice I", "Take off"] { tab.click(button) }
+  left = saved_album(tab).game(vintage)?.arrangement
+  tab.visit("/?cheese=vintage-8")
+  for button in ["Slice A", "Stack it", "Put the Cheese Back"] { tab.click(button) }
+  expect tab.texts(css("#about-vintage .note")) == ["Carry on: 1 stacked"]
+  expect listed(tab) == ["Vintage No. 7, 0 of 12 stacked, 4 in piles"]
+
+  second = open_cheese(vintage)
+  for button in [listed(tab)[0], "Pile H-K-D-L"] { tab.click(button) }
+  expect saved_album(tab).game(vintage)?.arrangement == left
+  expect on_grass(second)[3] == "Pile H-K-D-L"
+  tab.click("Flip")
+  wait(200ms)
+  expect on_grass(second)[3] == "Pile L-D-K-H"
+}
+
+test "the slices of every pile are counted, and the longest line fits a small phone" {
+  var album = Album {}
+  for batch in [999, 998] {
+    var game =
+      game_with_stack(Label { level: :vintage, batch }, List.filled_by(12, at => SliceId(at)))
+    var arrangement = copy game.arrangement
+    for place in [9, 8, 1] { arrangement.set_aside(place) }
+    game.rearrange(arrangement)
+    album.keep(game)
+  }
+
+  tab = open_blank_tab()
+  tab.set_reduced_motion(true)
+  tab.store(:local, "album", json.encode(album))
+  tab.visit("/")
+  expect tab.texts(css("#about-vintage .note")) == ["Carry on: 1 stacked, 10 in piles"]
+  expect listed(tab) == ["Vintage No. 999, 1 of 12 stacked, 10 in piles"]
+  for width in [320, 560, 1280] {
+    tab.resize(width, 700)
+    for part in ["html", ".half-done button", "[aria-label='Play Vintage']"] {
+      expect not tab.overflows_horizontally(css(part))
+    }
+  }
 }
 
 // A full album, whose games are untouched, begun, stacked wrongly or won.

@@ -36,19 +36,23 @@ pub fn Album.unfinished(self, level: Level) -> Game? {
 }
 
 // The half-done games that `unfinished` doesn't offer.
-pub fn Album.set_aside(self) -> List<Game> {
-  // Every game with a slice stacked and no rosette is offered, by its kind or here but not by both.
+pub fn Album.earlier_games(self) -> List<Game> {
+  // Every game that's begun and has no rosette is offered, by its kind or here but not by both.
   claim every game in @games {
-    if game.rosette is none and game.arrangement.stacked.size > 0 {
+    if game.rosette is none and is_begun(game) {
       result.has(game) != (@unfinished(game.label.level) == game)
     }
   }
 
   // Nothing else is here, and the one that was played last comes first.
-  claim every game in result { game.rosette is none and game.arrangement.stacked.size > 0 }
+  claim every game in result { game.rosette is none and is_begun(game) }
   claim result == @games.filter(game => result.has(game))
 
   @games.filter(game => game.is_half_done() and @unfinished(game.label.level) != game)
+}
+
+spec fn is_begun(game: Game) -> Bool {
+  game.arrangement.stacked.size > 0 or game.arrangement.piles.size > 0
 }
 
 fn latest_of(games: [Game], level: Level) -> Game? {

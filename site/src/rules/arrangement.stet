@@ -92,6 +92,8 @@ spec fn Arrangement.is_piled(self, spot: Spot) -> Bool {
   any pile in @piles { pile.has(spot) }
 }
 
+pub fn Arrangement.piled_count(self) -> Int { @piles.sum(pile => pile.size) }
+
 pub fn Arrangement.is_full(self) -> Bool { @stacked.size == @pieces.size }
 
 pub fn Arrangement.is_solved(self) -> Bool {

@@ -33,6 +33,7 @@ pub Game is Json
 
 pub fn Game.new(label: Label) -> Game {
   claim result.label == label and result.arrangement.stacked.is_empty()
+  claim result.arrangement.piles.is_empty()
   claim result.rosette is none and not result.has_had_hint and not result.has_been_wrong
 
   Game { label, arrangement: maker.scatter(label) }
@@ -74,7 +75,9 @@ pub fn Game.pass_time(edit self, ms: Int) {
   @played_ms = u32.of(Int(@played_ms) + ms.clamp(0, longest_pause_ms)) else @played_ms
 }
 
-pub fn Game.is_half_done(self) -> Bool { @rosette is none and not @arrangement.stacked.is_empty() }
+pub fn Game.is_half_done(self) -> Bool { 
+  @rosette is none and not (@arrangement.stacked.is_empty() and @arrangement.piles.is_empty())
+}
 
 // Nothing gives away a pile's joins until the lamp has shown a wrong one in this game.
 pub fn Game.marks_pile(self, spot: Spot) -> Bool {

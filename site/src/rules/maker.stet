@@ -39,6 +39,7 @@ pub fn make(label: Label) -> Cheese {
 // up.
 pub fn scatter(label: Label) -> Arrangement {
   claim result.pieces.size == label.level.slice_count and result.stacked.is_empty()
+  claim result.piles.is_empty()
 
   var rng = random.stream(label.seed(), 1)
   var pieces = List<Piece>()
