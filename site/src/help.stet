@@ -27,6 +27,10 @@ pub view Help(on.close) {
             " Drag to turn it, and double-click to flip it, until each dark ring on its underside fits a blue hole below."
           </li>
           <li>
+            <b>"Spotted a pair?"</b>
+            " Set aside lifts the stack on to the grass as a pile, or just the stacked slice in hand and those above it. A pile is picked up, turned and flipped like one thick slice. To change it or take it apart, stack it again."
+          </li>
+          <li>
             <b>"Stack them all,"</b>
             " and a lamp shows the bubbles. A wrong join shears them. The cheese is right either way up."
           </li>

@@ -77,6 +77,13 @@ test "the help lists the keys, which don't play while it's open" {
   expect stack_letters(tab) == "" and tab.count(css("dialog")) == 0
 }
 
+test "the help explains piles, and lists their key" {
+  tab = open_cheese(mild)
+  tab.click("How to play")
+  expect tab.has_text(css("dialog ol"), "as a pile")
+  expect tab.has_text(css("dialog .shortcuts"), "Set aside")
+}
+
 test "Mute is remembered" {
   tab = open_cheese(mild)
   expect tab.attribute("Mute", "aria-pressed") == "false"
