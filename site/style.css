@@ -49,6 +49,7 @@
   .bench { order: -1; gap: 0.4rem }
   .caption { min-height: 4rem }
   .caption h2 { font-size: 1.25rem }
+  .caption h2.long { font-size: 0.95rem }
   .caption p { font-size: 0.85rem; line-height: 1.25 }
   .stage { flex: none; height: min(100vw - 1.2rem, max(41dvh, 14rem)) }
   .controls { gap: 0.3rem }
@@ -68,6 +69,8 @@
   .bench { display: grid; grid-template: auto minmax(0, 1fr) / minmax(0, 1fr) auto; gap: 0.2rem 0.4rem }
   .caption { grid-column: 1 / -1; min-height: 3.25rem }
   .caption h2 { font-size: 1.05rem; line-height: 1.2 }
+  /* A tall pile's name has to stay on one line, or it would squeeze the board. */
+  .caption h2.long { font-size: 0.85rem }
   .caption p { font-size: 0.78rem; line-height: 1.2 }
   .stage { height: 100% }
   .controls { display: grid; grid-area: 2 / 2; grid-template-columns: 3rem 3rem; gap: 0.3rem }

@@ -110,7 +110,7 @@ fn animate(canvas: HTMLCanvasElement) {
 pub view Bench() {
   <section class="bench" aria-label="The board">
     <div class="caption" role="status">
-      <h2>{@heading}</h2>
+      <h2 class.long={play.in_hand.size > 6}>{@heading}</h2>
       <p>
         match play.last_hint {
           some(:start(end)) => "Slice {letter(end)} is an end, so it can go first."

@@ -1,5 +1,5 @@
 import test_tabs { BrowserTab, css, open_blank_tab, wait }
-import ./helpers { game_with_stack, mature, saved_text, stack_letters }
+import ./helpers { game_with_stack, heading, mature, saved_text, stack_letters, vintage }
 import ./rules/level { Label, Level }
 import ./rules/piece { SliceId }
 
@@ -103,4 +103,76 @@ test "sideways, a finger scrolls down to the stack, whose slices can still be dr
   wait(1s)
   expect stack_letters(tab) == "CAB"
   expect_board_and_buttons_in_view(tab, phone)
+}
+
+fn expect_to_fit(tab: BrowserTab, phone: Phone) {
+  if phone.width > phone.height { expect_board_and_buttons_in_view(tab, phone) }
+  expect not tab.overflows_horizontally(css("html")) and not tab.is_visible(css(".missing"))
+}
+
+test "on a phone, six piles of two and then one of twelve all fit" {
+  set_time_limit(3m)
+  phone = each(
+    Phone { width: 844, height: 390 },
+    Phone { width: 667, height: 375 },
+    Phone { width: 320, height: 700 },
+  )
+  tab = open_on(phone, vintage)
+  pairs = ["A-B", "C-D", "E-F", "G-H", "I-J", "K-L"]
+  for pair in pairs {
+    for letter in pair.split('-') {
+      for button in ["Slice {letter}", "Stack it"] { tab.tap(button) }
+    }
+
+    tab.tap("Set aside")
+  }
+
+  for pair in pairs {
+    tab.tap("Pile {pair}")
+    expect_to_fit(tab, phone)
+  }
+
+  for pair in pairs {
+    for button in ["Pile {pair}", "Stack it"] { tab.tap(button) }
+  }
+
+  for button in ["Set aside", "Pile A-B-C-D-E-F-G-H-I-J-K-L"] { tab.tap(button) }
+  expect heading(tab) == "Pile A-B-C-D-E-F-G-H-I-J-K-L on the board"
+  expect_to_fit(tab, phone)
+}
+
+test "on any phone, the longest name of a pile leaves room for the board" {
+  set_time_limit(2m)
+  tab = open_on(sideways_phones[0], vintage)
+  tab.store(
+    :local,
+    "album",
+    saved_text(game_with_stack(vintage, List.filled_by(12, at => SliceId(at)))),
+  )
+  for button in ["Slice B", "Set aside"] { tab.tap(button) }
+  tab.press("down")
+  for name in ["B-C-D-E-F-G-H-I-J-K-L over slice A", "A-B-C-D-E-F-G-H-I-J-K-L on the board"] {
+    expect heading(tab) == "Pile {name}"
+    for phone in sideways_phones + [Phone { width: 320, height: 700 }] {
+      tab.resize(phone.width, phone.height)
+      expect_to_fit(tab, phone)
+    }
+
+    for key in ["s", "a", "down"] { tab.press(key) }
+  }
+}
+
+test "on a phone the stack has no empty outlines, and leaves no gap where they'd be" {
+  set_time_limit(2m)
+  tab = open_on(Phone { width: 1280, height: 800 }, vintage)
+  tab.store(:local, "album", saved_text(game_with_stack(vintage, [0, 1, 2])))
+  wait(200ms)
+  expect tab.is_visible(css(".missing")) and tab.count(css(".missing")) == 9
+  for phone in sideways_phones
+      + [Phone { width: 320, height: 700 }, Phone { width: 390, height: 844 }] {
+    tab.resize(phone.width, phone.height)
+    expect not tab.is_visible(css(".missing"))
+    title = tab.bounding_box(css(".panel h2"))
+    expect 0.0 < tab.bounding_box("Slice C").y - (title.y + title.height) < 60.0
+  }
 }

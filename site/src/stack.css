@@ -62,7 +62,9 @@ h2 { color: inherit; font: 700 1.2rem var(--font-heading) }
 /* A wrong join is marked where it is, between a slice and the one below. */
 .fault { position: absolute; inset: 100% 0 auto -2rem; z-index: 20; border-top: 3px dashed #e0261a; pointer-events: none }
 
+/* On a phone the stack is only as tall as its slices, so that they aren't far to scroll to. */
 @media (width < 56rem), (width < 64rem) and (height < 30rem) and (orientation: landscape) {
   .panel { justify-self: center; width: min(100%, 26rem) }
-  .pile { flex: none; height: calc(var(--slices) * 2.4rem + 4.5rem) }
+  .pile { --row: min(2.4rem, var(--slab) * 0.3); flex: none; height: calc(max(var(--stacked), 1) * 2.4rem + 4.5rem); min-height: 0 }
+  .missing { display: none }
 }
