@@ -28,7 +28,7 @@ pub view Help(on.close) {
           </li>
           <li>
             <b>"Spotted a pair?"</b>
-            " Set aside lifts the stack on to the grass as a pile, or just the stacked slice in hand and those above it. A pile is picked up, turned and flipped like one thick slice. To change it or take it apart, stack it again."
+            " Set aside lifts the stack on to the grass as a pile, or just the stacked slice in hand and those above it. A pile is picked up, turned and flipped like one thick slice. To change it or take it apart, stack it again. Once the lamp has shown a wrong join, a red mark shows which piles have one."
           </li>
           <li>
             <b>"Stack them all,"</b>
