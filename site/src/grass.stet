@@ -37,7 +37,9 @@ view Lying(spot: Spot) {
       <span class="letter">{play.letter(spot)}</span>
     }
     if is_marked {
-      <span id="fault-{spot}" class="fault" role="img" aria-label="This pile has a wrong join">"!"</span>
+      <span id="fault-{spot}" class="fault" role="img" aria-label="This pile has a wrong join">
+        "!"
+      </span>
     }
   </button>
 }

@@ -17,7 +17,11 @@ pub view Stack() {
       <h2>"The stack"</h2>
       <p>"{@top_first.size} of {play.arrangement.slice_count()}"</p>
     </header>
-    <div class="pile" style.--slices={play.arrangement.slice_count()} style.--stacked={@top_first.size}>
+    <div
+      class="pile"
+      style.--slices={play.arrangement.slice_count()}
+      style.--stacked={@top_first.size}
+    >
       for _ in @top_first.size..play.arrangement.slice_count() { <div class="missing"></div> }
       <Sortable
         items={@top_first}

@@ -119,5 +119,7 @@ fn paint_see_through(pen: Pen, cheese: Cheese, level: Level, held: Handful) {
     paint_ring(pen, Circle.of(hole), "rgb(205 135 20 / 0.6)", 6.0)
   }
 
-  for hole in cheese.holes(held.lowest.underside()) { paint_ring(pen, Circle.of(hole), "#3a2a14", 18.0) }
+  for hole in cheese.holes(held.lowest.underside()) {
+    paint_ring(pen, Circle.of(hole), "#3a2a14", 18.0)
+  }
 }

@@ -1,7 +1,7 @@
 // Where the slices are: which of them are in the stack or in a pile, and how each one is lying.
 import json { Json }
 import ./piece {
-  Piece, SliceCount, SliceId, fits, has_two_answers, is_upright, is_upside_down, is_whole,
+  Cut, Piece, SliceCount, SliceId, fits, has_two_answers, is_upright, is_upside_down, is_whole,
   max_slices, wrong_joins,
 }
 
@@ -84,8 +84,22 @@ pub fn Arrangement.handful(self, spot: Spot) -> List<Spot> {
 
 // What lies in this place on the grass. A pile lies in the earliest place of any of its slices.
 pub fn Arrangement.lying_at(self, spot: Spot) -> List<Spot> {
+  claim result
+    == if not @stacked.has(spot) and @handful(spot).min() == spot { @handful(spot) } else { [] }
+
   spots = @handful(spot)
   if @stacked.has(spot) or spots.any(other => other < spot) { [] } else { spots }
+}
+
+// A slice that isn't stacked lies in just one place on the grass, and a stacked one in none.
+pub proof fn each_slice_shows_once(arrangement: Arrangement, spot: Spot) {
+  require 0 <= spot < arrangement.pieces.size
+
+  spec home = arrangement.handful(spot).min() else -1
+  claim 0 <= home < arrangement.pieces.size
+  claim every place in 0..arrangement.pieces.size {
+    arrangement.lying_at(place).has(spot) == (place == home and not arrangement.stacked.has(spot))
+  }
 }
 
 spec fn Arrangement.is_piled(self, spot: Spot) -> Bool {
@@ -127,6 +141,8 @@ pub fn Arrangement.put(edit self, spot: Spot, place: Size) {
   claim @stacked == others[..below] + (old self).handful(spot) + others[below..]
   claim @piles == (old @piles).filter(pile => not pile.has(spot))
 
+  claim if place == 0 and not (old @stacked).has(spot) { @keeps_joins_of(old self) }
+
   moved = copy @handful(spot)
   @take_off(spot)
   @piles.retain(pile => not pile.has(spot))
@@ -150,45 +166,113 @@ pub fn Arrangement.set_aside(edit self, place: Size) {
   claim @stacked == (old @stacked)[..place]
   claim @piles == if lifted.size >= 2 { old @piles + [lifted.list()] } else { old @piles }
 
-  pile = @stacked.split_off(place)
-  if pile.size >= 2 { @piles.push(pile) }
+  lay_on_grass(edit @piles, @stacked[place..])
+  @stacked.truncate(place)
 }
 
 // Makes a pile of this slice and those that are rightly joined to it, wherever they are. The stack
 // closes up behind them. If they're from a pile, what was below them and what was above stay apart.
 pub fn Arrangement.lift_block(edit self, spot: Spot) {
   require 0 <= spot < @pieces.size
+  claim @pieces == old @pieces
+  claim not @stacked.has(spot) and @is_sound(@handful(spot))
+  claim @keeps_joins_of(old self)
+  claim every other in @stacked { (old @stacked).has(other) }
+  claim every other in 0..@pieces.size {
+    (old @stacked).has(other)
+      or (old self).handful(spot).has(other)
+      or @handful(other) == (old self).handful(other)
+  }
 
-  is_stacked = @stacked.has(spot)
-  (below, block, above) = @split_at_block(if is_stacked { @stacked } else { @handful(spot) }, spot)
-  if is_stacked {
-    @stacked = below + above
-    if block.size >= 2 { @piles.push(block) }
+  claim if (old @stacked).first() == spot { @handful(spot).size == (old self).sound_count() }
+
+  if @stacked.has(spot) {
+    (start, end) = @find_block(@stacked, spot)
+    block = @stacked[start..end].list()
+    @stacked.remove_range(start, end)
+    lay_on_grass(edit @piles, block)
   } else {
-    @piles.retain(pile => not pile.has(spot))
-    for part in [below, block, above] {
-      if part.size >= 2 { @piles.push(part) }
+    pile = copy @handful(spot)
+    (start, end) = @find_block(pile, spot)
+    @piles.retain(other => not other.has(spot))
+    prove every other in @piles {
+      every it in pile { not other.has(it) }
+    }
+
+    prove every a in 0..pile.size {
+      every b in 0..a { pile[a] != pile[b] }
+    }
+
+    lay_on_grass(edit @piles, pile[..start])
+    prove are_apart(@piles)
+    prove every other in @piles {
+      every at in start..pile.size { not other.has(pile[at]) }
+    }
+
+    lay_on_grass(edit @piles, pile[start..end])
+    prove are_apart(@piles)
+    prove every other in @piles {
+      every at in end..pile.size { not other.has(pile[at]) }
+    }
+
+    lay_on_grass(edit @piles, pile[end..])
+    prove are_apart(@piles)
+    prove every other in old @piles { other.has(spot) or @piles.has(other) }
+    prove every cut: Cut {
+      if @closes(pile, cut) {
+        @closes(pile[..start], cut) or @closes(pile[start..end], cut) or @closes(pile[end..], cut)
+      }
+    }
+
+    prove every cut: Cut {
+      if @closes(pile, cut) { @is_closed(cut) }
     }
   }
 }
 
-// The run of right joins that has this slice in it, between what's below it and what's above.
-fn Arrangement.split_at_block(self, spots: [Spot], spot: Spot) -> (List<Spot>, List<Spot>, List<Spot>) {
+// Where the run of right joins that has this slice in it starts and ends, among these spots.
+fn Arrangement.find_block(self, spots: [Spot], spot: Spot) -> (Int, Int) {
+  require spots.has(spot) and every other in spots { 0 <= other < @pieces.size }
+  spec from = result.0
+  spec to = result.1
+  claim 0 <= from < to <= spots.size and spots[from..to].has(spot) and @is_sound(spots[from..to])
+  claim from == 0 or not @fits_on(spots[from - 1], spots[from])
+  claim to == spots.size or not @fits_on(spots[to - 1], spots[to])
+
   place = spots.find(spot) else panic("the slice is among these")
   breaks = wrong_joins(@pieces_at(spots))
-  start = breaks.last_where(at => at <= place) else 0
-  end = breaks.first_where(at => at > place) else spots.size
-  (spots[..start], spots[start..end], spots[end..])
+  (
+    breaks.last_where(at => at <= place) else 0,
+    breaks.first_where(at => at > place) else spots.size,
+  )
+}
+
+// One slice alone is just a loose slice.
+fn lay_on_grass(edit piles: List<List<Spot>>, spots: [Spot]) {
+  if spots.size >= 2 { piles.push(spots.list()) }
 }
 
 // A pile goes over as a whole, and so stands on its head.
 pub fn Arrangement.flip(edit self, spot: Spot) {
   require 0 <= spot < @pieces.size
-  claim @stacked == old @stacked
+  claim @stacked == old @stacked and @pieces.size == old @pieces.size
   claim @piles == (old @piles).map(pile => if pile.has(spot) { pile.reversed() } else { pile })
   claim every other, piece in old @pieces {
     @pieces[other] == if (old self).handful(spot).has(other) { piece.flipped() } else { piece }
   }
+
+  // Each join inside the pile is right or wrong as it was.
+  spec was = (old self).handful(spot)
+  claim @handful(spot) == was.reversed()
+  claim every other in 0..@pieces.size {
+    was.has(other) or @handful(other) == (old self).handful(other)
+  }
+
+  claim every at in 1..was.size {
+    @fits_on(was[at], was[at - 1]) == (old self).fits_on(was[at - 1], was[at])
+  }
+
+  claim @stacked.has(spot) or @keeps_joins_of(old self)
 
   moved = @handful(spot)
   @pieces = List.filled_by(@pieces.size, other => if moved.has(other) {
@@ -218,6 +302,14 @@ pub fn Arrangement.turn(edit self, spot: Spot, steps: Int) {
   claim every at in 1..@stacked.size {
     @stacked[at] == spot or @fits_at(at) == (old self).fits_at(at)
   }
+
+  claim every pile in @piles {
+    every at in 1..pile.size {
+      @fits_on(pile[at - 1], pile[at]) == (old self).fits_on(pile[at - 1], pile[at])
+    }
+  }
+
+  claim @stacked.has(spot) or @keeps_joins_of(old self)
 
   moved = if @stacked.find(spot) is some(place) { @stacked[place..].list() } else { @handful(spot) }
   @pieces = List.filled_by(@pieces.size, other => if moved.has(other) {
@@ -256,4 +348,47 @@ pub fn Arrangement.fits_at(self, place: Int) -> Bool {
   require 1 <= place < @stacked.size
 
   fits(@pieces[@stacked[place - 1]], @pieces[@stacked[place]])
+}
+
+pub spec fn Arrangement.fits_on(self, lower: Spot, upper: Spot) -> Bool {
+  fits(@pieces[lower], @pieces[upper])
+}
+
+// Each of these slices fits the one before it.
+pub spec fn Arrangement.is_sound(self, spots: [Spot]) -> Bool {
+  every at in 1..spots.size { @fits_on(spots[at - 1], spots[at]) }
+}
+
+// How many slices at the bottom of the stack are joined rightly.
+pub spec fn Arrangement.sound_count(self) -> Int {
+  claim 0 <= result <= @pieces.size and (result == @pieces.size) == @is_solved()
+
+  proof pigeonhole_in_range(@stacked, spot => spot, 0, @pieces.size)
+
+  wrong_joins(@stack()).first() else @stacked.size
+}
+
+// Every cut that was closed by a right join, in the stack or in a pile, still is.
+pub spec fn Arrangement.keeps_joins_of(self, before: Arrangement) -> Bool {
+  every cut: Cut {
+    if before.is_closed(cut) { @is_closed(cut) }
+  }
+}
+
+spec fn Arrangement.is_closed(self, cut: Cut) -> Bool {
+  @closes(@stacked, cut) or any pile in @piles { @closes(pile, cut) }
+}
+
+spec fn Arrangement.closes(self, spots: [Spot], cut: Cut) -> Bool {
+  any at in 1..spots.size {
+    @fits_on(spots[at - 1], spots[at]) and @pieces[spots[at]].underside().cut == cut
+  }
+}
+
+spec fn are_apart(piles: [List<Spot>]) -> Bool {
+  every a in 0..piles.size {
+    every b in 0..a {
+      every spot in piles[a] { not piles[b].has(spot) }
+    }
+  }
 }

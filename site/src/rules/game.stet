@@ -75,7 +75,7 @@ pub fn Game.pass_time(edit self, ms: Int) {
   @played_ms = u32.of(Int(@played_ms) + ms.clamp(0, longest_pause_ms)) else @played_ms
 }
 
-pub fn Game.is_half_done(self) -> Bool { 
+pub fn Game.is_half_done(self) -> Bool {
   @rosette is none and not (@arrangement.stacked.is_empty() and @arrangement.piles.is_empty())
 }
 
@@ -83,9 +83,10 @@ pub fn Game.is_half_done(self) -> Bool {
 pub fn Game.marks_pile(self, spot: Spot) -> Bool {
   require 0 <= spot < @arrangement.pieces.size
   spec pile = @arrangement.handful(spot)
-  claim result == (@has_been_wrong and any at in 1..pile.size {
-    not fits(@arrangement.pieces[pile[at - 1]], @arrangement.pieces[pile[at]])
-  })
+  claim result
+    == (@has_been_wrong and any at in 1..pile.size {
+      not fits(@arrangement.pieces[pile[at - 1]], @arrangement.pieces[pile[at]])
+    })
 
   @has_been_wrong and not wrong_joins(@arrangement.pieces_at(@arrangement.handful(spot))).is_empty()
 }
