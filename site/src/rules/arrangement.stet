@@ -195,28 +195,13 @@ pub fn Arrangement.lift_block(edit self, spot: Spot) {
     pile = copy @handful(spot)
     (start, end) = @find_block(pile, spot)
     @piles.retain(other => not other.has(spot))
-    prove every other in @piles {
-      every it in pile { not other.has(it) }
-    }
-
-    prove every a in 0..pile.size {
-      every b in 0..a { pile[a] != pile[b] }
-    }
-
     lay_on_grass(edit @piles, pile[..start])
     prove are_apart(@piles)
-    prove every other in @piles {
-      every at in start..pile.size { not other.has(pile[at]) }
-    }
-
     lay_on_grass(edit @piles, pile[start..end])
     prove are_apart(@piles)
-    prove every other in @piles {
-      every at in end..pile.size { not other.has(pile[at]) }
-    }
-
     lay_on_grass(edit @piles, pile[end..])
-    prove are_apart(@piles)
+
+    // The pile was parted only at wrong joins, and the other piles are as they were.
     prove every other in old @piles { other.has(spot) or @piles.has(other) }
     prove every cut: Cut {
       if @closes(pile, cut) {

@@ -25,22 +25,18 @@ pub fn give_hint(edit arrangement: Arrangement) -> Hint? {
   lower = top_of(arrangement, bottom)
   next = next_piece(arrangement.pieces[lower], arrangement.slice_count())
     else panic("a hint never builds on wax")
+
+  // The next slice isn't one of those, so fetching it leaves them alone.
   spec base = arrangement.handful(bottom)
   spec lifted = arrangement
   proof fitting_slices_run_on(arrangement.pieces_at(base), base.size - 1)
   prove every spot in base { arrangement.pieces[spot].slice != next.slice }
   upper = set_in(edit arrangement, next)
-  prove not base.has(upper)
   prove not arrangement.stacked.has(bottom) and arrangement.handful(bottom) == base
   prove every spot in base {
     lifted.handful(spot) == base and not lifted.stacked.has(spot)
   }
 
-  prove every spot in base {
-    arrangement.pieces[spot] == lifted.pieces[spot] and not arrangement.stacked.has(spot)
-  }
-
-  prove arrangement.stacked[0] == upper
   spec rest = arrangement.stacked
   arrangement.put(bottom, 0)
   prove arrangement.stacked == base + rest
@@ -60,6 +56,8 @@ fn lift_base(edit arrangement: Arrangement, bottom: Spot) {
 
   arrangement.lift_block(bottom)
   spec run = arrangement.handful(bottom)
+
+  // They aren't the whole cheese, so they don't have wax at both ends.
   prove run.size < arrangement.pieces.size
   proof fitting_slices_run_on(arrangement.pieces_at(run), run.size - 1)
   top = arrangement.pieces[top_of(arrangement, bottom)]
@@ -67,7 +65,6 @@ fn lift_base(edit arrangement: Arrangement, bottom: Spot) {
     spec under = arrangement.pieces[run[0]]
     prove 0 < under.underside().cut < arrangement.pieces.size
     arrangement.flip(bottom)
-    prove top_of(arrangement, bottom) == run[0] and arrangement.pieces[run[0]] == under.flipped()
   }
 }
 
@@ -124,13 +121,8 @@ fn set_in(edit arrangement: Arrangement, wanted: Piece) -> Spot {
   align(edit arrangement, spot, wanted)
   spec block = arrangement.handful(spot)
   spec aligned = arrangement
-  prove every at in 1..block.size {
-    if block[at] == spot { arrangement.fits_on(block[at - 1], spot) }
-  }
-
   arrangement.put(spot, 0)
   prove arrangement.stacked == block + aligned.stacked
-  prove every at in 1..block.size { arrangement.stacked[at - 1] == block[at - 1] }
   prove every other in 0..before.pieces.size {
     block.has(other) or arrangement.handful(other) == aligned.handful(other)
   }
