@@ -15,6 +15,7 @@ fn board_color(tab: BrowserTab, x: F64, y: F64) -> TestColor {
 
 fn is_blue(color: TestColor) -> Bool { color.b > color.r + 30 and color.b > color.g }
 fn is_green(color: TestColor) -> Bool { color.g > color.r + 30 and color.g > color.b + 30 }
+fn is_amber(color: TestColor) -> Bool { color.r > color.b + 60 and color.g < 200 }
 fn is_dark(color: TestColor) -> Bool { color.r < 110 and color.g < 110 and color.b < 110 }
 
 test "the buttons wait for a slice to be picked up" {
@@ -67,7 +68,7 @@ test "a pile in hand has its bottom slice's underside and its top slice's top, e
   tab = open_cheese(mature)
   stack_slices(tab, mature, [1, 6, 4])
   tab.click("Set aside")
-  stack_slices(tab, mature, [8])
+  stack_slices(tab, mature, [7])
   for button in ["Pile I-G-A", "Turn right"] { tab.click(button) }
   for (underside, top, turn, is_mirrored) in [(1, 5, 1, false), (5, 1, -1, true)] {
     wait(1s)
@@ -76,10 +77,18 @@ test "a pile in hand has its bottom slice's underside and its top slice's top, e
       expect is_dark(board_color(tab, ring.x, ring.y - ring.radius))
     }
 
+    tops = expected_holes(mature, top, turn: turn, is_mirrored: is_mirrored)
+    for hole in tops {
+      // A dark ring may cross one side of it.
+      expect [-hole.radius, hole.radius].any(
+        out => is_amber(board_color(tab, hole.x + out, hole.y))
+      )
+    }
+
     // With nothing below it, the pile is solid, and its holes are brown.
     tab.click("Set aside")
     wait(1s)
-    for hole in expected_holes(mature, top, turn: turn, is_mirrored: is_mirrored) {
+    for hole in tops {
       expect board_color(tab, hole.x + hole.radius - 18.0, hole.y).g < 170
       expect board_color(tab, hole.x + hole.radius + 18.0, hole.y).g > 190
     }

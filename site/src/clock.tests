@@ -174,6 +174,21 @@ test "a pick-up that a tab missed isn't counted again, and costs it neither its 
   }
 }
 
+test "setting aside counts on the clock, and so does each thing that's done with a pile" {
+  set_time_limit(2m)
+  tab = open_with_two_stacked()
+  for at, key in ["a", "down", "left", "f", "b", "down", "s", "a"] {
+    wait(1s)
+    tab.press(key)
+    expect saved_ms(tab) == 1000 * (at + 1)
+  }
+
+  // There's no stack left to set aside.
+  wait(1s)
+  tab.press("a")
+  expect saved_ms(tab) == 8000
+}
+
 test "play on another cheese in another tab takes nothing off this one's clock" {
   (tab, other) = (open_cheese(mild), open_cheese(helpers.mature))
   wait(2s)

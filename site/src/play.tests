@@ -95,7 +95,7 @@ test "no kind of move loses a save that it hasn't heard of, and the page shows w
   is_same_cheese = each(true, false)
   tab = open_cheese(mild)
   theirs = game_with_stack(if is_same_cheese { mild } else { helpers.mature }, [2, 3, 4])
-  for key in ["left", "f", "s", "b", "o", "h", "ctrl+z", "ctrl+shift+z"] {
+  for key in ["left", "f", "s", "b", "a", "o", "h", "ctrl+z", "ctrl+shift+z"] {
     tab.store(:local, "album", saved_text(game_with_stack(mild, [0])))
     tab.reload()
     for earlier_key in ["down", "s", "down", "f", "ctrl+z"] { tab.press(earlier_key) }
@@ -132,6 +132,20 @@ test "picking up a slice loses no save that it hasn't heard of" {
     expect saved_album(tab).game(theirs.label) == theirs
     expect heading(tab) == "Slice A on the board"
   }
+}
+
+test "a slice that another tab has just put in a pile is picked up with its pile" {
+  tab = open_cheese(mild)
+  var theirs = game_with_stack(mild, [0, 1, 2])
+  var piled = copy theirs.arrangement
+  piled.set_aside(0)
+  theirs.rearrange(piled)
+  tab.store(:local, "album", saved_text(theirs), is_heard: false)
+  tab.click("Slice B")
+  expect heading(tab) == "Pile A-B-C on the board"
+  expect tab.attribute("Pile A-B-C", "aria-pressed") == "true"
+  tab.press("down")
+  expect heading(tab) == "Slice D on the board"
 }
 
 test "picking up a slice of a cheese that has won saves nothing" {
