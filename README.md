@@ -38,40 +38,43 @@ On a phone held sideways, the board and its buttons stay in view while the grass
 The proofs are about the files in site/src/rules/. They stop where the page draws or saves those values, and say nothing about a call that panics.
 
 - Holes are true cross sections. Straight from the knife, a face has one hole for each bubble that crosses it, of exactly the right size and in the right place, and no others. Each notch carries the holes 15 degrees clockwise, and a flip swaps the faces and mirrors them from top to bottom.
-- Every slice is there exactly once, on the grass or in the stack, after any moves. A slice's neighbor below is the one under it in the stack, or the top one if it's from the grass.
+- Every slice is there exactly once, in the stack, in one pile or loose, after any moves. A pile has at least two, and its one place on the grass is that of its earliest letter. A slice's neighbor below is the one under it in the stack, or the top one if it's from the grass.
 - Two slices that fit have the very same holes where they touch, and at least five of them. Any other slice, turn or facing leaves at least three of the lower slice's holes with nothing like them, unless the lower one is showing its wax, on which nothing fits. Holes are alike if they're within 7 degrees, a twentieth of the cheese's radius, and one and a half times in area. The proof is that the check below is enough, and that no cheese gets past without it.
 - A stack counts as solved if it's the whole cheese, at any turn, upright or upside down, and not otherwise.
 - Turning a slice carries just those above it, and leaves every join right or wrong as it was, except the one under it. Turning the whole stack over changes none of them.
+- Setting aside and stacking a pile keep its slices in their order and as they lie. Turning or flipping it moves all of it and nothing else, and a flip reverses its order. So none of the four changes whether a join inside it is right. Choosing where to lift from, by what's in hand, is only tested.
+- A pile is marked exactly when it has a wrong join and the lamp has shown one in that game.
+- Hints finish the cheese from any muddle of piles. Each one joins more slices rightly at the bottom of the stack, until it's solved, and none panics or hangs. No hint parts a right join, in the stack or in a pile.
 - Wrong joins appear as sheared bubbles. Behind every hole in the stack there's a bubble, which is sheared off there at a wrong join, and carries on through a right one. The only other place where one is sheared is the top or the bottom of the stack. A join of wax on wax has no bubble to shear, but even so, a full stack has a sheared bubble exactly when it isn't solved. A solved one has each bubble once, round and at its full size. Working out the bubbles of any stack of up to twelve slices never panics or hangs.
 - A whole cheese under the lamp has won its rosette, however the lamp came on, and any other stack under it is remembered as wrong. Only a solved stack wins. It's bronze if a hint was taken, and otherwise silver if the lamp had shown a wrong join, and otherwise gold. No move forgets a hint or a wrong join, or changes a rosette or its time.
 - Until the rosette is won, the clock adds the time that it's given, up to two minutes at once, for its first 46 days. Measuring that time is only tested.
 - Keeping a game in the album counts its win toward the best result, and never loses, worsens or makes up a best result. It drops no game while there's room, and never the one that another size's card offers.
-- Every game in the album that has a slice stacked and no rosette is offered, either by its size's card or by the list, and not by both. The list has nothing else, and is in the album's order. That a card offers the latest game, and that the first screen shows and opens these, is only tested.
+- Every game in the album that has no rosette, and has a slice stacked or a pile, is offered, either by its size's card or by the list, and not by both. The list has nothing else, and is in the album's order. That a card offers the latest game, and that the first screen shows and opens these, is only tested.
 - A tab that follows another takes its game exactly as it was saved.
 
 **Checked as it runs**
 
 - Each cheese is checked as it's made, for holes that fix every join. One that fails is thrown away.
-- Saved games are checked as they're read, for having each slice of their cheese once. One that fails is left out.
+- Saved games are checked as they're read, for having each slice of their cheese once, piles included. One that fails is left out.
 
 **Only tested**
 
 - The maker succeeds for all 3,996 cheeses. In each, the bubbles are apart and inside the rind, every bubble shows in at least two cuts, and at least three go right through each inner slice.
 - Every label still gives the bubbles and the scatter that it was published with. They're compared with recorded digests, both as native code and as the page's JavaScript.
 - A wrong stack has no bubbles beyond those that its holes call for.
-- Hints finish the cheese from any muddle. Each one after the first slice adds a right join, and none spoils one or takes a slice off the stack.
+- Each hint after the first slice adds a right join, and none takes a slice off the stack. Which slices a hint brings, and the piles that it leaves, are compared with a plain model, as is every other move.
 - A damaged game or result costs none of the others.
 - That the page shows and saves the rosette, including after a reload, from the first screen and in a second tab, and that Undo doesn't take back a hint.
 - A tab that nobody touches never changes what's saved, and a move is dropped if another tab has already played on with that cheese. A pick-up there doesn't drop it. Picking up a slice never loses what another tab has saved.
 - The clock counts every kind of pick-up and move, but no break, and no stretch of time twice in two tabs.
 - Mute silences every sound. A whole cheese gets the fanfare, and a wrong one gets the groan. The tests listen to the notes that the page asks for, and not to the browser playing them.
-- All else that the page draws and does. Tests read pixels back from the slices, the board and the lamp, and compare them with geometry that's worked out separately. They also cover dragging, touch, keys, Undo, saving, two tabs, screens from 320 pixels wide and phones held sideways.
+- All else that the page draws and does. Tests read pixels back from the slices, the piles' tops, the board and the lamp, and compare them with geometry that's worked out separately. They also cover dragging, touch, keys, Undo, saving, two tabs, screens from 320 pixels wide and phones held sideways. How thick a pile looks has only been checked in pictures.
 
 ## The code
 
 - site/src/rules/ has the rules, with no page in them. Begin with piece.stet, bubble.stet and cheese.stet. Its geometry is in whole numbers, so a hole is never rounded before it's painted. sections.stet and symmetry.stet hold only proofs.
 - site/src/paint/ paints the canvases.
 - site/src/play.stet has the game's state, and the files beside it are the views and their helpers.
-- saved/ records the layout of saved games. They hold a cheese's label and not its bubbles, as links do, so the maker must go on making the same cheeses.
+- saved/ records the layout of saved games. They hold a cheese's label and not its bubbles, as links do, so the maker must go on making the same cheeses. A save from before piles has none. A page from before piles reads their slices as loose, and saves them that way.
 
 It uses Stet's look, icons, dialog, toasts, tooltips and shortcuts, with extra/sortable for the stack and extra/undo. It leaves out extra/gestures and extra/zoomable, which pan and zoom but don't turn a dial. The lamp only needs a plain drag. The grass isn't a sortable list, since each slice keeps its place there.
