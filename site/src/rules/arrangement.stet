@@ -195,10 +195,28 @@ pub fn Arrangement.lift_block(edit self, spot: Spot) {
     pile = copy @handful(spot)
     (start, end) = @find_block(pile, spot)
     @piles.retain(other => not other.has(spot))
+
+    // No part that's still to be laid shares a slice with a pile. Saying so keeps the proof quick.
+    prove every other in @piles {
+      every it in pile { not other.has(it) }
+    }
+
+    prove every a in 0..pile.size {
+      every b in 0..a { pile[a] != pile[b] }
+    }
+
     lay_on_grass(edit @piles, pile[..start])
     prove are_apart(@piles)
+    prove every other in @piles {
+      every at in start..pile.size { not other.has(pile[at]) }
+    }
+
     lay_on_grass(edit @piles, pile[start..end])
     prove are_apart(@piles)
+    prove every other in @piles {
+      every at in end..pile.size { not other.has(pile[at]) }
+    }
+
     lay_on_grass(edit @piles, pile[end..])
 
     // The pile was parted only at wrong joins, and the other piles are as they were.
