@@ -9,6 +9,10 @@ It's a web page that draws on 2D canvases, written in Stet. Stet's pages are exp
     stet prove             # proves the claims
     stet release           # writes the site to site/dist
 
+## Open question
+
+Should Start again also wipe the clock, the hints, a wrong join that was seen, or a rosette? The ticket names only the slices, and no move may forget any of those, so they all stay. Otherwise Start again and one Undo would turn a hinted stack into gold. So a cheese that has won can be restacked, but can't win again, and the first screen doesn't offer to carry it on.
+
 ## How to play
 
 1. Choose a cheese, of 5, 7, 9 or 12 slices. In the two smaller ones, a hole lights up when it meets its partner.
@@ -16,14 +20,15 @@ It's a web page that draws on 2D canvases, written in Stet. Stet's pages are exp
 3. Drag to turn it, and flip it, until each dark ring on its underside fits a blue hole. Then stack it. A slice turns in 24 notches.
 4. Click a slice in the stack to change it, or drag its handle to move it. Turning a slice carries those above it too. If you began in the middle, turn the stack over to build on its other end.
 5. To keep slices together for later, set them aside. With a stacked slice in hand, that lifts it and all above it on to the grass as a pile, and lets go. Otherwise it lifts the whole stack, even from under the lamp, and whatever is in hand stays there. One slice alone is just a loose slice.
+6. For a clean start on the same cheese, press Start again, beside Turn the stack over. Every slice goes back to its own place on the grass, lying as it first did, and nothing is in hand. It doesn't ask, since it's one move for Undo, and it has no key. It's disabled while the slices already lie that way, even if one is in hand.
 
 A pile lies in the place of its earliest letter, shows its top face and its count, and is named from the bottom up, as in "Pile B-D-A". It's picked up whole, and handled like one thick slice, so a flip reverses its order. To change a pile or take it apart, stack it. A pile may have wrong joins, and the lamp never judges one. Nothing gives them away until the lamp has shown a wrong join in that game, and from then on a pile that has one is marked.
 
-Right first time wins gold, mended wins silver, and a hint makes it bronze. A hint makes one join, and brings along any slices that you've rightly joined to the one it moves. If it takes them out of a pile, what was below them stays on the grass as one pile, and what was above as another. Once the lamp has shown a wrong join, wrong joins stay marked in the stack. A cheese is judged whenever the lamp is on, which includes opening a game that was left with every slice stacked. A second tab that's already open only follows the first, and never judges for it. It keeps the first rosette that it wins.
+Right first time wins gold, mended wins silver, and a hint makes it bronze. A hint makes one join, and brings along any slices that you've rightly joined to the one it moves. If it takes them out of a pile, what was below them stays on the grass as one pile, and what was above as another. Once the lamp has shown a wrong join, wrong joins stay marked in the stack. A cheese is judged whenever the lamp is on, which includes opening a game that was left with every slice stacked. A second tab that's already open only follows the first, and never judges for it. It keeps the first rosette that it wins. Start again moves only the slices, so the clock runs on, and a hint, a wrong join or a rosette still counts.
 
 Each pick-up and each move adds to the clock, and saves it. It adds the time since the last of them in any tab, or since this tab opened the cheese if that's later, up to two minutes. The time between the last of them and leaving or reloading is a break, and isn't counted. A tab that hears late of another's play, as a frozen one does, counts from when it hears. Pressing the slice or the pile that's already in hand isn't a pick-up, and a pick-up is no step for Undo.
 
-There are 999 cheeses of each size, and each has its own address to share. That opens the saved game if there is one, so a cheese that has won opens finished. The browser keeps 24 games, which always include the latest of each size, and the best result for each size. A size's card carries on its latest game, unless that has won. Every other game with no rosette, and with a slice stacked or a pile, is listed under the cards, the one played last first. Both say how many slices are in piles, if any are. Picking up a slice counts as playing, except in a cheese that has won.
+There are 999 cheeses of each size, and each has its own address to share. That opens the saved game if there is one, so a cheese that has won opens finished, unless it has since been taken apart or started again. The browser keeps 24 games, which always include the latest of each size, and the best result for each size. A size's card carries on its latest game, unless that has won. Every other game with no rosette, and with a slice stacked or a pile, is listed under the cards, the one played last first. Both say how many slices are in piles, if any are. Picking up a slice counts as playing, except in a cheese that has won.
 
 Games are saved together. So if slices are picked up or moved in two tabs within a few milliseconds, one tab can lose its move, its Undo and the slice in its hand.
 
