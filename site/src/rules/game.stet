@@ -46,6 +46,25 @@ pub fn Game.rearrange(edit self, take arrangement: Arrangement) {
   @arrangement = arrangement
 }
 
+// Only the slices start again. If a hint were forgotten too, Undo would bring back its join for
+// free.
+pub fn Game.start_again(edit self) {
+  claim self == Game { ..old self, arrangement: Game(@label).arrangement }
+  claim every spot in 0..@label.level.slice_count { @arrangement.lying_at(spot) == [spot] }
+  claim not @can_start_again()
+
+  @rearrange(maker.scatter(@label))
+}
+
+pub fn Game.can_start_again(self) -> Bool {
+  claim result
+    == (not @arrangement.stacked.is_empty()
+      or not @arrangement.piles.is_empty()
+      or @arrangement.pieces != Game(@label).arrangement.pieces)
+
+  @arrangement != maker.scatter(@label)
+}
+
 pub fn Game.take_hint(edit self) -> Hint? {
   claim (result is none) == (old @arrangement).is_solved()
   claim self
