@@ -189,6 +189,14 @@ pub fn move(spot: Spot, place: Size) { change(it => it.arrangement.put(spot, pla
 
 pub fn turn_over() { change(it => it.arrangement.turn_over()) }
 
+pub fn start_again() {
+  if was_overtaken() { return }
+  var scattered = copy @current
+  scattered.start_again()
+  @history.record(position())
+  finish_move(scattered, none)
+}
+
 // The slice that the hint placed stays in hand, so that the player can see how it fits.
 pub fn take_hint() {
   if was_overtaken() { return }

@@ -62,6 +62,10 @@ h2 { color: inherit; font: 700 1.2rem var(--font-heading) }
 /* A wrong join is marked where it is, between a slice and the one below. */
 .fault { position: absolute; inset: 100% 0 auto -2rem; z-index: 20; border-top: 3px dashed #e0261a; pointer-events: none }
 
+/* The buttons' words wrap before their row does, since a second row would take the stack's room. */
+.buttons { display: flex; gap: 0.4rem }
+.buttons button { flex: auto; min-height: 2.75rem; padding: 0 0.5rem; line-height: 1.1; white-space: normal; text-wrap: balance }
+
 /* On a phone the stack is only as tall as its slices, so that they aren't far to scroll to. */
 @media (width < 56rem), (width < 64rem) and (height < 30rem) and (orientation: landscape) {
   .panel { justify-self: center; width: min(100%, 26rem) }

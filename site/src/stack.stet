@@ -34,9 +34,14 @@ pub view Stack() {
       </Sortable>
       <div class="plate"></div>
     </div>
-    <button disabled={@top_first.is_empty()} on.click={play.turn_over()}>
-      <Icon name={icons.arrow_down_up}/>"Turn the stack over"
-    </button>
+    <div class="buttons">
+      <button disabled={@top_first.is_empty()} on.click={play.turn_over()}>
+        <Icon name={icons.arrow_down_up}/>"Turn the stack over"
+      </button>
+      <button disabled={not play.current.can_start_again()} on.click={play.start_again()}>
+        "Start again"
+      </button>
+    </div>
   </section>
 }
 
