@@ -30,6 +30,8 @@ Each pick-up and each move adds to the clock, and saves it. It adds the time sin
 
 There are 999 cheeses of each size, and each has its own address to share. That opens the saved game if there is one, so a cheese that has won opens finished, unless it has since been taken apart or started again. The browser keeps 24 games, which always include the latest of each size, and the best result for each size. A size's card carries on its latest game, unless that has won. Every other game with no rosette, and with a slice stacked or a pile, is listed under the cards, the one played last first. Both say how many slices are in piles, if any are. Picking up a slice counts as playing, except in a cheese that has won.
 
+Start again is saved at once, like any move, and the first screen then treats it as any game with nothing stacked. There's one exception, so that it never costs another cheese its game. If play in another tab has pushed this game out of the 24, the fresh start isn't saved until the next pick-up or move. A reload still opens it scattered.
+
 Games are saved together. So if slices are picked up or moved in two tabs within a few milliseconds, one tab can lose its move, its Undo and the slice in its hand.
 
 The ? button lists the keys. Under the lamp, left and right turn the whole cheese.

@@ -194,7 +194,7 @@ pub fn start_again() {
   var scattered = copy @current
   scattered.start_again()
   @history.record(position())
-  finish_move(scattered, none)
+  finish_move(scattered, none, is_fresh_start: true)
 }
 
 // The slice that the hint placed stays in hand, so that the player can see how it fits.
@@ -247,7 +247,7 @@ fn was_overtaken() -> Bool {
 }
 
 // Every move ends here.
-fn finish_move(moved: Game, now_held: Spot?, hint: Hint? = none, is_turn: Bool = false) {
+fn finish_move(moved: Game, now_held: Spot?, hint: Hint? = none, is_turn: Bool = false, is_fresh_start: Bool = false) {
   was_lit = @is_lit
   if moved.arrangement.stacked != @arrangement.stacked { sound.make(:thud) }
 
@@ -258,7 +258,8 @@ fn finish_move(moved: Game, now_held: Spot?, hint: Hint? = none, is_turn: Bool =
     sound.make(if @arrangement.is_solved() { :fanfare } else { :groan })
   }
 
-  save()
+  // A fresh start never pushes out another cheese's game. With no save, it opens scattered anyway.
+  if not is_fresh_start or @album.has_room_for(@label) { save() }
 }
 
 // Adds the time that hasn't been counted yet, and starts the clock afresh.

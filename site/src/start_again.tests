@@ -1,10 +1,13 @@
 // Start again, as it's played. Mild No. 7 is E, C, B, D, A from the bottom up, and Mature No. 7 is
 // E, I, D, F, A, H, G, B, C.
+import json
 import test_tabs { BrowserTab, TestColor, css, wait }
 import ./helpers {
-  color_in, expected_holes, find_slice, heading, mature, mild, on_grass, open_cheese, saved_album,
-  stack_letters, stack_slices, vintage,
+  color_in, expected_holes, find_slice, game_with_stack, heading, mature, mild, on_grass,
+  open_cheese, saved_album, stack_letters, stack_slices, vintage,
 }
+import ./rules/album { Album }
+import ./rules/game { Game }
 import ./rules/level { Label }
 
 with test_tabs
@@ -133,4 +136,35 @@ test "a cheese that's started again can still win gold" {
   tab.click("Start again")
   stack_slices(tab, mild, [0, 1, 2, 3, 4])
   expect tab.texts(css(".prize h2")) == ["Gold in 0:00"]
+}
+
+// Mild No. 7 is the oldest of 24 games, and so the next to be dropped.
+fn open_oldest_of_full_album() -> BrowserTab {
+  var full = Album {}
+  for batch in 7..31 {
+    full.keep(game_with_stack(Label { level: :mild, batch }, [0, 1]))
+  }
+
+  tab = open_cheese(mild)
+  tab.store(:local, "album", json.encode(full))
+  tab.reload()
+  tab
+}
+
+test "in a full album, a fresh start is saved and changes no other game" {
+  tab = open_oldest_of_full_album()
+  others = saved_album(tab).games[..23].list()
+  tab.click("Start again")
+  expect saved_album(tab).games == [Game(mild)] + others
+}
+
+test "a fresh start pushes no game out of a full album that has dropped its own" {
+  tab = open_oldest_of_full_album()
+  var newer = saved_album(tab)
+  newer.keep(game_with_stack(mature, [0]))
+  tab.store(:local, "album", json.encode(newer), is_heard: each(true, false))
+  tab.click("Start again")
+  expect tab.is_visible("0 of 5") and saved_album(tab) == newer
+  tab.reload()
+  expect tab.is_visible("0 of 5") and tab.is_disabled("Start again")
 }

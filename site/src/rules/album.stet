@@ -59,6 +59,12 @@ fn latest_of(games: [Game], level: Level) -> Game? {
   games.first_where(game => game.label.level == level)
 }
 
+pub fn Album.has_room_for(self, label: Label) -> Bool {
+  claim if @games.size < 24 or (@games.size == 24 and @game(label) is not none) { result }
+
+  @games.count(game => game.label != label) < max_games
+}
+
 pub fn Album.keep(edit self, played: Game) {
   claim @game(played.label) == played
   claim @games.size <= 24
@@ -69,7 +75,7 @@ pub fn Album.keep(edit self, played: Game) {
   }
 
   // No game is dropped while there's room for it.
-  claim if old @games.size < 24 {
+  claim if (old self).has_room_for(played.label) {
     every label: Label {
       label == played.label or @game(label) == (old self).game(label)
     }
