@@ -1,10 +1,11 @@
 // Start again, as it's played. Mild No. 7 is E, C, B, D, A from the bottom up, and Mature No. 7 is
 // E, I, D, F, A, H, G, B, C.
 import json
+import random
 import test_tabs { BrowserTab, TestColor, css, wait }
 import ./helpers {
   color_in, expected_holes, find_slice, game_with_stack, heading, mature, mild, on_grass,
-  open_cheese, saved_album, stack_letters, stack_slices, vintage,
+  open_cheese, saved_album, saved_text, stack_letters, stack_slices, vintage,
 }
 import ./rules/album { Album }
 import ./rules/game { Game }
@@ -136,6 +137,59 @@ test "a cheese that's started again can still win gold" {
   tab.click("Start again")
   stack_slices(tab, mild, [0, 1, 2, 3, 4])
   expect tab.texts(css(".prize h2")) == ["Gold in 0:00"]
+}
+
+test "Start again is there under the lamp, and forgets no wrong join, hint or rosette" {
+  set_time_limit(3m)
+  wrong = game_with_stack(mild, [1, 0, 2, 3, 4]).judged()
+  won = game_with_stack(mild, [0, 1, 2, 3, 4]).judged()
+  var hinted = Game(mild)
+  _ = hinted.take_hint()
+  (game, prize) = each((wrong, "Silver in 0:09"), (hinted, "Bronze in 0:09"), (won, "Gold in 0:00"))
+
+  tab = open_cheese(mild)
+  tab.store(:local, "album", saved_text(game))
+  tab.reload()
+  wait(4s)
+  tab.click("Start again")
+  expect heading(tab) == "Pick up a slice"
+  wait(5s)
+  stack_slices(tab, mild, [0, 1, 2, 3, 4])
+  expect tab.texts(css(".prize h2")) == [prize]
+}
+
+test "from any muddle, Start again gives the first scatter and one Undo gives the muddle back" {
+  set_time_limit(3m)
+  keys = ["down", "down", "up", "s", "s", "s", "left", "f", "b", "a", "o", "h", "ctrl+z"]
+  var draw = random.new(7)
+  tab = open_cheese(mild)
+  for key in ["down", "left"] { tab.press(key) }
+  for _ in 0..40 {
+    for _ in 0..3 { tab.press(keys[draw.below(keys.size)]) }
+    before = (saved_album(tab), heading(tab))
+    is_scattered = before.0.game(mild)?.arrangement == Game(mild).arrangement
+    expect tab.is_disabled("Start again") == is_scattered
+    if is_scattered { continue }
+
+    tab.click("Start again")
+    expect saved_album(tab).game(mild)?.arrangement == Game(mild).arrangement
+    expect heading(tab) == "Pick up a slice"
+    tab.click("Undo")
+    expect (saved_album(tab), heading(tab)) == before
+  }
+}
+
+test "Start again loses no save that it hasn't heard of, of this cheese or of another" {
+  theirs = game_with_stack(each(mild, mature), [2, 3, 4])
+  tab = open_cheese(mild)
+  for key in ["down", "s"] { tab.press(key) }
+  var newer = saved_album(tab)
+  newer.keep(theirs)
+  tab.store(:local, "album", json.encode(newer), is_heard: false)
+  tab.click("Start again")
+  expect saved_album(tab).game(theirs.label) == theirs
+  expect stack_letters(tab) == if theirs.label == mild { "CBA" } else { "" }
+  expect tab.is_disabled("Undo") == (theirs.label == mild)
 }
 
 // Mild No. 7 is the oldest of 24 games, and so the next to be dropped.
