@@ -176,3 +176,42 @@ test "on a phone the stack has no empty outlines, and leaves no gap where they'd
     expect 0.0 < tab.bounding_box("Slice C").y - (title.y + title.height) < 60.0
   }
 }
+
+fn with_eleven_stacked(tab: BrowserTab) {
+  eleven = List.filled_by(11, at => SliceId(at))
+  tab.store(:local, "album", saved_text(game_with_stack(vintage, eleven)))
+  wait(200ms)
+}
+
+test "on a laptop, eleven stacked slices and the stack's two buttons are all in view" {
+  set_time_limit(2m)
+  tab = helpers.open_cheese(vintage)
+  tab.resize(1366, 768)
+  with_eleven_stacked(tab)
+  slices = tab.bounding_boxes(css(".slab"))
+  (turn, again) = (tab.bounding_box("Turn the stack over"), tab.bounding_box("Start again"))
+  expect slices.size == 11 and turn.y == again.y and not turn.overlaps(again)
+  expect slices.all(slice => slice.y + slice.height <= again.y)
+  for box in slices + [turn, again] {
+    expect box.x >= 0.0 and box.x + box.width <= 1366.0
+    expect box.y >= 0.0 and box.y + box.height <= 768.0
+  }
+}
+
+test "on a phone, Start again takes nothing from the board, and can be scrolled to and pressed" {
+  set_time_limit(2m)
+
+  // The board's widths were measured on a touch screen, before there was a Start again.
+  (phone, board_width) =
+    each((Phone { width: 320, height: 700 }, 287.0), (Phone { width: 667, height: 375 }, 241.0))
+  tab = open_on(phone, vintage)
+  with_eleven_stacked(tab)
+  expect tab.bounding_box(css(".stage canvas")).width.round() == board_width
+  expect_board_and_buttons_in_view(tab, phone)
+  expect not tab.overflows_horizontally(css(".panel"))
+  expect tab.bounding_box("Start again").height >= 44.0
+
+  tab.tap("Start again")
+  expect tab.is_visible("0 of 12")
+  expect_to_fit(tab, phone)
+}
