@@ -31,6 +31,10 @@ pub view Help(on.close) {
             " Set aside lifts the stack on to the grass as a pile, or just the stacked slice in hand and those above it. A pile is picked up, turned and flipped like one thick slice. To change it or take it apart, stack it again. Once the lamp has shown a wrong join, a red mark shows which piles have one."
           </li>
           <li>
+            <b>"In a muddle?"</b>
+            " Start again scatters the slices as they first lay, and Undo brings them back. Your time, hints and rosette stay."
+          </li>
+          <li>
             <b>"Stack them all,"</b>
             " and a lamp shows the bubbles. A wrong join shears them. The cheese is right either way up."
           </li>

@@ -84,6 +84,13 @@ test "the help explains piles, and lists their key" {
   expect tab.has_text(css("dialog .shortcuts"), "Set aside")
 }
 
+test "the help mentions Start again, which has no key" {
+  tab = open_cheese(mild)
+  tab.click("How to play")
+  expect tab.has_text(css("dialog ol"), "Start again")
+  expect not tab.has_text(css("dialog .shortcuts"), "Start again")
+}
+
 test "Mute is remembered" {
   tab = open_cheese(mild)
   expect tab.attribute("Mute", "aria-pressed") == "false"
