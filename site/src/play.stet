@@ -247,7 +247,13 @@ fn was_overtaken() -> Bool {
 }
 
 // Every move ends here.
-fn finish_move(moved: Game, now_held: Spot?, hint: Hint? = none, is_turn: Bool = false, is_fresh_start: Bool = false) {
+fn finish_move(
+  moved: Game,
+  now_held: Spot?,
+  hint: Hint? = none,
+  is_turn: Bool = false,
+  is_fresh_start: Bool = false,
+) {
   was_lit = @is_lit
   if moved.arrangement.stacked != @arrangement.stacked { sound.make(:thud) }
 

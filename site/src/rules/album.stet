@@ -98,8 +98,14 @@ pub fn Album.keep(edit self, played: Game) {
         and best.played_ms == played.played_ms)
   }
 
+  // The proof needs to be told that only making room can touch another game.
   @games.retain(game => game.label != played.label)
+  prove (old self).has_room_for(played.label) == (@games.size < max_games)
   @games.insert(0, played)
+  prove every label: Label {
+    label == played.label or @game(label) == (old self).game(label)
+  }
+
   make_room(edit @games)
 
   result = Best {
