@@ -50,12 +50,13 @@ The proofs are about the files in site/src/rules/. They stop where the page draw
 - A stack counts as solved if it's the whole cheese, at any turn, upright or upside down, and not otherwise.
 - Turning a slice carries just those above it, and leaves every join right or wrong as it was, except the one under it. Turning the whole stack over changes none of them.
 - Setting aside and stacking a pile keep its slices in their order and as they lie. Turning or flipping it moves all of it and nothing else, and a flip reverses its order. So none of the four changes whether a join inside it is right. Choosing where to lift from, by what's in hand, is only tested.
+- Starting again leaves every slice loose in its own place, lying exactly as in a new game of that cheese, and changes nothing else about the game. It's allowed exactly when there's a stack or a pile, or some slice lies otherwise. The button, and letting go of what's in hand, are only tested.
 - A pile is marked exactly when it has a wrong join and the lamp has shown one in that game.
 - Hints finish the cheese from any muddle of piles. Each one joins more slices rightly at the bottom of the stack, until it's solved, and none panics or hangs. No hint parts a right join, in the stack or in a pile.
 - Wrong joins appear as sheared bubbles. Behind every hole in the stack there's a bubble, which is sheared off there at a wrong join, and carries on through a right one. The only other place where one is sheared is the top or the bottom of the stack. A join of wax on wax has no bubble to shear, but even so, a full stack has a sheared bubble exactly when it isn't solved. A solved one has each bubble once, round and at its full size. Working out the bubbles of any stack of up to twelve slices never panics or hangs.
 - A whole cheese under the lamp has won its rosette, however the lamp came on, and any other stack under it is remembered as wrong. Only a solved stack wins. It's bronze if a hint was taken, and otherwise silver if the lamp had shown a wrong join, and otherwise gold. No move forgets a hint or a wrong join, or changes a rosette or its time.
 - Until the rosette is won, the clock adds the time that it's given, up to two minutes at once, for its first 46 days. Measuring that time is only tested.
-- Keeping a game in the album counts its win toward the best result, and never loses, worsens or makes up a best result. It drops no game while there's room, and never the one that another size's card offers.
+- Keeping a game in the album counts its win toward the best result, and never loses, worsens or makes up a best result. It drops or changes no other game while there's room, which there is below 24 games, and at 24 if this is one of them. It never drops the one that another size's card offers. That Start again saves only when there's room is only tested.
 - Every game in the album that has no rosette, and has a slice stacked or a pile, is offered, either by its size's card or by the list, and not by both. The list has nothing else, and is in the album's order. That a card offers the latest game, and that the first screen shows and opens these, is only tested.
 - A tab that follows another takes its game exactly as it was saved.
 
@@ -72,6 +73,7 @@ The proofs are about the files in site/src/rules/. They stop where the page draw
 - Each hint after the first slice adds a right join, and none takes a slice off the stack. Which slices a hint brings, and the piles that it leaves, are compared with a plain model, as is every other move.
 - A damaged game or result costs none of the others.
 - That the page shows and saves the rosette, including after a reload, from the first screen and in a second tab, and that Undo doesn't take back a hint.
+- One Undo after Start again brings back every slice, and what was in hand.
 - A tab that nobody touches never changes what's saved, and a move is dropped if another tab has already played on with that cheese. A pick-up there doesn't drop it. Picking up a slice never loses what another tab has saved.
 - The clock counts every kind of pick-up and move, but no break, and no stretch of time twice in two tabs.
 - Mute silences every sound. A whole cheese gets the fanfare, and a wrong one gets the groan. The tests listen to the notes that the page asks for, and not to the browser playing them.
