@@ -28,7 +28,7 @@ Right first time wins gold, mended wins silver, and a hint makes it bronze. A hi
 
 Each pick-up and each move adds to the clock, and saves it. It adds the time since the last of them in any tab, or since this tab opened the cheese if that's later, up to two minutes. The time between the last of them and leaving or reloading is a break, and isn't counted. A tab that hears late of another's play, as a frozen one does, counts from when it hears. Pressing the slice or the pile that's already in hand isn't a pick-up, and a pick-up is no step for Undo.
 
-There are 999 cheeses of each size, and each has its own address to share. That opens the saved game if there is one, so a cheese that has won opens finished, unless it has since been taken apart or started again. The browser keeps 24 games, which always include the latest of each size, and the best result for each size. A size's card carries on its latest game, unless that has won. Every other game with no rosette, and with a slice stacked or a pile, is listed under the cards, the one played last first. Both say how many slices are in piles, if any are. Picking up a slice counts as playing, except in a cheese that has won.
+There are 999 cheeses of each size, and each has its own address to share. That opens the saved game if there is one, so a cheese that has won opens finished, unless it has since been taken apart or started again. The browser keeps 24 games, which always include the latest of each size, and the best result for each size. Playing a 25th drops the oldest of the others, with no warning. A size's card carries on its latest game, unless that has won. Every other game with no rosette, and with a slice stacked or a pile, is listed under the cards, the one played last first. Both say how many slices are in piles, if any are. Picking up a slice counts as playing, except in a cheese that has won.
 
 Start again is saved at once, like any move, and the first screen then treats it as any game with nothing stacked. There's one exception, so that it never costs another cheese its game. If play in another tab has pushed this game out of the 24, the fresh start isn't saved until the next pick-up or move. A reload still opens it scattered.
 
@@ -42,23 +42,25 @@ On a phone held sideways, the board and its buttons stay in view while the grass
 
 **Proved**
 
-The proofs are about the files in site/src/rules/. They stop where the page draws or saves those values, and say nothing about a call that panics.
+The proofs cover the rules in site/src/rules/, and not the page that uses them. So it's only tested that each button and key makes the right move, and that the result is drawn and saved. Unless a rule says so, its proof doesn't rule out a panic.
 
 - Holes are true cross sections. Straight from the knife, a face has one hole for each bubble that crosses it, of exactly the right size and in the right place, and no others. Each notch carries the holes 15 degrees clockwise, and a flip swaps the faces and mirrors them from top to bottom.
-- Every slice is there exactly once, in the stack, in one pile or loose, after any moves. A pile has at least two, and its one place on the grass is that of its earliest letter. A slice's neighbor below is the one under it in the stack, or the top one if it's from the grass.
-- Two slices that fit have the very same holes where they touch, and at least five of them. Any other slice, turn or facing leaves at least three of the lower slice's holes with nothing like them, unless the lower one is showing its wax, on which nothing fits. Holes are alike if they're within 7 degrees, a twentieth of the cheese's radius, and one and a half times in area. The proof is that the check below is enough, and that no cheese gets past without it.
+- Every slice is there exactly once, in the stack, in one pile or loose, after any moves. A pile has at least two slices, and lies in the place of its earliest letter.
+- A stacked slice is compared with the one under it, and a slice from the grass with the top of the stack.
+- The holes fix every join. Two slices that fit have the very same holes where they touch, and at least five of them. Nothing fits on wax. On any other face, a wrong slice, turn or facing leaves at least three holes with no match. Two holes match if they're within 7 degrees around the cheese, within a twentieth of its radius in or out, and neither has over one and a half times the other's area.
 - A stack counts as solved if it's the whole cheese, at any turn, upright or upside down, and not otherwise.
-- Turning a slice carries just those above it, and leaves every join right or wrong as it was, except the one under it. Turning the whole stack over changes none of them.
-- Setting aside and stacking a pile keep its slices in their order and as they lie. Turning or flipping it moves all of it and nothing else, and a flip reverses its order. So none of the four changes whether a join inside it is right. Choosing where to lift from, by what's in hand, is only tested.
-- Starting again leaves every slice loose in its own place, lying exactly as in a new game of that cheese, and changes nothing else about the game. It's allowed exactly when there's a stack or a pile, or some slice lies otherwise. The button, and letting go of what's in hand, are only tested.
+- Turning a stacked slice carries just those above it, and can mend or spoil only the join under it. Turning the whole stack over mends or spoils none.
+- Setting aside, stacking, turning or flipping a pile never mends or spoils a join inside it. Setting aside and stacking keep its slices in their order and as they lie. Turning or flipping moves all of it and nothing else, and a flip reverses its order.
+- Starting again leaves every slice loose in its own place, lying exactly as in a new game of that cheese, and changes nothing else about the game. It's allowed exactly when there's a stack or a pile, or some slice lies otherwise.
 - A pile is marked exactly when it has a wrong join and the lamp has shown one in that game.
-- Hints finish the cheese from any muddle of piles. Each one joins more slices rightly at the bottom of the stack, until it's solved, and none panics or hangs. No hint parts a right join, in the stack or in a pile.
-- Wrong joins appear as sheared bubbles. Behind every hole in the stack there's a bubble, which is sheared off there at a wrong join, and carries on through a right one. The only other place where one is sheared is the top or the bottom of the stack. A join of wax on wax has no bubble to shear, but even so, a full stack has a sheared bubble exactly when it isn't solved. A solved one has each bubble once, round and at its full size. Working out the bubbles of any stack of up to twelve slices never panics or hangs.
+- Hints finish the cheese from any muddle. Each one leaves more slices rightly joined at the bottom of the stack, and parts no right join, in the stack or in a pile. Working one out never panics or hangs. That the game then takes the hint's moves is only tested.
+- Wrong joins appear as sheared bubbles. Behind every hole in the stack there's a bubble, which is sheared off at a wrong join, and carries on through a right one. None is sheared anywhere else, except at the top or the bottom of the stack. A full stack has a sheared bubble exactly when it isn't solved, even if its only wrong join is wax on wax. A solved one has each bubble once, round and at its full size. Working out the bubbles never panics or hangs.
 - A whole cheese under the lamp has won its rosette, however the lamp came on, and any other stack under it is remembered as wrong. Only a solved stack wins. It's bronze if a hint was taken, and otherwise silver if the lamp had shown a wrong join, and otherwise gold. No move forgets a hint or a wrong join, or changes a rosette or its time.
-- Until the rosette is won, the clock adds the time that it's given, up to two minutes at once, for its first 46 days. Measuring that time is only tested.
-- Keeping a game in the album counts its win toward the best result, and never loses, worsens or makes up a best result. It drops or changes no other game while there's room, which there is below 24 games, and at 24 if this is one of them. It never drops the one that another size's card offers. That Start again saves only when there's room is only tested.
-- Every game in the album that has no rosette, and has a slice stacked or a pile, is offered, either by its size's card or by the list, and not by both. The list has nothing else, and is in the album's order. That a card offers the latest game, and that the first screen shows and opens these, is only tested.
-- A tab that follows another takes its game exactly as it was saved.
+- Until the rosette is won, the clock adds each stretch of play, up to two minutes at a time, for its first 46 days. Measuring those stretches is only tested.
+- Saving a game counts its win toward the best result, and never loses, worsens or makes up a best result.
+- Saving a game drops or changes no other, unless it would be the 25th. Even then, it never drops the one that another size's card offers. It's only tested that just one game is dropped, and that it's the oldest that can be spared.
+- Every saved game that has no rosette, and has a slice stacked or a pile, is offered on the first screen, by its size's card or by the list, and not by both. The list has nothing else. It's only tested that a card offers the latest game, and that the list has the latest first.
+- When a tab follows another, it takes that tab's game unchanged. Whether and when it follows is only tested.
 
 **Checked as it runs**
 
@@ -73,7 +75,7 @@ The proofs are about the files in site/src/rules/. They stop where the page draw
 - Each hint after the first slice adds a right join, and none takes a slice off the stack. Which slices a hint brings, and the piles that it leaves, are compared with a plain model, as is every other move.
 - A damaged game or result costs none of the others.
 - That the page shows and saves the rosette, including after a reload, from the first screen and in a second tab, and that Undo doesn't take back a hint.
-- One Undo after Start again brings back every slice, and what was in hand.
+- Start again lets go of what's in hand, and never pushes out another cheese's game. One Undo brings back every slice, and what was in hand.
 - A tab that nobody touches never changes what's saved, and a move is dropped if another tab has already played on with that cheese. A pick-up there doesn't drop it. Picking up a slice never loses what another tab has saved.
 - The clock counts every kind of pick-up and move, but no break, and no stretch of time twice in two tabs.
 - Mute silences every sound. A whole cheese gets the fanfare, and a wrong one gets the groan. The tests listen to the notes that the page asks for, and not to the browser playing them.
