@@ -9,10 +9,6 @@ It's a web page that draws on 2D canvases, written in Stet. Stet's pages are exp
     stet prove             # proves the claims
     stet release           # writes the site to site/dist
 
-## Open question
-
-Should Start again also wipe the clock, the hints, a wrong join that was seen, or a rosette? The ticket names only the slices, and no move may forget any of those, so they all stay. Otherwise Start again and one Undo would turn a hinted stack into gold. So a cheese that has won can be restacked, but can't win again, and the first screen doesn't offer to carry it on.
-
 ## How to play
 
 1. Choose a cheese, of 5, 7, 9 or 12 slices. In the two smaller ones, a hole lights up when it meets its partner.
@@ -24,7 +20,7 @@ Should Start again also wipe the clock, the hints, a wrong join that was seen, o
 
 A pile lies in the place of its earliest letter, shows its top face and its count, and is named from the bottom up, as in "Pile B-D-A". It's picked up whole, and handled like one thick slice, so a flip reverses its order. To change a pile or take it apart, stack it. A pile may have wrong joins, and the lamp never judges one. Nothing gives them away until the lamp has shown a wrong join in that game, and from then on a pile that has one is marked.
 
-Right first time wins gold, mended wins silver, and a hint makes it bronze. A hint makes one join, and brings along any slices that you've rightly joined to the one it moves. If it takes them out of a pile, what was below them stays on the grass as one pile, and what was above as another. Once the lamp has shown a wrong join, wrong joins stay marked in the stack. A cheese is judged whenever the lamp is on, which includes opening a game that was left with every slice stacked. A second tab that's already open only follows the first, and never judges for it. It keeps the first rosette that it wins. Start again moves only the slices, so the clock runs on, and a hint, a wrong join or a rosette still counts.
+Right first time wins gold, mended wins silver, and a hint makes it bronze. A hint makes one join, and brings along any slices that you've rightly joined to the one it moves. If it takes them out of a pile, what was below them stays on the grass as one pile, and what was above as another. Once the lamp has shown a wrong join, wrong joins stay marked in the stack. A cheese is judged whenever the lamp is on, which includes opening a game that was left with every slice stacked. A second tab that's already open only follows the first, and never judges for it. It keeps the first rosette that it wins. Start again moves only the slices, so the clock runs on, and a hint, a wrong join or a rosette still counts. A cheese that has won can be restacked, but can't win again.
 
 Each pick-up and each move adds to the clock, and saves it. It adds the time since the last of them in any tab, or since this tab opened the cheese if that's later, up to two minutes. The time between the last of them and leaving or reloading is a break, and isn't counted. A tab that hears late of another's play, as a frozen one does, counts from when it hears. Pressing the slice or the pile that's already in hand isn't a pick-up, and a pick-up is no step for Undo.
 
