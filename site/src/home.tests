@@ -6,6 +6,7 @@ import ./helpers {
   vintage,
 }
 import ./rules/album { Album }
+import ./rules/level { Batch }
 import ./rules/piece { SliceId }
 
 with test_tabs
@@ -141,4 +142,54 @@ test "each game with a slice stacked and no rosette is reached by just one butto
 
   half_done = album.games.filter(game => game.rosette is none and game.arrangement.stacked.size > 0)
   expect reached.sorted() == half_done.map(game => "/?cheese={game.label.code()}").sorted()
+}
+
+fn play_in(tab: BrowserTab, code: Str, keys: [Str]) {
+  tab.visit("/?cheese={code}")
+  for key in keys { tab.press(key) }
+}
+
+// Saves these games as another tab would, which is far quicker than playing each of them.
+fn play_elsewhere(tab: BrowserTab, level: Level, batches: [Batch], stack: [SliceId]) {
+  var album = saved_album(tab)
+  for batch in batches { album.keep(game_with_stack(Label { level, batch }, stack)) }
+  tab.store(:local, "album", json.encode(album))
+}
+
+fn saved_batches(tab: BrowserTab) -> List<Batch> {
+  saved_album(tab).games.map(game => game.label.batch).sorted()
+}
+
+fn numbered(first: Batch, last: Batch) -> List<Batch> {
+  List.filled_by(last + 1 - first, at => Batch(first + at))
+}
+
+test "only looking at 24 other cheeses doesn't drop a nearly finished one" {
+  set_time_limit(2m)
+  tab = open_cheese(vintage)
+  for _ in 0..11 {
+    for key in ["down", "s"] { tab.press(key) }
+  }
+
+  play_in(tab, "vintage-101", ["down"])
+  play_elsewhere(tab, :vintage, numbered(102, 123), [])
+  play_in(tab, "vintage-124", ["down"])
+  expect saved_batches(tab) == numbered(7, 7) + numbered(102, 124)
+  tab.click("Put the Cheese Back")
+  expect tab.texts(css("#about-vintage .note")) == ["Carry on: 0 stacked"]
+  expect listed(tab) == ["Vintage No. 7, 11 of 12 stacked"]
+}
+
+test "a game that has won is dropped before a half-done one, which goes as a last resort" {
+  set_time_limit(2m)
+  tab = open_cheese(mild)
+  play_in(tab, "mild-100", ["down", "s"])
+  tab.visit("/?cheese=mild-7")
+  stack_slices(tab, mild, [0, 1, 2, 3, 4])
+  play_elsewhere(tab, :mild, numbered(101, 122), [0])
+  play_in(tab, "mild-123", ["down", "s"])
+  expect saved_batches(tab) == numbered(100, 123)
+  expect saved_album(tab).best(:mild)?.rosette == :gold
+  play_in(tab, "mild-124", ["down"])
+  expect saved_batches(tab) == numbered(101, 124)
 }
