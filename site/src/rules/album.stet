@@ -55,6 +55,14 @@ spec fn is_begun(game: Game) -> Bool {
   game.arrangement.stacked.size > 0 or game.arrangement.piles.size > 0
 }
 
+spec fn is_worth_keeping(game: Game) -> Bool { game.rosette is none and is_begun(game) }
+
+spec fn has_nothing_to_spare(games: [Game]) -> Bool {
+  every game in games {
+    is_worth_keeping(game) or latest_of(games, game.label.level) == game
+  }
+}
+
 fn latest_of(games: [Game], level: Level) -> Game? {
   games.first_where(game => game.label.level == level)
 }
@@ -78,6 +86,13 @@ pub fn Album.keep(edit self, played: Game) {
   claim if (old self).has_room_for(played.label) {
     every label: Label {
       label == played.label or @game(label) == (old self).game(label)
+    }
+  }
+
+  // A half-done game is never dropped while one that isn't half done could go in its place.
+  claim every game in old @games {
+    if game.label != played.label and is_worth_keeping(game) and not @games.has(game) {
+      has_nothing_to_spare(@games)
     }
   }
 

@@ -1,3 +1,4 @@
+import random
 import ./hint { give_hint }
 import ./level { Batch }
 
@@ -53,6 +54,54 @@ test "a half-done Vintage can still be carried on after many Milds" {
   album.keep(vintage)
   for batch in 1..=24 { album.keep(won(batch, 5000)) }
   expect album.unfinished(:vintage) == vintage
+}
+
+type Progress = untouched | stacked | piled | finished
+
+fn game_at(label: Label, progress: Progress) -> Game {
+  var game = Game(label)
+  var arrangement = copy game.arrangement
+  match progress {
+    :untouched => {}
+    :stacked => arrangement.put(0, 0)
+    :piled => {
+      for spot in 0..2 { arrangement.put(spot, spot) }
+      arrangement.set_aside(0)
+    }
+    :finished => while give_hint(edit arrangement) is not none {}
+  }
+
+  game.rearrange(arrangement)
+  game.judged()
+}
+
+// The model lists its games from the oldest. Each seed has its own share of half-done games, so
+// that some albums are full of them. Most games are Milds, so the others' latest grow old.
+test "a full album drops the oldest that isn't half done, or else the oldest, but no kind's latest" {
+  seed = each(0..=10)
+  var draw = random.new(seed), album = Album {}, model = List<(Label, Progress)>()
+  for _ in 0..150 {
+    level = if draw.below(8) == 0 { Level.all[draw.below(4)] } else { Level.mild }
+    label = Label { level, batch: 1 + draw.below(60) }
+    choices: List<Progress> = if draw.below(10) < seed {
+      [:stacked, :piled]
+    } else {
+      [:untouched, :finished]
+    }
+
+    progress = choices[draw.below(2)]
+    album.keep(game_at(label, progress))
+
+    model.retain(kept => kept.0 != label)
+    model.push((label, progress))
+    if model.size == 25 {
+      spares = model.filter(kept => model.last_where(it => it.0.level == kept.0.level) != kept)
+      dropped = spares.first_where(spare => spare.1 is :untouched | :finished) else spares[0]
+      model.retain(kept => kept != dropped)
+    }
+
+    expect album.games.map(game => game.label).reversed() == model.map(kept => kept.0)
+  }
 }
 
 test "a saved game that repeats a slice, or is of another cheese, isn't read" {
