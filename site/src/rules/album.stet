@@ -39,23 +39,20 @@ pub fn Album.unfinished(self, level: Level) -> Game? {
 pub fn Album.earlier_games(self) -> List<Game> {
   // Every game that's begun and has no rosette is offered, by its kind or here but not by both.
   claim every game in @games {
-    if game.rosette is none and is_begun(game) {
-      result.has(game) != (@unfinished(game.label.level) == game)
-    }
+    if is_worth_keeping(game) { result.has(game) != (@unfinished(game.label.level) == game) }
   }
 
   // Nothing else is here, and the one that was played last comes first.
-  claim every game in result { game.rosette is none and is_begun(game) }
+  claim every game in result { is_worth_keeping(game) }
   claim result == @games.filter(game => result.has(game))
 
   @games.filter(game => game.is_half_done() and @unfinished(game.label.level) != game)
 }
 
-spec fn is_begun(game: Game) -> Bool {
-  game.arrangement.stacked.size > 0 or game.arrangement.piles.size > 0
+// This is what "half done" means. It's written apart from the code's own test, which it checks.
+spec fn is_worth_keeping(game: Game) -> Bool {
+  game.rosette is none and (game.arrangement.stacked.size > 0 or game.arrangement.piles.size > 0)
 }
-
-spec fn is_worth_keeping(game: Game) -> Bool { game.rosette is none and is_begun(game) }
 
 spec fn has_nothing_to_spare(games: [Game]) -> Bool {
   every game in games {
@@ -134,26 +131,46 @@ pub fn Album.keep(edit self, played: Game) {
   @bests.push(result)
 }
 
-// The oldest games go first, but never the latest of a kind.
+// The oldest games go first, but half-done ones after all others, and never the latest of a kind.
 fn make_room(edit games: List<Game>) {
   claim games.size <= max_games and games.first() == (old games).first()
   claim every level: Level { latest_of(games, level) == latest_of(old games, level) }
   claim if old games.size <= max_games { games == old games }
+  claim has_nothing_to_spare(games)
+    or every game in old games { games.has(game) or not is_worth_keeping(game) }
 
   while games.size > max_games {
     invariant every level: Level { latest_of(games, level) == latest_of(old games, level) }
+    invariant has_nothing_to_spare(games)
+      or every game in old games { games.has(game) or not is_worth_keeping(game) }
 
-    _ = games.remove(oldest_spare(games))
+    drop_one(edit games)
   }
 }
 
+fn drop_one(edit games: List<Game>) {
+  claim games.size == old games.size - 1 and games.first() == (old games).first()
+  claim every level: Level { latest_of(games, level) == latest_of(old games, level) }
+  claim if has_nothing_to_spare(old games) { has_nothing_to_spare(games) }
+  claim has_nothing_to_spare(old games)
+    or every game in old games { games.has(game) or not is_worth_keeping(game) }
+
+  place = oldest_spare(games, may_be_half_done: false)
+    else oldest_spare(games, may_be_half_done: true)
+    else panic("there's room for a game of each kind")
+  _ = games.remove(place)
+}
+
 // The place of the oldest game that has a later one of its kind.
-fn oldest_spare(games: [Game]) -> Int {
+fn oldest_spare(games: [Game], may_be_half_done: Bool) -> Int? {
+  claim if result is none { has_nothing_to_spare(games) }
+
   for at in reverse 0..games.size {
+    if games[at].is_half_done() and not may_be_half_done { continue }
     if games[..at].any(later => later.label.level == games[at].label.level) { return at }
   }
 
-  panic("there's room for a game of each kind")
+  none
 }
 
 spec fn Album.has_at_least(self, level: Level, rosette: Rosette, played_ms: u32) -> Bool {
