@@ -1,6 +1,6 @@
 // What the page's tests share: a player who knows the answer, and a way to read a canvas.
 import json
-import test_tabs { BrowserTab, TestColor, css, open_tab }
+import test_tabs { BrowserTab, TestColor, css, open_blank_tab, open_tab }
 import ./rules/album { Album }
 import ./rules/arrangement { Arrangement }
 import ./rules/bubble { Bubble }
@@ -16,6 +16,17 @@ pub const vintage = Label { level: :vintage, batch: 7 }
 pub fn open_cheese(label: Label) -> BrowserTab {
   tab = open_tab("/?cheese={label.code()}")
   tab.set_frame_rate(5)
+  tab
+}
+
+// Opens a saved game in a window of this size.
+pub fn open_game(game: Game, width: Int, height: Int, is_touch: Bool = false) -> BrowserTab {
+  tab = open_blank_tab()
+  if is_touch { tab.add_touch_screen() }
+  tab.resize(width, height)
+  tab.set_frame_rate(5)
+  tab.store(:local, "album", saved_text(game))
+  tab.visit("/?cheese={game.label.code()}")
   tab
 }
 
@@ -55,6 +66,21 @@ pub fn game_with_stack(label: Label, slices: [SliceId]) -> Game {
     else panic("a slice is there twice")
   for spot in 0..slices.size { arrangement.put(spot, spot) }
   var game = Game(label)
+  game.rearrange(arrangement)
+  game
+}
+
+// A game whose first slices have been stacked rightly, each under the letter that it began with.
+pub fn game_begun(label: Label, count: Int) -> Game {
+  var game = Game(label)
+  var arrangement = copy game.arrangement
+  for slice in 0..count {
+    spot = arrangement.pieces.find_where(piece => piece.slice == slice) else panic("it's lost")
+    if arrangement.pieces[spot].is_flipped { arrangement.flip(spot) }
+    arrangement.turn(spot, -arrangement.pieces[spot].turn)
+    arrangement.put(spot, slice)
+  }
+
   game.rearrange(arrangement)
   game
 }

@@ -1,6 +1,7 @@
 import test_tabs { BrowserTab, css, wait }
 import ./helpers {
-  advice, heading, letter_of, mild, open_cheese, pick_and_align, stack_letters, stack_slices,
+  advice, game_begun, heading, letter_of, mild, open_cheese, open_game, pick_and_align,
+  stack_letters, stack_slices, vintage,
 }
 
 with test_tabs
@@ -56,4 +57,68 @@ test "a stack that began in the middle can be turned over and built on at its ot
   pick_and_align(tab, mild, 2, is_flipped: true)
   expect heading(tab) == "Slice {letter_of(mild, 2)} over slice {letter_of(mild, 3)}"
   expect advice(tab).ends_with("It fits!")
+}
+
+const whole_stack = css(".pile")
+
+fn picture_of(letter: Str) -> Text { css(".slab[aria-label='Slice {letter}'] canvas") }
+
+// The middle of the front of a slice's rim, measured from the corner of the whole stack.
+fn rim_of(tab: BrowserTab, letter: Str) -> (F64, F64) {
+  (whole, picture) = (tab.bounding_box(whole_stack), tab.bounding_box(picture_of(letter)))
+  (picture.x - whole.x + picture.width / 2.0, picture.y - whole.y + 0.866 * picture.height)
+}
+
+fn press_at(tab: BrowserTab, point: (F64, F64), is_touch: Bool = false) {
+  if is_touch {
+    tab.finger_down(whole_stack, point.0, point.1)
+    tab.finger_up()
+  } else {
+    tab.point_at(whole_stack, point.0, point.1)
+    tab.pointer_down()
+    tab.pointer_up()
+  }
+}
+
+test "a tap on a stacked slice's rim picks up that slice" {
+  set_time_limit(2m)
+  tab = open_game(game_begun(mild, 3), 390, 844, is_touch: true)
+  for (letter, place) in [("E", "on the board"), ("C", "over slice E"), ("B", "over slice C")] {
+    press_at(tab, rim_of(tab, letter), is_touch: true)
+    expect heading(tab) == "Slice {letter} {place}"
+  }
+
+  tab.tap("Take off")
+  expect stack_letters(tab) == "CE"
+}
+
+test "a click on a stacked slice's rim picks up that slice, and a drag from there moves it" {
+  set_time_limit(2m)
+  tab = open_game(game_begun(vintage, 3), 1366, 768)
+  press_at(tab, rim_of(tab, "H"))
+  expect heading(tab) == "Slice H on the board"
+  press_at(tab, rim_of(tab, "D"))
+  expect heading(tab) == "Slice D over slice K"
+
+  (from, lowest) = (rim_of(tab, "D"), rim_of(tab, "H"))
+  tab.point_at(whole_stack, from.0, from.1)
+  tab.pointer_down()
+  for y in [from.1 + 10.0, lowest.1 + 10.0] {
+    tab.point_at(whole_stack, from.0, y)
+    wait(400ms)
+  }
+
+  tab.pointer_up()
+  wait(1s)
+  expect stack_letters(tab) == "KHD"
+}
+
+test "each of eleven slices in a low window is picked up by its own rim" {
+  set_time_limit(2m)
+  tab = open_game(game_begun(vintage, 11), 1366, 625)
+  for slice in 0..11 {
+    letter = letter_of(vintage, slice)
+    press_at(tab, rim_of(tab, letter))
+    expect heading(tab).starts_with("Slice {letter} o")
+  }
 }
