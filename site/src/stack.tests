@@ -1,3 +1,4 @@
+import random
 import test_tabs { BrowserTab, css, wait }
 import ./helpers {
   advice, game_begun, heading, letter_of, mild, open_cheese, open_game, pick_and_align,
@@ -120,5 +121,45 @@ test "each of eleven slices in a low window is picked up by its own rim" {
     letter = letter_of(vintage, slice)
     press_at(tab, rim_of(tab, letter))
     expect heading(tab).starts_with("Slice {letter} o")
+  }
+}
+
+// The highest slice whose picture has any paint at this point. Near an outline, it's none.
+fn slice_seen_at(tab: BrowserTab, x: F64, y: F64) -> Text? {
+  (whole, letters) = (tab.bounding_box(whole_stack), stack_letters(tab))
+  for at, picture in tab.bounding_boxes(css(".slab canvas")) {
+    letter = letters[at..at + 1]
+    (across, down) = (whole.x + x - picture.x, whole.y + y - picture.y)
+    painted = [down - 2.0, down + 2.0].count(near => {
+      0.0 <= near < picture.height and tab.color_at(picture_of(letter), across, near).a > 0
+    })
+
+    if painted > 0 {
+      return if painted == 2 { letter } else { none }
+    }
+  }
+
+  none
+}
+
+test "wherever a stacked slice can be seen, a press picks up that slice" {
+  set_time_limit(3m)
+  (game, width, height, is_touch) = each(
+    (game_begun(mild, 4), 390, 844, true),
+    (game_begun(vintage, 11), 1366, 625, false),
+    (game_begun(vintage, 5), 1920, 950, false),
+  )
+  tab = open_game(game, width, height, is_touch: is_touch)
+  (whole, pictures) = (tab.bounding_box(whole_stack), tab.bounding_boxes(css(".slab canvas")))
+  var draw = random.new(width), pressed = 0
+  while pressed < 16 {
+    picture = pictures[draw.below(pictures.size)]
+    x = picture.x - whole.x + picture.width * (0.01 + 0.98 * draw.float())
+    y = picture.y - whole.y + picture.height * draw.float()
+    letter = slice_seen_at(tab, x, y) else continue
+    press_at(tab, (x, y), is_touch: is_touch)
+    expect heading(tab).starts_with("Slice {letter} o")
+    tab.press("s")
+    pressed += 1
   }
 }
