@@ -21,7 +21,8 @@ const state = tab => tab.run(() => [document.body.innerHTML, localStorage.album]
 
 async function expectToOutlastReset(tab, sendToBrowser, pictureCount) {
   const [before, stateBefore] = [await pictures(tab), await state(tab)]
-  assert.equal(before.filter(pixels => pixels.some(level => level > 0)).length, pictureCount)
+  assert.equal(before.length, pictureCount)
+  assert.ok(before.every(pixels => pixels.some(level => level > 0)), "a picture began blank")
 
   await tab.run(() => {
     window.restored ?? document.addEventListener("contextrestored", () => restored++, true)
@@ -40,13 +41,29 @@ async function expectToOutlastReset(tab, sendToBrowser, pictureCount) {
   assert.deepEqual(await state(tab), stateBefore)
 }
 
+// Every screen is tried in one tab, so a picture also has to outlast more than one reset.
 await inChromium(flags, async (open, sendToBrowser) => {
   const tab = await open({ width: 1000, height: 600 })
+  const expectBack = pictureCount => expectToOutlastReset(tab, sendToBrowser, pictureCount)
+  await tab.visit("")
+  await expectBack(5)
+  await expectBack(5)
+
   await tab.visit("?cheese=mild-7")
+  await expectBack(6)
   await tab.stackRightly("EC")
   await tab.choose("Slice B")
-  await expectToOutlastReset(tab, sendToBrowser, 6)
+  await expectBack(6)
   assert.equal(await tab.heading(), "Slice B over slice C")
   await tab.choose("Undo")
   assert.equal(await tab.heading(), "Slice C over slice E")
+
+  // The board, a pile and three loose slices.
+  await tab.choose("Stack it", "Set aside")
+  await expectBack(5)
+
+  await tab.choose("Pile E-C", "Stack it")
+  await tab.stackRightly("BDA")
+  assert.equal(await tab.heading(), "The cheese is whole again!")
+  await expectBack(6)
 })
