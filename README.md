@@ -30,6 +30,8 @@ Start again is saved at once, like any move, and the first screen then treats it
 
 Games are saved together. So if slices are picked up or moved in two tabs within a few milliseconds, one tab can lose its move, its Undo and the slice in its hand.
 
+If the browser's graphics are reset, every picture comes back by itself once it has recovered.
+
 The ? button lists the keys. Under the lamp, left and right turn the whole cheese.
 
 On a phone held sideways, the board and its buttons stay in view while the grass and the stack scroll beside them. That's any window that's wider than it's high, under 1,024 pixels wide and under 480 high. The board is at least 224 pixels across from 640 by 360 up, and shrinks to fit below that. There, and in any window under 896 pixels wide, the stack has no empty outlines, and is only as tall as its slices.
@@ -75,13 +77,15 @@ The proofs cover the rules in site/src/rules/, and not the page that uses them. 
 - A tab that nobody touches never changes what's saved, and a move is dropped if another tab has already played on with that cheese. A pick-up there doesn't drop it. Picking up a slice never loses what another tab has saved.
 - The clock counts every kind of pick-up and move, but no break, and no stretch of time twice in two tabs.
 - Mute silences every sound. A whole cheese gets the fanfare, and a wrong one gets the groan. The tests listen to the notes that the page asks for, and not to the browser playing them.
+- Every picture on every screen comes back after a graphics reset, and the game is as it was. A script ends Chromium's GPU process to see that.
 - All else that the page draws and does. Tests read pixels back from the slices, the piles' tops, the board and the lamp, and compare them with geometry that's worked out separately. They also cover dragging, touch, keys, Undo, saving, two tabs, screens from 320 pixels wide and phones held sideways. How thick a pile looks has only been checked in pictures.
 
 ## The code
 
 - site/src/rules/ has the rules, with no page in them. Begin with piece.stet, bubble.stet and cheese.stet. Its geometry is in whole numbers, so a hole is never rounded before it's painted. sections.stet and symmetry.stet hold only proofs.
-- site/src/paint/ paints the canvases.
+- site/src/paint/ paints the canvases. One that isn't painted in every frame needs `keep_painted`, or a graphics reset leaves it blank.
 - site/src/play.stet has the game's state, and the files beside it are the views and their helpers.
+- test/ has scripts for what a page test can't bring about. They need node, and Chromium on the PATH or in CHROME_PATH.
 - saved/ records the layout of saved games. They hold a cheese's label and not its bubbles, as links do, so the maker must go on making the same cheeses. A save from before piles has none. A page from before piles reads their slices as loose, and saves them that way.
 
 It uses Stet's look, icons, dialog, toasts, tooltips and shortcuts, with extra/sortable for the stack and extra/undo. It leaves out extra/gestures and extra/zoomable, which pan and zoom but don't turn a dial. The lamp only needs a plain drag. The grass isn't a sortable list, since each slice keeps its place there.

@@ -71,13 +71,14 @@ async function openTab(sendToBrowser, site, { width, height, isTouch = false }) 
   await send("Emulation.setDeviceMetricsOverride", screen)
   await send("Emulation.setTouchEmulationEnabled", { enabled: isTouch })
 
-  // With less motion, a picture depends on nothing but the game.
-  const stillness = { name: "prefers-reduced-motion", value: "reduce" }
-  await send("Emulation.setEmulatedMedia", { features: [stillness] })
-
   const tab = {
     send,
     close: () => sendToBrowser("Target.disposeBrowserContext", { browserContextId }),
+
+    // With less motion, a picture depends on nothing but the game.
+    setStillness: isStill => send("Emulation.setEmulatedMedia", {
+      features: [{ name: "prefers-reduced-motion", value: isStill ? "reduce" : "no-preference" }],
+    }),
 
     // Calls a function in the page.
     async run(code, ...values) {
@@ -120,5 +121,6 @@ async function openTab(sendToBrowser, site, { width, height, isTouch = false }) 
     heading: () => tab.run(() => document.querySelector(".caption h2")?.textContent),
     game: () => tab.run(() => JSON.parse(localStorage.album).games[0]),
   }
+  await tab.setStillness(true)
   return tab
 }

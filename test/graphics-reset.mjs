@@ -47,7 +47,15 @@ await inChromium(flags, async (open, sendToBrowser) => {
   const expectBack = pictureCount => expectToOutlastReset(tab, sendToBrowser, pictureCount)
   await tab.visit("")
   await expectBack(5)
+
+  // Here the accident plays first, and ends in the same picture.
+  const landed = String(await pictures(tab))
+  await tab.setStillness(false)
+  await tab.choose("Roll the cheese down the hill again")
+  while (String(await pictures(tab)) !== landed) await sleep(100)
+  await sleep(2000)
   await expectBack(5)
+  await tab.setStillness(true)
 
   await tab.visit("?cheese=mild-7")
   await expectBack(6)

@@ -4,7 +4,7 @@ import icons { Icon }
 import ./grip { Grip }
 import ./motion { Handful, Motion, Scene }
 import ./paint/board { board_width, paint_board }
-import ./paint/pen { fresh_pen }
+import ./paint/pen { fresh_pen, keep_painted }
 import ./paint/slice { is_rind }
 import ./play { letter, name_of }
 import ./rules/arrangement { Spot }
@@ -94,17 +94,22 @@ fn let_go(event: PointerEvent) {
 fn animate(canvas: HTMLCanvasElement) {
   // A grip on an earlier board would never hear that it was let go.
   @grip = none
+  keep_painted(canvas, () => paint(canvas, Motion { scene: @scene }))
   var motion = Motion { scene: @scene }
   var last_frame = 0.0
   loop {
-    paint_board(fresh_pen(canvas, board_width) else return, play.cheese, play.label.level, motion)
     was_still = motion.has_reached(@scene)
     await until not motion.has_reached(@scene)
     now = await Window.next_frame()
     motion.advance(@scene, if was_still { 1.0 / 60.0 } else { (now - last_frame) / 1000.0 })
     last_frame = now
     if prefers_stillness() { motion = Motion { scene: @scene } }
+    paint(canvas, motion)
   }
+}
+
+fn paint(canvas: HTMLCanvasElement, motion: Motion) {
+  paint_board(fresh_pen(canvas, board_width) else return, play.cheese, play.label.level, motion)
 }
 
 pub view Bench() {

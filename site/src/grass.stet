@@ -1,6 +1,6 @@
 // The slices and piles that are lying on the grass.
 import browser
-import ./paint/pen { fresh_pen }
+import ./paint/pen { fresh_pen, keep_painted }
 import ./paint/slice { paint_slice, rind, wax_of }
 import ./play
 import ./rules/arrangement { Spot }
@@ -30,7 +30,12 @@ view Lying(spot: Spot) {
     aria-pressed={play.in_hand.has(spot)}
     on.click={play.pick_up(spot)}
   >
-    <canvas key={top} width="360" height="360" on.mount={paint(element, top)}></canvas>
+    <canvas
+      key={top}
+      width="360"
+      height="360"
+      on.mount={keep_painted(element, () => paint(element, top))}
+    ></canvas>
     if spots.size > 1 {
       <span class="count">"×{spots.size}"</span>
     } else {

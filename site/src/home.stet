@@ -1,7 +1,7 @@
 // The first screen, where a kind of cheese is chosen.
 import browser
 import ./paint/hill { accident_seconds, hill_width, paint_accident }
-import ./paint/pen { fresh_pen }
+import ./paint/pen { fresh_pen, keep_painted }
 import ./paint/wheel { paint_wheel }
 import ./play
 import ./rosette { Ribbon }
@@ -51,13 +51,16 @@ fn play_accident(canvas: HTMLCanvasElement) {
   (cheese, pieces) = (maker.make(label), maker.scatter(label).pieces)
   var seconds = if prefers_stillness() { accident_seconds } else { 0.0 }
   var last_frame: F64? = none
-  loop {
+  while seconds < accident_seconds {
     paint_accident(fresh_pen(canvas, hill_width) else return, cheese, pieces, seconds)
-    if seconds >= accident_seconds { return }
     now = await Window.next_frame()
     seconds += min(now - (last_frame else now), 250.0) / 1000.0
     last_frame = now
   }
+
+  keep_painted(canvas, () => {
+    paint_accident(fresh_pen(canvas, hill_width) else return, cheese, pieces, accident_seconds)
+  })
 }
 
 view LevelCard(level: Level) {
@@ -67,7 +70,11 @@ view LevelCard(level: Level) {
     aria-describedby="about-{level.name}"
     on.click={play.start_or_resume(level)}
   >
-    <canvas width="320" height="300" on.mount={paint(element, level)}></canvas>
+    <canvas
+      width="320"
+      height="300"
+      on.mount={keep_painted(element, () => paint(element, level))}
+    ></canvas>
     <span id="about-{level.name}" class="about">
       <strong>{level.title}</strong>
       <span>"{level.slice_count} slices"</span>

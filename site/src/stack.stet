@@ -2,7 +2,7 @@
 import browser
 import icons { Icon }
 import extra/sortable { Sortable }
-import ./paint/pen { fresh_pen }
+import ./paint/pen { fresh_pen, keep_painted }
 import ./paint/slab { paint_slab }
 import ./paint/slice { rind }
 import ./play { letter }
@@ -60,7 +60,7 @@ view StackedSlice(spot: Spot) {
       width="420"
       height="160"
       style.z-index={place + 1}
-      on.mount={paint(element, piece)}
+      on.mount={keep_painted(element, () => paint(element, piece))}
     ></canvas>
     <span class="letter">{letter(spot)}</span>
     if play.marked_spots.has(spot) {

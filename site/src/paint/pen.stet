@@ -26,6 +26,13 @@ pub fn fresh_pen(canvas: HTMLCanvasElement, width: F64) -> Pen? {
   pen
 }
 
+// Paints a still picture now, and again whenever the browser's graphics have been reset, which
+// leaves every canvas blank.
+pub fn keep_painted(canvas: HTMLCanvasElement, paint: later nonblocking fn()) {
+  paint()
+  canvas.on_contextrestored(_ => paint())
+}
+
 // Adds a circle to the path, without a line that joins it to the last shape.
 pub fn trace_circle(pen: Pen, circle: Circle) {
   pen.move_to(circle.x + circle.radius, circle.y)
