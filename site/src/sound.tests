@@ -1,5 +1,8 @@
-import test_tabs
-import ./helpers { letter_of, mild, open_cheese, pick_and_align, stack_slices }
+import test_tabs { BrowserTab, css }
+import ./helpers {
+  game_begun, heading, letter_of, mature, mild, open_cheese, open_game, pick_and_align, saved_album,
+  stack_slices,
+}
 
 // It knows each sound by ear, and not by the notes that the page has for it.
 type Listener { heard: List<Sound> = [] }
@@ -32,7 +35,7 @@ test "Mute silences the fanfare and the groan too" {
   tab.click("Mute")
   for _ in 0..5 { tab.click("Hint") }
   for key in ["down", "f", "s"] { tab.press(key) }
-  expect helpers.heading(tab) == "1 join is wrong" and Speaker.heard == []
+  expect heading(tab) == "1 join is wrong" and Speaker.heard == []
 }
 
 test "a wrong cheese gets the groan, and a whole one gets the fanfare" {
@@ -52,4 +55,31 @@ test "a wrong cheese gets the groan, and a whole one gets the fanfare" {
   expect Speaker.heard == [:tick]
   tab.click("Done")
   expect Speaker.heard == [:tick, :fanfare]
+}
+
+const board = css(".stage canvas")
+
+fn slide_up_the_right(tab: BrowserTab) {
+  size = tab.bounding_box(board).width
+  tab.finger_down(board, 0.8 * size, size / 2.0 + 75.0)
+  tab.finger_move(board, 0.8 * size, size / 2.0 - 75.0)
+  tab.finger_up()
+}
+
+test "with nothing in hand, a finger on the board scrolls in silence, and a tap still picks up" {
+  set_time_limit(2m)
+  tab = open_game(game_begun(mature, 3), 390, 664, is_touch: true)
+  (before, top) = (saved_album(tab), tab.bounding_box(board).y)
+  slide_up_the_right(tab)
+  expect heading(tab) == "Slice D is on top" and saved_album(tab) == before
+  expect tab.bounding_box(board).y < top - 100.0
+
+  tab.scroll_by(board, 0.0, -500.0)
+  tab.tap(board)
+  expect heading(tab) == "Slice D over slice I" and Speaker.heard == []
+  expect saved_album(tab) == before
+
+  slide_up_the_right(tab)
+  expect tab.bounding_box(board).y == top and Speaker.heard.has(:tick)
+  expect saved_album(tab).game(mature)?.arrangement.stack().map(piece => piece.turn) == [0, 0, 18]
 }
