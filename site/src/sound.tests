@@ -1,4 +1,5 @@
-import test_tabs { BrowserTab, css }
+import random
+import test_tabs { BrowserTab, css, wait }
 import ./helpers {
   game_begun, heading, letter_of, mature, mild, open_cheese, open_game, pick_and_align, saved_album,
   stack_slices,
@@ -82,4 +83,28 @@ test "with nothing in hand, a finger on the board scrolls in silence, and a tap 
   slide_up_the_right(tab)
   expect tab.bounding_box(board).y == top and Speaker.heard.has(:tick)
   expect saved_album(tab).game(mature)?.arrangement.stack().map(piece => piece.turn) == [0, 0, 18]
+}
+
+// A stacked slice's handle is left out, since it's there to be dragged.
+test "with nothing in hand, no slide over any part of a game changes it or makes a sound" {
+  set_time_limit(3m)
+  (stacked, width, height) = each((3, 390, 664), (8, 667, 375), (9, 320, 700))
+  tab = open_game(game_begun(mature, stacked).judged(), width, height, is_touch: true)
+  before = (saved_album(tab), heading(tab))
+  var draw = random.new(width)
+  regions = [".caption", ".controls", ".buttons"].map(selector => css(selector))
+  for part in regions + [board, board, board, "Slice E", "Slice C", "Hint"] {
+    box = tab.bounding_box(part)
+    (x, y) = (box.width * (0.2 + 0.6 * draw.float()), box.height * (0.2 + 0.6 * draw.float()))
+    tab.finger_down(part, x, y)
+
+    // It goes roughly toward the middle of the window, so that it stays on the screen.
+    shown = tab.bounding_box(part)
+    inward = (F64(height) / 2.0 - shown.y - y).atan2(F64(width) / 2.0 - shown.x - x)
+    (bearing, length) = (inward + draw.float() - 0.5, 30.0 + 60.0 * draw.float())
+    tab.finger_move(part, x + length * bearing.cos(), y + length * bearing.sin())
+    tab.finger_up()
+    wait(1s)
+    expect (saved_album(tab), heading(tab)) == before and Speaker.heard == []
+  }
 }
