@@ -36,8 +36,9 @@
 .caption p { margin: 0; font-size: 0.95rem; line-height: 1.3 }
 
 .stage { display: grid; flex: 1; place-items: center; width: 100%; min-height: 0; container-type: size }
-.stage canvas { width: 100cqmin; height: 100cqmin; border-radius: 50% }
-.stage .holding { cursor: grab; touch-action: none }
+.stage canvas { width: 100cqmin; height: 100cqmin; border-radius: 50%; touch-action: manipulation }
+.stage :is(.inviting, .holding) { cursor: grab }
+.stage .holding { touch-action: none }
 .stage .holding:active { cursor: grabbing }
 
 .controls { display: flex; flex-wrap: wrap; justify-content: center; gap: 0.4rem }

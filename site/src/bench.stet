@@ -69,12 +69,17 @@ fn describe_join(below: Piece, held: Piece) -> Text {
   }
 }
 
-// With nothing in hand, a press takes hold of the slice that's showing, which is the top one.
+// With nothing in hand, a finger gets no grip, since it may be about to scroll.
 fn take_hold(event: PointerEvent) {
   if event.button != 0 or @grip is not none { return }
-  play.pick_up(play.held else play.below else return)
-  @grip = Grip(event)
   @has_last_press_turned = false
+  if play.held is not none or not event.touch { @grip = Grip(event) }
+}
+
+// With nothing in hand, a press picks up the slice that's showing, which is the top one. This waits
+// for a mousedown, which a mouse sends at once, and a finger only once it has made a tap.
+fn pick_up_top(event: PointerEvent) {
+  if event.button == 0 and play.held is none { play.pick_up(play.below else return) }
 }
 
 fn drag(event: PointerEvent) {
@@ -132,9 +137,11 @@ pub view Bench() {
         height="1200"
         role="img"
         aria-label="The board"
-        class.holding={@scene.held is not none or @scene.below is not none}
+        class.inviting={@scene.below is not none}
+        class.holding={@scene.held is not none}
         on.mount={await animate(element)}
         on.pointerdown={take_hold(event)}
+        on.mousedown={pick_up_top(event)}
         on.pointermove={drag(event)}
         on.pointerup={let_go(event)}
         on.pointercancel={let_go(event)}

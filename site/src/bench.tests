@@ -239,6 +239,13 @@ test "with nothing in hand, a press on the board takes hold of the top slice" {
   expect heading(tab) == "Slice {letter_of(mild, 0)} is on top"
 }
 
+test "with nothing in hand, a mouse picks up the top slice and turns it in one drag" {
+  tab = open_with_a_fit()
+  for button in ["Turn left", "Stack it"] { tab.click(button) }
+  drag_round(tab, 0.0, 15.0)
+  expect says_it_fits(tab)
+}
+
 // Six bubbles cross both cuts, but the holes of two of them are of very different sizes.
 test "a slice from two places on has holes in the right places, but their sizes give it away" {
   tab = open_cheese(mild)

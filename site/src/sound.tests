@@ -92,8 +92,8 @@ test "with nothing in hand, no slide over any part of a game changes it or makes
   tab = open_game(game_begun(mature, stacked).judged(), width, height, is_touch: true)
   before = (saved_album(tab), heading(tab))
   var draw = random.new(width)
-  regions = [".caption", ".controls", ".buttons"].map(selector => css(selector))
-  for part in regions + [board, board, board, "Slice E", "Slice C", "Hint"] {
+  regions = [".caption", ".controls", ".pile", ".buttons"].map(selector => css(selector))
+  for part in regions + [board, board, board, "Slice C", "New cheese"] {
     box = tab.bounding_box(part)
     (x, y) = (box.width * (0.2 + 0.6 * draw.float()), box.height * (0.2 + 0.6 * draw.float()))
     tab.finger_down(part, x, y)
