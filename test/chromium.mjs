@@ -71,6 +71,9 @@ async function openTab(sendToBrowser, site, { width, height, isTouch = false }) 
   await send("Emulation.setDeviceMetricsOverride", screen)
   await send("Emulation.setTouchEmulationEnabled", { enabled: isTouch })
 
+  // When the latest press ended, in seconds.
+  let time = 0
+
   const tab = {
     send,
     close: () => sendToBrowser("Target.disposeBrowserContext", { browserContextId }),
@@ -116,6 +119,43 @@ async function openTab(sendToBrowser, site, { width, height, isTouch = false }) 
         const flips = is_flipped ? ["Flip"] : []
         await tab.choose(...Array(turn).fill("Turn left"), ...flips, "Stack it")
       }
+    },
+
+    // A point of an element, given as shares of its width and height. If that's out of sight, the
+    // page is scrolled to it.
+    pointIn: (selector, across = 0.5, down = 0.5) => tab.run((selector, across, down) => {
+      const element = document.querySelector(selector)
+      element.scrollIntoView({ block: "nearest" })
+      const { x, y, width, height } = element.getBoundingClientRect()
+      return { x: x + across * width, y: y + down * height }
+    }, selector, across, down),
+
+    // Makes quick presses, of which all but the first slip a little, as a real hand's do. Each event
+    // says when it happened, so they pair up however slow this machine is.
+    async press({ x, y }, count = 1) {
+      await tab.drawn()
+      await sleep(Math.max(0, 1000 * (time + 0.6) - Date.now()))
+      time = Date.now() / 1000
+      for (let clickCount = 1; clickCount <= count; clickCount++) {
+        const slipped = { x: clickCount > 1 ? x + 3 : x, y: clickCount > 1 ? y + 3 : y }
+        for (const [mouseType, touchType, point] of [
+          ["mousePressed", "touchStart", { x, y }],
+          ["mouseMoved", "touchMove", slipped],
+          ["mouseReleased", "touchEnd", slipped],
+        ]) {
+          const touchPoints = touchType === "touchEnd" ? [] : [point]
+          const mouse = { type: mouseType, ...point, button: "left", clickCount }
+          await send(isTouch ? "Input.dispatchTouchEvent" : "Input.dispatchMouseEvent", {
+            ...(isTouch ? { type: touchType, touchPoints } : mouse),
+            timestamp: time += 0.02,
+          })
+        }
+
+        time += 0.06
+        await Promise.all([sleep(120), tab.drawn()])
+      }
+
+      await tab.drawn()
     },
 
     heading: () => tab.run(() => document.querySelector(".caption h2")?.textContent),
