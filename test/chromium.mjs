@@ -122,10 +122,10 @@ async function openTab(sendToBrowser, site, { width, height, isTouch = false }) 
     },
 
     // A point of an element, given as shares of its width and height. If that's out of sight, the
-    // page is scrolled to it.
+    // page is scrolled to put it in the middle.
     pointIn: (selector, across = 0.5, down = 0.5) => tab.run((selector, across, down) => {
       const element = document.querySelector(selector)
-      element.scrollIntoView({ block: "nearest" })
+      element.scrollIntoViewIfNeeded()
       const { x, y, width, height } = element.getBoundingClientRect()
       return { x: x + across * width, y: y + down * height }
     }, selector, across, down),
@@ -134,8 +134,7 @@ async function openTab(sendToBrowser, site, { width, height, isTouch = false }) 
     // says when it happened, so they pair up however slow this machine is.
     async press({ x, y }, count = 1) {
       await tab.drawn()
-      await sleep(Math.max(0, 1000 * (time + 0.6) - Date.now()))
-      time = Date.now() / 1000
+      time = Math.max(time + 1, Date.now() / 1000)
       for (let clickCount = 1; clickCount <= count; clickCount++) {
         const slipped = { x: clickCount > 1 ? x + 3 : x, y: clickCount > 1 ? y + 3 : y }
         for (const [mouseType, touchType, point] of [
@@ -152,10 +151,8 @@ async function openTab(sendToBrowser, site, { width, height, isTouch = false }) 
         }
 
         time += 0.06
-        await Promise.all([sleep(120), tab.drawn()])
+        await tab.drawn()
       }
-
-      await tab.drawn()
     },
 
     heading: () => tab.run(() => document.querySelector(".caption h2")?.textContent),
