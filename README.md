@@ -30,6 +30,8 @@ Start again is saved at once, like any move, and the first screen then treats it
 
 Games are saved together. So if slices are picked up or moved in two tabs within a few milliseconds, one tab can lose its move, its Undo and the slice in its hand.
 
+Where a press changes the screen or scrolls the page, a double press does just what one press does. That includes New cheese, the help, and a button that the lamp replaces. A double press on the board flips the slice. Quick presses of a button that stays where it is all count, even if one of them turns the lamp on or off, as Undo can.
+
 If the browser's graphics are reset, every picture comes back by itself once it has recovered.
 
 The ? button lists the keys. Under the lamp, left and right turn the whole cheese.
@@ -78,6 +80,7 @@ The proofs cover the rules in site/src/rules/, and not the page that uses them. 
 - The clock counts every kind of pick-up and move, but no break, and no stretch of time twice in two tabs.
 - Mute silences every sound. A whole cheese gets the fanfare, and a wrong one gets the groan. The tests listen to the notes that the page asks for, and not to the browser playing them.
 - With nothing in hand, a finger that slides over the game changes nothing and makes no sound, unless it's dragging a stacked slice.
+- A double press never acts on what its first half brought into view. A slow script tries one on every control of every screen, by mouse and by emulated touch.
 - A press on the stack goes to the slice that's painted there.
 - Every picture on every screen comes back after a graphics reset, and the game is as it was. A script ends Chromium's GPU process to see that.
 - All else that the page draws and does. Tests read pixels back from the slices, the piles' tops, the board and the lamp, and compare them with geometry that's worked out separately. They also cover dragging, touch, keys, Undo, saving, two tabs, screens from 320 pixels wide and phones held sideways. How thick a pile looks has only been checked in pictures.
@@ -86,8 +89,8 @@ The proofs cover the rules in site/src/rules/, and not the page that uses them. 
 
 - site/src/rules/ has the rules, with no page in them. Begin with piece.stet, bubble.stet and cheese.stet. Its geometry is in whole numbers, so a hole is never rounded before it's painted. sections.stet and symmetry.stet hold only proofs.
 - site/src/paint/ paints the canvases. One that isn't painted in every frame needs `keep_painted`, or a graphics reset leaves it blank.
-- site/src/play.stet has the game's state, and the files beside it are the views and their helpers.
-- test/ has scripts for what a page test can't bring about. They need node, and Chromium on the PATH or in CHROME_PATH.
+- site/src/play.stet has the game's state, and the files beside it are the views and their helpers. presses.stet stops the rest of a double press before any view hears it.
+- test/ has scripts for what a page test can't bring about. They need node, and Chromium on the PATH or in CHROME_PATH. The one in slow/ is run by hand, as its first lines say.
 - saved/ records the layout of saved games. They hold a cheese's label and not its bubbles, as links do, so the maker must go on making the same cheeses. A save from before piles has none. A page from before piles reads their slices as loose, and saves them that way.
 
 It uses Stet's look, icons, dialog, toasts, tooltips and shortcuts, with extra/sortable for the stack and extra/undo. It leaves out extra/gestures and extra/zoomable, which pan and zoom but don't turn a dial. The lamp only needs a plain drag. The grass isn't a sortable list, since each slice keeps its place there.

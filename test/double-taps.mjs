@@ -1,5 +1,6 @@
 #!/usr/bin/env node
-// Double taps, which a page test can't make. Mature No. 7 is E, I, D, F, A, H, G, B, C.
+// Double taps, and double clicks that slip, which a page test can't make.
+// Mature No. 7 is E, I, D, F, A, H, G, B, C.
 import assert from "node:assert/strict"
 import { inChromium } from "./chromium.mjs"
 
@@ -40,7 +41,30 @@ async function inStack(open) {
   await tab.close()
 }
 
+// Just off the board's middle, a slip of a few pixels is enough to turn the slice in hand.
+async function withSlips(open, isTouch) {
+  const tab = await open({ width: 390, height: 664, isTouch })
+  await tab.visit("?cheese=mature-7")
+  await tab.stackRightly("EIDFAHGB")
+  const { arrangement } = await tab.game()
+  const middle = await tab.pointIn(".stage canvas")
+  const aim = { x: middle.x + 11, y: middle.y - 11 }
+  for (const count of [2, 3, 4]) {
+    const { y } = await tab.pointIn(".slab[aria-label='Slice B'] canvas")
+    await tab.run(by => scrollBy(0, by), y - aim.y)
+    await tab.press(aim, count)
+    assert.equal(await tab.heading(), "Slice B over slice G")
+    assert.deepEqual((await tab.game()).arrangement, arrangement)
+  }
+
+  const turnOfB = async () => (await tab.game()).arrangement.pieces[1].turn
+  await tab.press(await tab.pointIn("[aria-label='Turn right']"), 5)
+  assert.equal(await turnOfB(), 5)
+  await tab.close()
+}
+
 await inChromium([], async open => {
   await onCard(open)
   await inStack(open)
+  for (const isTouch of [true, false]) await withSlips(open, isTouch)
 })

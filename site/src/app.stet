@@ -5,6 +5,7 @@ import ./home { Home }
 import ./keys
 import ./picnic { Picnic }
 import ./play
+import ./presses
 import ./sound { BrowserSpeaker, Speaker }
 
 // The built site works from any folder.
@@ -15,7 +16,11 @@ with Speaker = BrowserSpeaker {}
 view Page() {
   live is_playing = play.wanted == play.label
 
-  <div class="light" on.keydown={if @is_playing { keys.press(event) }}>
+  <div
+    class="light"
+    on.mount={presses.stop_strays()}
+    on.keydown={if @is_playing { keys.press(event) }}
+  >
     if play.wanted is none {
       <Home/>
     } else if @is_playing {

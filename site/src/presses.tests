@@ -18,3 +18,25 @@ test "a double click on a card opens its game as it was left, and one on the boa
   stack = saved_album(tab).game(mature)?.arrangement.stack() else []
   expect stack.map(piece => piece.is_flipped) == [false, false, true]
 }
+
+test "a double click on a button that stays put counts twice, even if the lamp goes off" {
+  set_time_limit(2m)
+  tab = open_game(game_begun(mature, 7), 1366, 768)
+  tab.double_click("Hint")
+  expect heading(tab) == "The cheese is whole again!"
+  tab.double_click("Undo")
+  expect tab.is_visible("7 of 9")
+  tab.click("Slice B")
+  turn = saved_album(tab).game(mature)?.arrangement.pieces[1].turn else panic("it wasn't saved")
+  tab.double_click("Turn right")
+  expect saved_album(tab).game(mature)?.arrangement.pieces[1].turn == (turn + 2) % 24
+}
+
+test "a button can be pressed by a key straight after a stray click" {
+  tab = open_game(game_begun(mature, 3), 1366, 768)
+  tab.double_click("New cheese")
+  tab.press_in("Slice A", "enter")
+  expect heading(tab) == "Slice A on the board"
+  tab.back()
+  expect heading(tab) == "Slice D is on top"
+}
