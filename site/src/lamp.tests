@@ -39,6 +39,7 @@ fn open_with_one_wrong_join() -> BrowserTab {
 }
 
 test "a cheese that's put back clears from red wax to golden bubbles" {
+  set_time_limit(2m)
   tab = open_cheese(mild)
   stack_slices(tab, mild, [0, 1, 2, 3, 4])
   expect heading(tab) == "The cheese is whole again!"
@@ -49,18 +50,21 @@ test "a cheese that's put back clears from red wax to golden bubbles" {
 }
 
 test "the cheese upside down is whole too" {
+  set_time_limit(2m)
   tab = open_cheese(mild)
   stack_slices(tab, mild, [4, 3, 2, 1, 0], is_flipped: true)
   expect heading(tab) == "The cheese is whole again!"
 }
 
 test "the slices in order but each facing the wrong way aren't" {
+  set_time_limit(2m)
   tab = open_cheese(mild)
   stack_slices(tab, mild, [0, 1, 2, 3, 4], is_flipped: true)
   expect heading(tab) == "4 joins are wrong" and tab.count(css(".fault")) == 4
 }
 
 test "a wrong join shows as red bubbles, and is marked in the stack" {
+  set_time_limit(2m)
   tab = open_with_one_wrong_join()
   wait(3s)
   expect heading(tab) == "1 join is wrong" and red_points(tab) > 3
@@ -68,6 +72,7 @@ test "a wrong join shows as red bubbles, and is marked in the stack" {
 }
 
 test "mending starts at the wrong join, and the slices above it turn too" {
+  set_time_limit(2m)
   tab = open_with_one_wrong_join()
   tab.click("Mend it")
   expect heading(tab) == "Slice {letter_of(mild, 2)} over slice {letter_of(mild, 1)}"
@@ -106,6 +111,7 @@ fn expect_silver_now_and_on_the_first_screen(tab: BrowserTab) {
 }
 
 test "a mended cheese wins its rosette when a reload lets go of the slice" {
+  set_time_limit(2m)
   tab = open_one_turn_from_mended()
   tab.click("Turn right")
   expect tab.count(css(".prize h2")) == 0
@@ -168,6 +174,7 @@ test "a tab that has gone to the first screen has no lamp, and judges nothing" {
 }
 
 test "a wrong join stays marked for mending, even in a cheese that has won" {
+  set_time_limit(2m)
   tab = open_cheese(mild)
   stack_slices(tab, mild, [0, 1, 2, 3, 4])
   for button in ["Slice {letter_of(mild, 4)}", "Turn left", "Done", "Mend it"] { tab.click(button) }

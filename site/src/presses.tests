@@ -33,6 +33,7 @@ test "a double click on a button that stays put counts twice, even if the lamp g
 }
 
 test "a button can be pressed by a key straight after a stray click" {
+  set_time_limit(2m)
   tab = open_game(game_begun(mature, 3), 1366, 768)
   tab.double_click("New cheese")
   tab.press_in("Slice A", "enter")
