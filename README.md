@@ -13,7 +13,7 @@ It's a web page that draws on 2D canvases, written in Stet. Stet's pages are exp
 
 1. Choose a cheese, of 5, 7, 9 or 12 slices. In the two smaller ones, a hole lights up when it meets its partner.
 2. Click a slice to hold it over the stack. You see through it to the holes below, which are blue.
-3. Drag to turn it, and flip it, until each dark ring on its underside fits a blue hole. Then stack it. A slice turns in 24 notches. With nothing in hand, a click or a tap on the board picks up the top slice, and a mouse can drag it at once. A finger that slides over the board then only scrolls the page, as it does elsewhere.
+3. Drag to turn it, and flip it, until each dark ring on its underside fits a blue hole. Then stack it. A slice turns in 24 notches. With nothing in hand, a finger that slides over the board only scrolls the page, as it does elsewhere. A tap or a click there picks up the top slice, and a mouse can turn it in the same drag.
 4. Click any part of a slice that shows in the stack to change it, or drag it or its handle to move it. A finger has to rest on a slice before dragging it. Turning a slice carries those above it too. If you began in the middle, turn the stack over to build on its other end.
 5. To keep slices together for later, set them aside. With a stacked slice in hand, that lifts it and all above it on to the grass as a pile, and lets go. Otherwise it lifts the whole stack, even from under the lamp, and whatever is in hand stays there. One slice alone is just a loose slice.
 6. For a clean start on the same cheese, press Start again, beside Turn the stack over. Every slice goes back to its own place on the grass, lying as it first did, and nothing is in hand. It doesn't ask, since it's one move for Undo, and it has no key. It's disabled while the slices already lie that way, even if one is in hand.
