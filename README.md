@@ -16,7 +16,7 @@ It's a web page that draws on 2D canvases, written in Stet. Stet's pages are exp
 3. Drag to turn it, and flip it, until each dark ring on its underside fits a blue hole. Then stack it. A slice turns in 24 notches. With nothing in hand, a finger that slides over the board only scrolls the page, as it does elsewhere. A tap or a click there picks up the top slice, and a mouse can turn it in the same drag.
 4. Click any part of a slice that shows in the stack to change it, or drag it or its handle to move it. A finger has to rest on a slice before dragging it. Turning a slice carries those above it too. If you began in the middle, turn the stack over to build on its other end.
 5. To keep slices together for later, set them aside. With a stacked slice in hand, that lifts it and all above it on to the grass as a pile, and lets go. Otherwise it lifts the whole stack, even from under the lamp, and whatever is in hand stays there. One slice alone is just a loose slice.
-6. For a clean start on the same cheese, press Start again, beside Turn the stack over. Every slice goes back to its own place on the grass, lying as it first did, and nothing is in hand. It doesn't ask, since it's one move for Undo, and it has no key. It's disabled while the slices already lie that way, even if one is in hand.
+6. For a clean start on the same cheese, press Start again, beside Turn the stack over. Every slice goes back to its own place on the grass, lying as it first did, and nothing is in hand. It doesn't ask, and it has no key. Undo takes it back, but only until the cheese is left or reloaded. It's disabled while the slices already lie that way, even if one is in hand.
 
 A pile lies in the place of its earliest letter, shows its top face and its count, and is named from the bottom up, as in "Pile B-D-A". It's picked up whole, and handled like one thick slice, so a flip reverses its order. To change a pile or take it apart, stack it. A pile may have wrong joins, and the lamp never judges one. Nothing gives them away until the lamp has shown a wrong join in that game, and from then on a pile that has one is marked.
 
@@ -26,7 +26,7 @@ Each pick-up and each move adds to the clock, and saves it. It adds the time sin
 
 There are 999 cheeses of each size, and each has its own address to share. That opens the saved game if there is one, so a cheese that has won opens finished, unless it has since been taken apart or started again. The browser keeps 24 games, which always include the latest of each size, and the best result for each size. A game is half done if it has no rosette, and has a slice stacked or a pile. Playing a 25th drops one of the others, with no warning: the oldest that isn't half done, or if they all are, the oldest. A size's card carries on its latest game, unless that has won. Every other half-done game is listed under the cards, the one played last first. Both say how many slices are in piles, if any are. Picking up a slice counts as playing, except in a cheese that has won.
 
-Start again is saved at once, like any move, and the first screen then treats it as any game with nothing stacked. There's one exception, so that it never costs another cheese its game. If play in another tab has pushed this game out of the 24, the fresh start isn't saved until the next pick-up or move. A reload still opens it scattered.
+Start again is saved like any move, and the first screen then treats it as any game with nothing stacked. There's one exception, so that it never costs another cheese its game. If play in another tab has pushed this game out of the 24, the fresh start isn't saved until the next pick-up or move. A reload still opens it scattered.
 
 Games are saved together. So if slices are picked up or moved in two tabs within a few milliseconds, one tab can lose its move, its Undo and the slice in its hand.
 
@@ -36,7 +36,16 @@ If the browser's graphics are reset, every picture comes back by itself once it 
 
 The ? button lists the keys. Under the lamp, left and right turn the whole cheese.
 
-On a phone held sideways, the board and its buttons stay in view while the grass and the stack scroll beside them. That's any window that's wider than it's high, under 1,024 pixels wide and under 480 high. The board is at least 224 pixels across from 640 by 360 up, and shrinks to fit below that. There, and in any window under 896 pixels wide, the stack has no empty outlines, and is only as tall as its slices.
+On a phone held sideways, the board and its buttons stay in view while the grass and the stack scroll beside them. That's any window that's wider than it's high, under 1,024 pixels wide and under 480 high. With a phone's scroll bars, the board is at least 224 pixels across from 640 by 360 up, and shrinks to fit below that. There, and in any window under 896 pixels wide, the stack has no empty outlines, and is only as tall as its slices.
+
+## Known limits
+
+- Mute doesn't stop a tune that has already been set going.
+- A browser that's killed can lose its latest moves, up to about a minute of them.
+- Undo lasts only until the cheese is left or reloaded, even after Start again.
+- A second tab doesn't follow a fresh start that wasn't saved, and can overwrite it.
+- Where scroll bars take up room, the board is 219 pixels across in a window of 640 by 360.
+- A narrow phone cuts the cheese's name short, and no phone says that a hint costs the gold.
 
 ## The rules that it keeps
 
@@ -78,7 +87,7 @@ The proofs cover the rules in site/src/rules/, and not the page that uses them. 
 - Start again lets go of what's in hand, and never pushes out another cheese's game. One Undo brings back every slice, and what was in hand.
 - A tab that nobody touches never changes what's saved, and a move is dropped if another tab has already played on with that cheese. A pick-up there doesn't drop it. Picking up a slice never loses what another tab has saved.
 - The clock counts every kind of pick-up and move, but no break, and no stretch of time twice in two tabs.
-- Mute silences every sound. A whole cheese gets the fanfare, and a wrong one gets the groan. The tests listen to the notes that the page asks for, and not to the browser playing them.
+- No sound starts while Mute is on. A whole cheese gets the fanfare, and a wrong one gets the groan. The tests listen to the notes that the page asks for, and not to the browser playing them.
 - With nothing in hand, a finger that slides over the game changes nothing and makes no sound, unless it's dragging a stacked slice.
 - A double press never acts on what its first half brought into view. A slow script tries one on every control of every screen, by mouse and by emulated touch.
 - A press on the stack goes to the slice that's painted there.
