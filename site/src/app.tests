@@ -1,17 +1,19 @@
-import test_tabs { BrowserTab, css, open_blank_tab, open_tab, wait }
-import ./helpers { heading, mild, open_cheese, stack_letters, stack_slices }
+import test_tabs { BrowserTab, css, wait }
+import ./helpers {
+  heading, mild, open_cheese, open_page, stack_letters, stack_slices, touch_screen,
+}
 import ./rules/level { Label }
 
 with test_tabs
 
 test "each slice of the cheese in the address is on the grass" {
-  tab = open_tab("/?cheese=nutty-3")
+  tab = open_page("/?cheese=nutty-3")
   expect tab.texts(css(".grass .letter")) == ["A", "B", "C", "D", "E", "F", "G"]
   expect tab.is_visible("Nutty No. 3")
 }
 
 test "an address that names no cheese shows the first screen" {
-  tab = open_tab("/?cheese=brie-0")
+  tab = open_page("/?cheese=brie-0")
   expect tab.texts(css(".level")) == [
     "Mild 5 slices Matches light up",
     "Nutty 7 slices Matches light up",
@@ -21,8 +23,7 @@ test "an address that names no cheese shows the first screen" {
 }
 
 test "a cheese that's left half done can be carried on from the first screen" {
-  tab = open_tab("/")
-  tab.set_frame_rate(5)
+  tab = open_page("/")
   tab.click("Play Vintage")
   expect tab.count(css(".grass button")) == 12
   tab.click("Slice L")
@@ -56,6 +57,7 @@ test "a win shows its rosette and its time, which the first screen remembers" {
 }
 
 test "undoing a hint doesn't win back the gold, and a win leads on to a harder cheese" {
+  set_time_limit(2m)
   tab = open_cheese(mild)
   tab.click("Hint")
   tab.click("Undo")
@@ -66,10 +68,7 @@ test "undoing a hint doesn't win back the gold, and a win leads on to a harder c
 }
 
 test "on a phone nothing spills sideways, and the board and all twelve slices are in view" {
-  tab = open_blank_tab()
-  tab.add_touch_screen()
-  tab.resize(390, 844)
-  tab.visit("/")
+  tab = open_page("/", on: touch_screen(390, 844))
   expect not tab.overflows_horizontally(css("html"))
   tab.tap("Play Vintage")
   tab.tap("Slice A")
@@ -79,7 +78,7 @@ test "on a phone nothing spills sideways, and the board and all twelve slices ar
 }
 
 test "the longest label doesn't push the buttons off a small phone" {
-  tab = open_tab("/?cheese=vintage-999")
+  tab = open_page("/?cheese=vintage-999")
   tab.resize(360, 740)
   button = tab.bounding_box("How to play")
   expect button.x + button.width <= 360.0

@@ -1,7 +1,7 @@
 import test_tabs { BrowserTab, TestColor, css, wait }
 import ./helpers {
   advice, color_in, expected_holes, game_with_stack, heading, letter_of, mature, mild, open_cheese,
-  pick_and_align, saved_text, stack_slices,
+  pick_and_align, stack_slices, store_only,
 }
 import ./rules/piece { SliceId }
 
@@ -138,7 +138,7 @@ test "wherever wax is in the way, the page advises turning the stack over only i
   for slices in stacks {
     game = game_with_stack(mild, slices).judged()
     spot = game.arrangement.pieces.find_where(piece => piece.slice == 0) else panic("it's lost")
-    tab.store(:local, "album", saved_text(game))
+    store_only(tab, game)
     tab.reload()
     tab.click("Slice {play.letter(spot)}")
     expect advice(tab).starts_with("Nothing fits on wax.")

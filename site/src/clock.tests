@@ -1,6 +1,9 @@
 import random
-import test_tabs { BrowserTab, css, open_blank_tab, wait }
-import ./helpers { game_with_stack, mild, open_cheese, saved_album, saved_text, stack_slices }
+import test_tabs { BrowserTab, css, wait }
+import ./helpers {
+  game_with_stack, mature, mild, open_cheese, open_game, saved_album, stack_slices, store_only,
+}
+import ./rules/game { Game }
 
 with test_tabs
 
@@ -59,13 +62,7 @@ test "the time that one tab has counted isn't counted again by another" {
 }
 
 // A and B are stacked, so there's something to pick up in every way.
-fn open_with_two_stacked() -> BrowserTab {
-  tab = open_blank_tab()
-  tab.set_frame_rate(5)
-  tab.store(:local, "album", saved_text(game_with_stack(mild, [0, 1])))
-  tab.visit("/?cheese=mild-7")
-  tab
-}
+fn two_stacked() -> Game { game_with_stack(mild, [0, 1]) }
 
 fn saved_ms(tab: BrowserTab) -> Int? { Int(try saved_album(tab).game(mild)?.played_ms) }
 
@@ -137,13 +134,13 @@ fn drawn_steps() -> List<Step> {
 
 test "whatever is done, the time between pick-ups and moves is saved, but not a break" {
   set_time_limit(3m)
-  expect_one_clock([open_with_two_stacked()], 1000, drawn_steps())
+  expect_one_clock([open_game(two_stacked())], 1000, drawn_steps())
 }
 
 // These pauses are short, since a long wait is slow while two tabs are open.
 test "whatever is done in two tabs, the time between pick-ups and moves is saved once" {
   set_time_limit(3m)
-  expect_one_clock([open_with_two_stacked(), open_cheese(mild)], 2, drawn_steps())
+  expect_one_clock([open_game(two_stacked()), open_cheese(mild)], 2, drawn_steps())
 }
 
 test "each deed in one tab is timed rightly, and so is the next one in the other" {
@@ -153,19 +150,19 @@ test "each deed in one tab is timed rightly, and so is the next one in the other
     Step { pause: 4, is_in_last_tab: true, deed: :pick_by_key },
   ])
 
-  expect_one_clock([open_with_two_stacked(), open_cheese(mild)], 100, steps)
+  expect_one_clock([open_game(two_stacked()), open_cheese(mild)], 100, steps)
 }
 
 // Another tab picks up a slice after a minute, and ten seconds later this one still hasn't heard.
 test "a pick-up that a tab missed isn't counted again, and costs it neither its move nor its Undo" {
   set_time_limit(2m)
   for key in ["down", "left", "s", "h", "ctrl+z"] {
-    tab = open_with_two_stacked()
+    tab = open_game(two_stacked())
     for earlier_key in ["down", "f"] { tab.press(earlier_key) }
     var theirs = saved_album(tab).game(mild) else panic("it wasn't saved")
     theirs.pass_time(60_000)
     wait(70s)
-    tab.store(:local, "album", saved_text(theirs), is_heard: false)
+    store_only(tab, theirs, is_heard: false)
     tab.press(key)
     expect saved_ms(tab) == 60_000
     expect (saved_album(tab).game(mild)?.arrangement == theirs.arrangement) == (key == "down")
@@ -176,7 +173,7 @@ test "a pick-up that a tab missed isn't counted again, and costs it neither its 
 
 test "setting aside counts on the clock, and so does each thing that's done with a pile" {
   set_time_limit(2m)
-  tab = open_with_two_stacked()
+  tab = open_game(two_stacked())
   for at, key in ["a", "down", "left", "f", "b", "down", "s", "a"] {
     wait(1s)
     tab.press(key)
@@ -190,7 +187,7 @@ test "setting aside counts on the clock, and so does each thing that's done with
 }
 
 test "play on another cheese in another tab takes nothing off this one's clock" {
-  (tab, other) = (open_cheese(mild), open_cheese(helpers.mature))
+  (tab, other) = (open_cheese(mild), open_cheese(mature))
   wait(2s)
   other.click("Slice A")
   wait(1s)

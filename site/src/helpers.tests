@@ -1,6 +1,7 @@
-// What the page's tests share: a player who knows the answer, and a way to read a canvas.
+// What the page's tests share: ways to open a tab, to save games behind its back, to play as
+// someone who knows the answer, and to read what it shows.
 import json
-import test_tabs { BrowserTab, TestColor, css, open_blank_tab, open_tab }
+import test_tabs { BrowserTab, TestColor, css, open_blank_tab }
 import ./rules/album { Album }
 import ./rules/arrangement { Arrangement }
 import ./rules/bubble { Bubble }
@@ -13,21 +14,73 @@ pub const mild = Label { level: :mild, batch: 7 }
 pub const mature = Label { level: :mature, batch: 7 }
 pub const vintage = Label { level: :vintage, batch: 7 }
 
-pub fn open_cheese(label: Label) -> BrowserTab {
-  tab = open_tab("/?cheese={label.code()}")
+// What a tab is opened on. On one that `is_still`, the player has asked for less motion.
+pub data Device {
+  width: Int = 1280,
+  height: Int = 800,
+  is_touch: Bool = false,
+  is_still: Bool = false,
+}
+
+pub const laptop = Device { width: 1366, height: 768 }
+
+pub fn touch_screen(width: Int, height: Int) -> Device { Device { width, height, is_touch: true } }
+
+// Every test's tab is opened here. Unless it's given an album, it finds what earlier tabs saved.
+pub fn open_page(address: Str, on: Device = Device {}, album: Album? = none) -> BrowserTab {
+  tab = open_blank_tab()
+  if on.is_touch { tab.add_touch_screen() }
+  if on.is_still { tab.set_reduced_motion(true) }
+  tab.resize(on.width, on.height)
+
+  // Every frame of a wait has to be painted, so fewer of them make a quicker test.
   tab.set_frame_rate(5)
+  if album is some(saved) { store_album(tab, saved) }
+  tab.visit(address)
   tab
 }
 
-// Opens a saved game in a window of this size.
-pub fn open_game(game: Game, width: Int, height: Int, is_touch: Bool = false) -> BrowserTab {
-  tab = open_blank_tab()
-  if is_touch { tab.add_touch_screen() }
-  tab.resize(width, height)
-  tab.set_frame_rate(5)
-  tab.store(:local, "album", saved_text(game))
-  tab.visit("/?cheese={game.label.code()}")
-  tab
+pub fn open_cheese(label: Label, on: Device = Device {}) -> BrowserTab {
+  open_page("/?cheese={label.code()}", on: on)
+}
+
+// Opens this game, as the only one that's saved.
+pub fn open_game(game: Game, on: Device = Device {}) -> BrowserTab {
+  open_page("/?cheese={game.label.code()}", on: on, album: album_of([game]))
+}
+
+// What's saved once these games have been played, in this order.
+pub fn album_of(games: [Game]) -> Album {
+  var album = Album {}
+  for game in games { album.keep(game) }
+  album
+}
+
+// The page takes each of these four for another tab's save. A frozen tab wouldn't hear of it.
+pub fn store_text(tab: BrowserTab, text: Str?, is_heard: Bool = true) {
+  tab.store(:local, "album", text, is_heard: is_heard)
+}
+
+pub fn store_album(tab: BrowserTab, album: Album, is_heard: Bool = true) {
+  store_text(tab, json.encode(album), is_heard: is_heard)
+}
+
+pub fn store_only(tab: BrowserTab, game: Game, is_heard: Bool = true) {
+  store_album(tab, album_of([game]), is_heard: is_heard)
+}
+
+// This one keeps what was saved already, and returns all that it has stored.
+pub fn store_more(tab: BrowserTab, games: [Game], is_heard: Bool = true) -> ignorable Album {
+  var album = saved_album(tab)
+  for game in games { album.keep(game) }
+  store_album(tab, album, is_heard: is_heard)
+  album
+}
+
+pub fn saved_text(tab: BrowserTab) -> Text? { tab.stored(:local, "album") }
+
+pub fn saved_album(tab: BrowserTab) -> Album {
+  json.try_decode<Album>(saved_text(tab) else "") else panic("no album was saved")
 }
 
 // How a slice lay when it was scattered, and the letter that it goes by.
@@ -83,17 +136,6 @@ pub fn game_begun(label: Label, count: Int) -> Game {
 
   game.rearrange(arrangement)
   game
-}
-
-// What a tab saves, if this is the only game that has been played.
-pub fn saved_text(game: Game) -> Text {
-  var album = Album {}
-  album.keep(game)
-  json.encode(album)
-}
-
-pub fn saved_album(tab: BrowserTab) -> Album {
-  json.try_decode<Album>(tab.stored(:local, "album") else "") else panic("no album was saved")
 }
 
 pub fn stack_letters(tab: BrowserTab) -> Text { tab.texts(css(".pile .letter")).join("") }

@@ -1,9 +1,8 @@
-import json
 import random
-import test_tabs { BrowserTab, css, open_blank_tab, open_tab, wait }
+import test_tabs { BrowserTab, css, wait }
 import ./helpers {
-  color_in, game_with_stack, mild, on_grass, open_cheese, saved_album, stack_letters, stack_slices,
-  vintage,
+  Device, color_in, game_with_stack, mild, on_grass, open_cheese, open_page, saved_album,
+  stack_letters, stack_slices, store_more, vintage,
 }
 import ./rules/album { Album }
 import ./rules/level { Batch }
@@ -18,8 +17,7 @@ fn has_landed(tab: BrowserTab) -> Bool {
 }
 
 test "the slices end up on the grass, and a click plays the accident again" {
-  tab = open_tab("/")
-  tab.set_frame_rate(5)
+  tab = open_page("/")
   expect not has_landed(tab)
   wait(5s)
   expect has_landed(tab)
@@ -28,9 +26,7 @@ test "the slices end up on the grass, and a click plays the accident again" {
 }
 
 test "for someone who wants less motion, they're there from the start" {
-  tab = open_blank_tab()
-  tab.set_reduced_motion(true)
-  tab.visit("/")
+  tab = open_page("/", on: Device { is_still: true })
   expect has_landed(tab)
 }
 
@@ -95,10 +91,7 @@ test "the slices of every pile are counted, and the longest line fits a small ph
     album.keep(game)
   }
 
-  tab = open_blank_tab()
-  tab.set_reduced_motion(true)
-  tab.store(:local, "album", json.encode(album))
-  tab.visit("/")
+  tab = open_page("/", on: Device { is_still: true }, album: album)
   expect tab.texts(css("#about-vintage .note")) == ["Carry on: 1 stacked, 10 in piles"]
   expect listed(tab) == ["Vintage No. 999, 1 of 12 stacked, 10 in piles"]
   for width in [320, 560, 1280] {
@@ -125,12 +118,7 @@ fn drawn_album(seed: Int) -> Album {
 test "each game with a slice stacked and no rosette is reached by just one button" {
   set_time_limit(3m)
   album = drawn_album(each(1, 2))
-  tab = open_blank_tab()
-  tab.set_reduced_motion(true)
-  tab.set_frame_rate(5)
-  tab.resize(320, 700)
-  tab.store(:local, "album", json.encode(album))
-  tab.visit("/")
+  tab = open_page("/", on: Device { width: 320, height: 700, is_still: true }, album: album)
   expect not tab.overflows_horizontally(css("html"))
 
   var reached = List<Text>()
@@ -151,9 +139,7 @@ fn play_in(tab: BrowserTab, code: Str, keys: [Str]) {
 
 // Saves these games as another tab would, which is far quicker than playing each of them.
 fn play_elsewhere(tab: BrowserTab, level: Level, batches: [Batch], stack: [SliceId]) {
-  var album = saved_album(tab)
-  for batch in batches { album.keep(game_with_stack(Label { level, batch }, stack)) }
-  tab.store(:local, "album", json.encode(album))
+  store_more(tab, batches.map(batch => game_with_stack(Label { level, batch }, stack)))
 }
 
 fn saved_batches(tab: BrowserTab) -> List<Batch> {

@@ -1,5 +1,5 @@
 import test_tabs { wait }
-import ./helpers { advice, heading, mild, open_cheese, stack_letters }
+import ./helpers { advice, heading, letter_of, mild, open_cheese, stack_letters }
 
 with test_tabs
 
@@ -48,12 +48,12 @@ test "the keys still work after a button has disabled itself, and a held arrow k
   tab.click("Done")
   tab.press("ctrl+z")
   tab.press("ctrl+shift+z")
-  tab.click("Slice {helpers.letter_of(mild, 1)}")
+  tab.click("Slice {letter_of(mild, 1)}")
   tab.key_down("right")
   for _ in 0..2 { tab.key_repeat("right") }
   tab.key_up("right")
   expect advice(tab).ends_with("It fits!")
   tab.click("Done")
   tab.press("o")
-  expect heading(tab) == "Slice {helpers.letter_of(mild, 0)} is on top"
+  expect heading(tab) == "Slice {letter_of(mild, 0)} is on top"
 }

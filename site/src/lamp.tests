@@ -1,7 +1,7 @@
 import test_tabs { BrowserTab, TestColor, css, wait }
 import ./helpers {
-  advice, color_in, game_with_stack, heading, letter_of, mild, open_cheese, pick_and_align,
-  saved_text, stack_slices,
+  Device, advice, color_in, game_with_stack, heading, letter_of, mild, open_cheese, open_game,
+  pick_and_align, stack_slices,
 }
 import ./rules/bubble { Bubble }
 import ./rules/maker
@@ -85,9 +85,7 @@ test "mending starts at the wrong join, and the slices above it turn too" {
 }
 
 test "a join of wax on wax is explained, though the red bubbles are elsewhere" {
-  tab = open_cheese(mild)
-  tab.store(:local, "album", saved_text(game_with_stack(mild, [4, 0, 1, 2, 3]).judged()))
-  tab.reload()
+  tab = open_game(game_with_stack(mild, [4, 0, 1, 2, 3]).judged())
   expect heading(tab) == "1 join is wrong"
   expect advice(tab) == "Red bubbles are sheared, at a wrong join or at an end with no wax."
   tab.click("Mend it")
@@ -198,8 +196,7 @@ fn bubbles_in_place(tab: BrowserTab) -> Int {
 }
 
 test "the lamp shows each bubble where it really is, until the cheese is dragged round" {
-  tab = open_cheese(mild)
-  tab.set_reduced_motion(true)
+  tab = open_cheese(mild, on: Device { is_still: true })
   stack_slices(tab, mild, [0, 1, 2, 3, 4])
   count = maker.make(mild).bubbles.size
   expect bubbles_in_place(tab) == count
@@ -212,8 +209,7 @@ test "the lamp shows each bubble where it really is, until the cheese is dragged
 }
 
 fn open_whole_and_still() -> BrowserTab {
-  tab = open_cheese(mild)
-  tab.set_reduced_motion(true)
+  tab = open_cheese(mild, on: Device { is_still: true })
   for _ in 0..5 { tab.press("h") }
   wait(1s)
   tab

@@ -1,22 +1,14 @@
-import test_tabs { BrowserTab, css, open_blank_tab, wait }
-import ./helpers { game_with_stack, heading, mature, saved_text, stack_letters, vintage }
+import test_tabs { BrowserTab, css, wait }
+import ./helpers {
+  Device, game_with_stack, heading, laptop, mature, open_cheese, stack_letters, store_only,
+  touch_screen, vintage,
+}
 import ./rules/level { Label, Level }
 import ./rules/piece { SliceId }
 
 with test_tabs
 
-data Phone { width: Int, height: Int }
-
-fn open_on(phone: Phone, label: Label) -> BrowserTab {
-  tab = open_blank_tab()
-  tab.add_touch_screen()
-  tab.resize(phone.width, phone.height)
-  tab.set_frame_rate(5)
-  tab.visit("/?cheese={label.code()}")
-  tab
-}
-
-fn expect_board_and_buttons_in_view(tab: BrowserTab, phone: Phone) {
+fn expect_board_and_buttons_in_view(tab: BrowserTab, phone: Device) {
   board = tab.bounding_box(css(".stage canvas"))
   buttons = tab.bounding_boxes(css(".controls button"))
   expect board.width >= 224.0 and board.height >= 224.0
@@ -30,16 +22,16 @@ fn expect_board_and_buttons_in_view(tab: BrowserTab, phone: Phone) {
 }
 
 test "on a phone held sideways, the slice that's picked up can be seen" {
-  phone = Phone { width: 844, height: 390 }
-  tab = open_on(phone, mature)
+  phone = touch_screen(844, 390)
+  tab = open_cheese(mature, on: phone)
   for button in ["Slice E", "Stack it", "Slice H"] { tab.tap(button) }
   expect_board_and_buttons_in_view(tab, phone)
 }
 
 test "sideways, each of twelve slices leaves the board and its buttons in view" {
   set_time_limit(2m)
-  phone = each(Phone { width: 844, height: 390 }, Phone { width: 667, height: 375 })
-  tab = open_on(phone, Label { level: :vintage, batch: 7 })
+  phone = each(touch_screen(844, 390), touch_screen(667, 375))
+  tab = open_cheese(Label { level: :vintage, batch: 7 }, on: phone)
   for letter in "BGL".chars {
     for button in ["Slice {letter}", "Stack it"] { tab.tap(button) }
   }
@@ -51,12 +43,12 @@ test "sideways, each of twelve slices leaves the board and its buttons in view" 
 }
 
 // From a small phone to a very large one, which is as wide as a small desktop.
-const sideways_phones: List<Phone> = [
-  Phone { width: 640, height: 360 },
-  Phone { width: 667, height: 375 },
-  Phone { width: 844, height: 390 },
-  Phone { width: 896, height: 414 },
-  Phone { width: 998, height: 448 },
+const sideways_phones: List<Device> = [
+  touch_screen(640, 360),
+  touch_screen(667, 375),
+  touch_screen(844, 390),
+  touch_screen(896, 414),
+  touch_screen(998, 448),
 ]
 
 test "sideways, every way to pick up a slice of any cheese leaves the board in view" {
@@ -69,10 +61,10 @@ test "sideways, every way to pick up a slice of any cheese leaves the board in v
   // B lies on wax, which gets the longest advice.
   begun = game_with_stack(label, slices.reversed()[..2])
   wrong = game_with_stack(label, slices.reversed())
-  tab = open_on(sideways_phones[0], label)
+  tab = open_cheese(label, on: sideways_phones[0])
   for phone in sideways_phones {
     tab.resize(phone.width, phone.height)
-    tab.store(:local, "album", saved_text(begun))
+    store_only(tab, begun)
     for slice in ["Slice C", last, "Slice A", "Slice B"] {
       tab.tap(slice)
       expect_board_and_buttons_in_view(tab, phone)
@@ -83,16 +75,16 @@ test "sideways, every way to pick up a slice of any cheese leaves the board in v
     tab.press("down")
     expect_board_and_buttons_in_view(tab, phone)
 
-    tab.store(:local, "album", saved_text(wrong.judged()))
+    store_only(tab, wrong.judged())
     tab.tap("Mend it")
     expect_board_and_buttons_in_view(tab, phone)
   }
 }
 
 test "sideways, a finger scrolls down to the stack, whose slices can still be dragged" {
-  phone = Phone { width: 667, height: 375 }
-  tab = open_on(phone, mature)
-  tab.store(:local, "album", saved_text(game_with_stack(mature, [0, 1, 2])))
+  phone = touch_screen(667, 375)
+  tab = open_cheese(mature, on: phone)
+  store_only(tab, game_with_stack(mature, [0, 1, 2]))
   before = tab.bounding_box(css(".pile"))
   tab.finger_down("Slice H", 30.0, 30.0)
   tab.finger_move("Slice H", 30.0, -60.0)
@@ -105,19 +97,15 @@ test "sideways, a finger scrolls down to the stack, whose slices can still be dr
   expect_board_and_buttons_in_view(tab, phone)
 }
 
-fn expect_to_fit(tab: BrowserTab, phone: Phone) {
+fn expect_to_fit(tab: BrowserTab, phone: Device) {
   if phone.width > phone.height { expect_board_and_buttons_in_view(tab, phone) }
   expect not tab.overflows_horizontally(css("html")) and not tab.is_visible(css(".missing"))
 }
 
 test "on a phone, six piles of two and then one of twelve all fit" {
   set_time_limit(3m)
-  phone = each(
-    Phone { width: 844, height: 390 },
-    Phone { width: 667, height: 375 },
-    Phone { width: 320, height: 700 },
-  )
-  tab = open_on(phone, vintage)
+  phone = each(touch_screen(844, 390), touch_screen(667, 375), touch_screen(320, 700))
+  tab = open_cheese(vintage, on: phone)
   pairs = ["A-B", "C-D", "E-F", "G-H", "I-J", "K-L"]
   for pair in pairs {
     for letter in pair.split('-') {
@@ -143,17 +131,13 @@ test "on a phone, six piles of two and then one of twelve all fit" {
 
 test "on any phone, the longest name of a pile leaves room for the board" {
   set_time_limit(2m)
-  tab = open_on(sideways_phones[0], vintage)
-  tab.store(
-    :local,
-    "album",
-    saved_text(game_with_stack(vintage, List.filled_by(12, at => SliceId(at)))),
-  )
+  tab = open_cheese(vintage, on: sideways_phones[0])
+  store_only(tab, game_with_stack(vintage, List.filled_by(12, at => SliceId(at))))
   for button in ["Slice B", "Set aside"] { tab.tap(button) }
   tab.press("down")
   for name in ["B-C-D-E-F-G-H-I-J-K-L over slice A", "A-B-C-D-E-F-G-H-I-J-K-L on the board"] {
     expect heading(tab) == "Pile {name}"
-    for phone in sideways_phones + [Phone { width: 320, height: 700 }] {
+    for phone in sideways_phones + [touch_screen(320, 700)] {
       tab.resize(phone.width, phone.height)
       expect_to_fit(tab, phone)
     }
@@ -164,12 +148,11 @@ test "on any phone, the longest name of a pile leaves room for the board" {
 
 test "on a phone the stack has no empty outlines, and leaves no gap where they'd be" {
   set_time_limit(2m)
-  tab = open_on(Phone { width: 1280, height: 800 }, vintage)
-  tab.store(:local, "album", saved_text(game_with_stack(vintage, [0, 1, 2])))
+  tab = open_cheese(vintage, on: touch_screen(1280, 800))
+  store_only(tab, game_with_stack(vintage, [0, 1, 2]))
   wait(200ms)
   expect tab.is_visible(css(".missing")) and tab.count(css(".missing")) == 9
-  for phone in sideways_phones
-      + [Phone { width: 320, height: 700 }, Phone { width: 390, height: 844 }] {
+  for phone in sideways_phones + [touch_screen(320, 700), touch_screen(390, 844)] {
     tab.resize(phone.width, phone.height)
     expect not tab.is_visible(css(".missing"))
     title = tab.bounding_box(css(".panel h2"))
@@ -179,14 +162,13 @@ test "on a phone the stack has no empty outlines, and leaves no gap where they'd
 
 fn with_eleven_stacked(tab: BrowserTab) {
   eleven = List.filled_by(11, at => SliceId(at))
-  tab.store(:local, "album", saved_text(game_with_stack(vintage, eleven)))
+  store_only(tab, game_with_stack(vintage, eleven))
   wait(200ms)
 }
 
 test "on a laptop, eleven stacked slices and the stack's two buttons are all in view" {
   set_time_limit(2m)
-  tab = helpers.open_cheese(vintage)
-  tab.resize(1366, 768)
+  tab = open_cheese(vintage, on: laptop)
   with_eleven_stacked(tab)
   slices = tab.bounding_boxes(css(".slab"))
   (turn, again) = (tab.bounding_box("Turn the stack over"), tab.bounding_box("Start again"))
@@ -202,9 +184,8 @@ test "on a phone, Start again takes nothing from the board, and can be scrolled 
   set_time_limit(2m)
 
   // The board's widths were measured on a touch screen, before there was a Start again.
-  (phone, board_width) =
-    each((Phone { width: 320, height: 700 }, 287.0), (Phone { width: 667, height: 375 }, 241.0))
-  tab = open_on(phone, vintage)
+  (phone, board_width) = each((touch_screen(320, 700), 287.0), (touch_screen(667, 375), 241.0))
+  tab = open_cheese(vintage, on: phone)
   with_eleven_stacked(tab)
   expect tab.bounding_box(css(".stage canvas")).width.round() == board_width
   expect_board_and_buttons_in_view(tab, phone)

@@ -1,8 +1,9 @@
 import json
-import test_tabs { BrowserTab, css, wait }
+import test_tabs { css, wait }
 import ./helpers {
-  advice, game_with_stack, heading, mild, open_cheese, pick_and_align, saved_album, saved_text,
-  stack_letters, stack_slices,
+  advice, album_of, find_slice, game_with_stack, heading, mature, mild, open_cheese, pick_and_align,
+  saved_album, saved_text, stack_letters, stack_slices, store_album, store_more, store_only,
+  store_text,
 }
 
 with test_tabs
@@ -11,7 +12,7 @@ test "a reload keeps the stack, and the way that each slice lies" {
   tab = open_cheese(mild)
   stack_slices(tab, mild, [0])
   pick_and_align(tab, mild, 1)
-  (_, letter) = helpers.find_slice(mild, 1)
+  (_, letter) = find_slice(mild, 1)
   tab.reload()
   tab.click("Slice {letter}")
   expect advice(tab).ends_with("It fits!")
@@ -57,9 +58,9 @@ test "a tab that nobody touches shows whatever another saves, and never changes 
   for first in stages {
     for second in stages {
       for (game, shown) in [first, second] {
-        tab.store(:local, "album", saved_text(game))
+        store_only(tab, game)
         wait(200ms)
-        expect tab.stored(:local, "album") == saved_text(game) and heading(tab) == shown
+        expect saved_text(tab) == json.encode(album_of([game])) and heading(tab) == shown
       }
     }
   }
@@ -69,7 +70,7 @@ test "a move in a tab that hasn't heard of a win doesn't erase it" {
   tab = open_cheese(mild)
   tab.click("Slice A")
   won = game_with_stack(mild, [0, 1, 2, 3, 4]).judged()
-  tab.store(:local, "album", saved_text(won), is_heard: false)
+  store_only(tab, won, is_heard: false)
   tab.click("Flip")
   tab.reload()
   expect tab.texts(css(".prize h2")) == ["Gold in 0:00"]
@@ -78,14 +79,14 @@ test "a move in a tab that hasn't heard of a win doesn't erase it" {
 test "opening a cheese doesn't judge it again over a win that it hasn't heard of" {
   tab = open_cheese(mild)
   whole = game_with_stack(mild, [0, 1, 2, 3, 4])
-  tab.store(:local, "album", saved_text(whole))
+  store_only(tab, whole)
   tab.click("Put the Cheese Back")
   var won = copy whole
   won.pass_time(9000)
   won.judge()
-  tab.store(:local, "album", saved_text(won), is_heard: false)
+  store_only(tab, won, is_heard: false)
   tab.click("Play Mild")
-  expect tab.stored(:local, "album") == saved_text(won)
+  expect saved_text(tab) == json.encode(album_of([won]))
   expect tab.texts(css(".prize h2")) == ["Gold in 0:09"]
 }
 
@@ -94,15 +95,13 @@ test "no kind of move loses a save that it hasn't heard of, and the page shows w
   set_time_limit(3m)
   is_same_cheese = each(true, false)
   tab = open_cheese(mild)
-  theirs = game_with_stack(if is_same_cheese { mild } else { helpers.mature }, [2, 3, 4])
+  theirs = game_with_stack(if is_same_cheese { mild } else { mature }, [2, 3, 4])
   for key in ["left", "f", "s", "b", "a", "o", "h", "ctrl+z", "ctrl+shift+z"] {
-    tab.store(:local, "album", saved_text(game_with_stack(mild, [0])))
+    store_only(tab, game_with_stack(mild, [0]))
     tab.reload()
     for earlier_key in ["down", "s", "down", "f", "ctrl+z"] { tab.press(earlier_key) }
-    var newer = saved_album(tab)
-    before = newer.game(mild)
-    newer.keep(theirs)
-    tab.store(:local, "album", json.encode(newer), is_heard: false)
+    before = saved_album(tab).game(mild)
+    store_more(tab, [theirs], is_heard: false)
     tab.press(key)
     after = saved_album(tab)
     expect after.game(theirs.label) == theirs
@@ -122,12 +121,12 @@ test "picking up a slice loses no save that it hasn't heard of" {
     game_with_stack(mild, [2, 3, 4]),
     game_with_stack(mild, [1, 0, 2, 3, 4]).judged(),
     game_with_stack(mild, [0, 1, 2, 3, 4]).judged(),
-    game_with_stack(helpers.mature, [2, 3, 4]),
+    game_with_stack(mature, [2, 3, 4]),
   ] {
-    tab.store(:local, "album", none)
+    store_text(tab, none)
     tab.reload()
     wait(5s)
-    tab.store(:local, "album", saved_text(theirs), is_heard: false)
+    store_only(tab, theirs, is_heard: false)
     tab.click("Slice A")
     expect saved_album(tab).game(theirs.label) == theirs
     expect heading(tab) == "Slice A on the board"
@@ -140,7 +139,7 @@ test "a slice that another tab has just put in a pile is picked up with its pile
   var piled = copy theirs.arrangement
   piled.set_aside(0)
   theirs.rearrange(piled)
-  tab.store(:local, "album", saved_text(theirs), is_heard: false)
+  store_only(tab, theirs, is_heard: false)
   tab.click("Slice B")
   expect heading(tab) == "Pile A-B-C on the board"
   expect tab.attribute("Pile A-B-C", "aria-pressed") == "true"
@@ -150,10 +149,12 @@ test "a slice that another tab has just put in a pile is picked up with its pile
 
 test "picking up a slice of a cheese that has won saves nothing" {
   tab = open_cheese(mild)
-  var kept = Album {}
-  kept.keep(game_with_stack(mild, [0, 1, 2, 3, 4]).judged())
-  kept.keep(game_with_stack(Label { level: :mild, batch: 8 }, [0]))
-  tab.store(:local, "album", json.encode(kept))
+  kept = album_of([
+    game_with_stack(mild, [0, 1, 2, 3, 4]).judged(),
+    game_with_stack(Label { level: :mild, batch: 8 }, [0]),
+  ])
+
+  store_album(tab, kept)
   wait(1s)
   tab.click("Slice B")
   expect heading(tab) == "Slice B over slice A" and saved_album(tab) == kept
@@ -167,8 +168,8 @@ const first_versions_album = `{"games":[{"label":{"level":"mild","batch":7},"arr
   + `"has_had_hint":false,"has_been_wrong":true,"played_ms":42000}],"bests":[]}`
 
 test "a game that the first version saved opens as it was left, and wins what it was owed" {
-  tab = open_cheese(helpers.mature)
-  tab.store(:local, "album", first_versions_album)
+  tab = open_cheese(mature)
+  store_text(tab, first_versions_album)
   tab.visit("/?cheese=mild-7")
   expect stack_letters(tab) == "ADBCE" and advice(tab).starts_with("All 10 bubbles are round.")
   expect tab.texts(css(".prize h2")) == ["Silver in 0:42"]
@@ -176,7 +177,7 @@ test "a game that the first version saved opens as it was left, and wins what it
 
 test "a damaged save gives a fresh game" {
   tab = open_cheese(mild)
-  tab.store(:local, "album", `{"games":[{"label":7}]}`)
+  store_text(tab, `{"games":[{"label":7}]}`)
   tab.reload()
   expect tab.count(css(".grass button")) == 5
 }
@@ -184,29 +185,29 @@ test "a damaged save gives a fresh game" {
 test "a damaged game doesn't cost the best results" {
   tab = open_cheese(mild)
   won = game_with_stack(mild, [0, 1, 2, 3, 4]).judged()
-  tab.store(:local, "album", saved_text(won).replace(`"slice":1`, `"slice":2`))
+  store_text(tab, json.encode(album_of([won])).replace(`"slice":1`, `"slice":2`))
   tab.visit("/")
   expect tab.texts(css(".note")) == ["Gold in 0:00"]
 }
 
 test "whichever game or result is damaged, all of the others outlast the next save" {
   set_time_limit(2m)
-  var sound_album = Album {}
-  sound_album.keep(
-    game_with_stack(Label { level: :nutty, batch: 1 }, [0, 1, 2, 3, 4, 5, 6]).judged()
-  )
-  sound_album.keep(game_with_stack(Label { level: :mild, batch: 1 }, [0, 1, 2, 3, 4]).judged())
+  sound_album = album_of([
+    game_with_stack(Label { level: :nutty, batch: 1 }, [0, 1, 2, 3, 4, 5, 6]).judged(),
+    game_with_stack(Label { level: :mild, batch: 1 }, [0, 1, 2, 3, 4]).judged(),
+  ])
+
   records = sound_album.games.map(game => json.encode(game))
     + sound_album.bests.map(best => json.encode(best))
 
-  tab = open_cheese(helpers.mature)
+  tab = open_cheese(mature)
   for record in records {
     for damaged in ["null", "\{}", record.replace(`"level":"`, `"level":"blue `)] {
       text = json.encode(sound_album).replace(record, damaged)
-      tab.store(:local, "album", text)
+      store_text(tab, text)
       tab.reload()
       tab.press("h")
-      kept = tab.stored(:local, "album") else ""
+      kept = saved_text(tab) else ""
       expect records.filter(other => not kept.contains(other)) == [record]
       expect tab.stored_keys(:local).any(key => tab.stored(:local, key) == text)
     }

@@ -2,7 +2,7 @@ import random
 import test_tabs { BrowserTab, css, wait }
 import ./helpers {
   game_begun, heading, letter_of, mature, mild, open_cheese, open_game, pick_and_align, saved_album,
-  stack_slices,
+  stack_slices, touch_screen,
 }
 
 // It knows each sound by ear, and not by the notes that the page has for it.
@@ -69,7 +69,7 @@ fn slide_up_the_right(tab: BrowserTab) {
 
 test "with nothing in hand, a finger on the board scrolls in silence, and a tap still picks up" {
   set_time_limit(2m)
-  tab = open_game(game_begun(mature, 3), 390, 664, is_touch: true)
+  tab = open_game(game_begun(mature, 3), on: touch_screen(390, 664))
   (before, top) = (saved_album(tab), tab.bounding_box(board).y)
   slide_up_the_right(tab)
   expect heading(tab) == "Slice D is on top" and saved_album(tab) == before
@@ -89,7 +89,7 @@ test "with nothing in hand, a finger on the board scrolls in silence, and a tap 
 test "with nothing in hand, no slide over any part of a game changes it or makes a sound" {
   set_time_limit(3m)
   (stacked, width, height) = each((3, 390, 664), (8, 667, 375), (9, 320, 700))
-  tab = open_game(game_begun(mature, stacked).judged(), width, height, is_touch: true)
+  tab = open_game(game_begun(mature, stacked).judged(), on: touch_screen(width, height))
   before = (saved_album(tab), heading(tab))
   var draw = random.new(width)
   regions = [".caption", ".controls", ".pile", ".buttons"].map(selector => css(selector))

@@ -1,8 +1,8 @@
 import random
 import test_tabs { BrowserTab, css, wait }
 import ./helpers {
-  advice, game_begun, heading, letter_of, mild, open_cheese, open_game, pick_and_align,
-  stack_letters, stack_slices, vintage,
+  Device, advice, game_begun, heading, laptop, letter_of, mild, open_cheese, open_game,
+  pick_and_align, stack_letters, stack_slices, touch_screen, vintage,
 }
 
 with test_tabs
@@ -83,7 +83,7 @@ fn press_at(tab: BrowserTab, point: (F64, F64), is_touch: Bool = false) {
 
 test "a tap on a stacked slice's rim picks up that slice" {
   set_time_limit(2m)
-  tab = open_game(game_begun(mild, 3), 390, 844, is_touch: true)
+  tab = open_game(game_begun(mild, 3), on: touch_screen(390, 844))
   for (letter, place) in [("E", "on the board"), ("C", "over slice E"), ("B", "over slice C")] {
     press_at(tab, rim_of(tab, letter), is_touch: true)
     expect heading(tab) == "Slice {letter} {place}"
@@ -95,7 +95,7 @@ test "a tap on a stacked slice's rim picks up that slice" {
 
 test "a click on a stacked slice's rim picks up that slice, and a drag from there moves it" {
   set_time_limit(2m)
-  tab = open_game(game_begun(vintage, 3), 1366, 768)
+  tab = open_game(game_begun(vintage, 3), on: laptop)
   press_at(tab, rim_of(tab, "H"))
   expect heading(tab) == "Slice H on the board"
   press_at(tab, rim_of(tab, "D"))
@@ -116,7 +116,7 @@ test "a click on a stacked slice's rim picks up that slice, and a drag from ther
 
 test "each of eleven slices in a low window is picked up by its own rim" {
   set_time_limit(2m)
-  tab = open_game(game_begun(vintage, 11), 1366, 625)
+  tab = open_game(game_begun(vintage, 11), on: Device { width: 1366, height: 625 })
   for slice in 0..11 {
     letter = letter_of(vintage, slice)
     press_at(tab, rim_of(tab, letter))
@@ -144,20 +144,20 @@ fn slice_seen_at(tab: BrowserTab, x: F64, y: F64) -> Text? {
 
 test "wherever a stacked slice can be seen, a press picks up that slice" {
   set_time_limit(3m)
-  (game, width, height, is_touch) = each(
-    (game_begun(mild, 4), 390, 844, true),
-    (game_begun(vintage, 11), 1366, 625, false),
-    (game_begun(vintage, 5), 1920, 950, false),
+  (game, device) = each(
+    (game_begun(mild, 4), touch_screen(390, 844)),
+    (game_begun(vintage, 11), Device { width: 1366, height: 625 }),
+    (game_begun(vintage, 5), Device { width: 1920, height: 950 }),
   )
-  tab = open_game(game, width, height, is_touch: is_touch)
+  tab = open_game(game, on: device)
   (whole, pictures) = (tab.bounding_box(whole_stack), tab.bounding_boxes(css(".slab canvas")))
-  var draw = random.new(width), pressed = 0
+  var draw = random.new(device.width), pressed = 0
   while pressed < 16 {
     picture = pictures[draw.below(pictures.size)]
     x = picture.x - whole.x + picture.width * (0.01 + 0.98 * draw.float())
     y = picture.y - whole.y + picture.height * draw.float()
     letter = slice_seen_at(tab, x, y) else continue
-    press_at(tab, (x, y), is_touch: is_touch)
+    press_at(tab, (x, y), is_touch: device.is_touch)
     expect heading(tab).starts_with("Slice {letter} o")
     tab.press("s")
     pressed += 1

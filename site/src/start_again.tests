@@ -1,13 +1,11 @@
 // Start again, as it's played. Mild No. 7 is E, C, B, D, A from the bottom up, and Mature No. 7 is
 // E, I, D, F, A, H, G, B, C.
-import json
 import random
 import test_tabs { BrowserTab, TestColor, css, wait }
 import ./helpers {
-  color_in, expected_holes, find_slice, game_with_stack, heading, mature, mild, on_grass,
-  open_cheese, saved_album, saved_text, stack_letters, stack_slices, vintage,
+  album_of, color_in, expected_holes, find_slice, game_with_stack, heading, mature, mild, on_grass,
+  open_cheese, open_game, open_page, saved_album, stack_letters, stack_slices, store_more, vintage,
 }
-import ./rules/album { Album }
 import ./rules/game { Game }
 import ./rules/level { Label }
 
@@ -147,9 +145,7 @@ test "Start again is there under the lamp, and forgets no wrong join, hint or ro
   _ = hinted.take_hint()
   (game, prize) = each((wrong, "Silver in 0:09"), (hinted, "Bronze in 0:09"), (won, "Gold in 0:00"))
 
-  tab = open_cheese(mild)
-  tab.store(:local, "album", saved_text(game))
-  tab.reload()
+  tab = open_game(game)
   wait(4s)
   tab.click("Start again")
   expect heading(tab) == "Pick up a slice"
@@ -183,9 +179,7 @@ test "Start again loses no save that it hasn't heard of, of this cheese or of an
   theirs = game_with_stack(each(mild, mature), [2, 3, 4])
   tab = open_cheese(mild)
   for key in ["down", "s"] { tab.press(key) }
-  var newer = saved_album(tab)
-  newer.keep(theirs)
-  tab.store(:local, "album", json.encode(newer), is_heard: false)
+  store_more(tab, [theirs], is_heard: false)
   tab.click("Start again")
   expect saved_album(tab).game(theirs.label) == theirs
   expect stack_letters(tab) == if theirs.label == mild { "CBA" } else { "" }
@@ -194,15 +188,8 @@ test "Start again loses no save that it hasn't heard of, of this cheese or of an
 
 // Mild No. 7 is the oldest of 24 games, and so the next to be dropped.
 fn open_oldest_of_full_album() -> BrowserTab {
-  var full = Album {}
-  for batch in 7..31 {
-    full.keep(game_with_stack(Label { level: :mild, batch }, [0, 1]))
-  }
-
-  tab = open_cheese(mild)
-  tab.store(:local, "album", json.encode(full))
-  tab.reload()
-  tab
+  full = List.filled_by(24, at => game_with_stack(Label { level: :mild, batch: 7 + at }, [0, 1]))
+  open_page("/?cheese=mild-7", album: album_of(full))
 }
 
 test "in a full album, a fresh start is saved and changes no other game" {
@@ -214,9 +201,7 @@ test "in a full album, a fresh start is saved and changes no other game" {
 
 test "a fresh start pushes no game out of a full album that has dropped its own" {
   tab = open_oldest_of_full_album()
-  var newer = saved_album(tab)
-  newer.keep(game_with_stack(mature, [0]))
-  tab.store(:local, "album", json.encode(newer), is_heard: each(true, false))
+  newer = store_more(tab, [game_with_stack(mature, [0])], is_heard: each(true, false))
   tab.click("Start again")
   expect tab.is_visible("0 of 5") and saved_album(tab) == newer
   tab.reload()
