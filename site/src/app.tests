@@ -1,6 +1,6 @@
 import test_tabs { BrowserTab, css, wait }
 import ./helpers {
-  heading, mild, open_cheese, open_page, stack_letters, stack_slices, touch_screen,
+  board, heading, mild, open_cheese, open_page, prize, stack_letters, stack_slices, touch_screen,
 }
 import ./rules/level { Label }
 
@@ -49,7 +49,7 @@ test "a win shows its rosette and its time, which the first screen remembers" {
   tab = open_cheese(mild)
   wait(65s)
   stack_slices(tab, mild, [0, 1, 2, 3, 4])
-  expect tab.texts(css(".prize h2")) == ["Gold in 1:05"]
+  expect prize(tab) == "Gold in 1:05"
   tab.click("Copy a link to this one")
   expect (tab.copied() else "").ends_with("/?cheese=mild-7")
   tab.click("Put the Cheese Back")
@@ -62,7 +62,7 @@ test "undoing a hint doesn't win back the gold, and a win leads on to a harder c
   tab.click("Hint")
   tab.click("Undo")
   stack_slices(tab, mild, [0, 1, 2, 3, 4])
-  expect tab.has_text(css(".prize h2"), "Bronze")
+  expect prize(tab).starts_with("Bronze")
   tab.click("On to Nutty")
   expect tab.count(css(".grass button")) == 7
 }
@@ -73,7 +73,7 @@ test "on a phone nothing spills sideways, and the board and all twelve slices ar
   tab.tap("Play Vintage")
   tab.tap("Slice A")
   expect not tab.overflows_horizontally(css("html"))
-  expect tab.bounding_box(css(".stage canvas")).y > 0.0
+  expect tab.bounding_box(board).y > 0.0
   expect tab.bounding_boxes(css(".grass button")).all(box => box.y + box.height <= 844.0)
 }
 
@@ -112,10 +112,10 @@ test "on a phone, choosing a slice in the stack brings the board back into view"
   tab.resize(390, 600)
   for _ in 0..2 { tab.click("Hint") }
   tab.click("Turn the stack over")
-  expect tab.bounding_box(css(".stage canvas")).y < 0.0
+  expect tab.bounding_box(board).y < 0.0
   tab.click(css(".pile li:last-child .slab"))
   wait(1s)
-  expect tab.bounding_box(css(".stage canvas")).y > 0.0
+  expect tab.bounding_box(board).y > 0.0
 }
 
 test "clicking about at random never breaks the page" {

@@ -1,16 +1,14 @@
 import test_tabs { BrowserTab, TestColor, css, wait }
 import ./helpers {
-  advice, color_in, expected_holes, game_with_stack, heading, letter_of, mature, mild, open_cheese,
-  pick_and_align, stack_slices, store_only,
+  advice, board, board_units, color_in, expect_holes, expected_holes, game_with_stack, heading,
+  letter_of, mature, mild, open_cheese, pick_and_align, stack_slices, store_only,
 }
 import ./rules/piece { SliceId }
 
 with test_tabs
 
-const board_canvas = css(".stage canvas")
-
 fn board_color(tab: BrowserTab, x: F64, y: F64) -> TestColor {
-  color_in(tab, board_canvas, 2400.0, x, y)
+  color_in(tab, board, board_units, x, y)
 }
 
 fn is_blue(color: TestColor) -> Bool { color.b > color.r + 30 and color.b > color.g }
@@ -88,11 +86,7 @@ test "a pile in hand has its bottom slice's underside and its top slice's top, e
     // With nothing below it, the pile is solid, and its holes are brown.
     tab.click("Set aside")
     wait(1s)
-    for hole in tops {
-      expect board_color(tab, hole.x + hole.radius - 18.0, hole.y).g < 170
-      expect board_color(tab, hole.x + hole.radius + 18.0, hole.y).g > 190
-    }
-
+    expect_holes(tab, board, board_units, tops)
     for button in ["Undo", "Flip"] { tab.click(button) }
   }
 }
@@ -153,15 +147,15 @@ test "wherever wax is in the way, the page advises turning the stack over only i
 
 // A point of the board, at a bearing in degrees clockwise from three o'clock.
 fn point_on_board(tab: BrowserTab, degrees: F64) -> (F64, F64) {
-  half = tab.bounding_box(board_canvas).width / 2.0
+  half = tab.bounding_box(board).width / 2.0
   (half + 0.7 * half * degrees.to_radians().cos(), half + 0.7 * half * degrees.to_radians().sin())
 }
 
 fn drag_round(tab: BrowserTab, from: F64, to: F64) {
   (start, end) = (point_on_board(tab, from), point_on_board(tab, to))
-  tab.point_at(board_canvas, start.0, start.1)
+  tab.point_at(board, start.0, start.1)
   tab.pointer_down()
-  tab.point_at(board_canvas, end.0, end.1)
+  tab.point_at(board, end.0, end.1)
   tab.pointer_up()
 }
 
@@ -181,7 +175,7 @@ test "dragging turns the slice with the pointer, to the nearest notch, until it'
   drag_round(tab, 160.0, 209.0)
   expect says_it_fits(tab)
   (x, y) = point_on_board(tab, 20.0)
-  tab.point_at(board_canvas, x, y)
+  tab.point_at(board, x, y)
   expect says_it_fits(tab)
 }
 
@@ -189,9 +183,9 @@ test "a second finger is ignored, and an interrupted touch leaves the board usab
   tab = open_with_a_fit()
   (first, second, far) =
     (point_on_board(tab, 0.0), point_on_board(tab, 90.0), point_on_board(tab, 150.0))
-  tab.finger_down(board_canvas, first.0, first.1)
-  tab.finger_down(board_canvas, second.0, second.1, finger: 2)
-  tab.finger_move(board_canvas, far.0, far.1, finger: 2)
+  tab.finger_down(board, first.0, first.1)
+  tab.finger_down(board, second.0, second.1, finger: 2)
+  tab.finger_move(board, far.0, far.1, finger: 2)
   expect says_it_fits(tab)
   tab.cancel_touch()
   drag_round(tab, 0.0, 30.0)
@@ -201,7 +195,7 @@ test "a second finger is ignored, and an interrupted touch leaves the board usab
 test "a double click flips the slice" {
   tab = open_with_a_fit()
   tab.click("Flip")
-  tab.double_click(board_canvas)
+  tab.double_click(board)
   expect says_it_fits(tab)
 }
 
@@ -211,7 +205,7 @@ test "a drag that closely follows a click only turns the slice" {
   for _ in 0..3 { tab.click("Turn left") }
   drag_round(tab, 0.0, 0.0)
   drag_round(tab, 0.0, 45.0)
-  tab.fire_event(board_canvas, "dblclick")
+  tab.fire_event(board, "dblclick")
   expect says_it_fits(tab)
 }
 
@@ -221,7 +215,7 @@ test "a second press either turns the slice or flips it, and never both" {
   for degrees in [-30.0, 0.0, -10.0, -4.0, 10.0, 4.0, 30.0] {
     drag_round(tab, 0.0, 0.0)
     drag_round(tab, 0.0, degrees)
-    tab.fire_event(board_canvas, "dblclick")
+    tab.fire_event(board, "dblclick")
     expect not says_it_fits(tab)
 
     // Doing just one thing backward brings back the fit.
@@ -233,7 +227,7 @@ test "a second press either turns the slice or flips it, and never both" {
 test "with nothing in hand, a press on the board takes hold of the top slice" {
   tab = open_with_a_fit()
   tab.click("Stack it")
-  tab.click(board_canvas)
+  tab.click(board)
   expect heading(tab) == "Slice {letter_of(mild, 1)} over slice {letter_of(mild, 0)}"
   tab.click("Take off")
   expect heading(tab) == "Slice {letter_of(mild, 0)} is on top"

@@ -1,7 +1,8 @@
 import random
 import test_tabs { BrowserTab, css, wait }
 import ./helpers {
-  game_with_stack, mature, mild, open_cheese, open_game, saved_album, stack_slices, store_only,
+  board, game_with_stack, mature, mild, open_cheese, open_game, prize, saved_album, stack_slices,
+  store_only,
 }
 import ./rules/game { Game }
 
@@ -10,7 +11,7 @@ with test_tabs
 // Stacks Mild No. 7 rightly, taking no time, and gives the prize's heading.
 fn solve(tab: BrowserTab) -> Text {
   stack_slices(tab, mild, [0, 1, 2, 3, 4])
-  tab.texts(css(".prize h2")).join("")
+  prize(tab)
 }
 
 test "five minutes of comparing slices count as five, and leave nothing to undo" {
@@ -83,7 +84,7 @@ fn perform(tab: BrowserTab, deed: Deed) -> Bool {
     :pick_from_grass => tab.click(one_not_in_hand(tab, "Slice C", "Slice D"))
     :pick_from_stack => tab.click(one_not_in_hand(tab, "Slice A", "Slice B"))
     :pick_by_key => tab.press("down")
-    :press_board => tab.click(css(".stage canvas"))
+    :press_board => tab.click(board)
     :flip => tab.press("f")
     :let_go => tab.press(if tab.is_visible("Done") { "s" } else { "b" })
     :reload => tab.reload()

@@ -150,6 +150,10 @@ pub fn on_grass(tab: BrowserTab) -> List<Text> {
 
 pub fn heading(tab: BrowserTab) -> Text { tab.texts(css(".caption h2")).join("") }
 pub fn advice(tab: BrowserTab) -> Text { tab.texts(css(".caption p")).join("") }
+pub fn prize(tab: BrowserTab) -> Text { tab.texts(css(".prize h2")).join("") }
+
+// The round picture in the middle. While the lamp is on, it shows the whole cheese.
+pub const board = css(".stage canvas")
 
 pub data Disc { x: F64, y: F64, radius: F64 }
 
@@ -161,6 +165,13 @@ pub fn expected_holes(
   is_mirrored: Bool = false,
 ) -> List<Disc> {
   maker.make(label).bubbles.filter_map(bubble => cross_section(bubble, cut, turn, is_mirrored))
+}
+
+// The holes in the top of a slice that's lying as it was scattered.
+pub fn scattered_holes(label: Label, slice: Int) -> List<Disc> {
+  (piece, _) = find_slice(label, slice)
+  cut = if piece.is_flipped { slice } else { slice + 1 }
+  expected_holes(label, cut, turn: piece.turn, is_mirrored: piece.is_flipped)
 }
 
 fn cross_section(bubble: Bubble, cut: Int, turn: Int, is_mirrored: Bool) -> Disc? {
@@ -177,4 +188,26 @@ fn cross_section(bubble: Bubble, cut: Int, turn: Int, is_mirrored: Bool) -> Disc
 pub fn color_in(tab: BrowserTab, canvas: Str, units: F64, x: F64, y: F64) -> TestColor {
   box = tab.bounding_box(canvas)
   tab.color_at(canvas, box.width * (0.5 + x / units), box.height / 2.0 + box.width * y / units)
+}
+
+// How many of the cheese's units there are across the board, and across a picture on the grass.
+pub const board_units = 2400.0
+pub const grass_units = 2100.0
+
+pub fn picture_on_grass(name: Str) -> Text { css(".grass [aria-label='{name}'] canvas") }
+
+// A hole is brown and the cheese is pale yellow, and they differ most in their green.
+fn is_brown(color: TestColor) -> Bool { color.g < 170 }
+pub fn is_pale_yellow(color: TestColor) -> Bool { color.g > 190 }
+
+// A hole's rim has a highlight, so its colors are read this many units to either side.
+const rim_margin = 18.0
+
+// Checks that a solid slice shows each of these holes, with its rim in the right place.
+pub fn expect_holes(tab: BrowserTab, canvas: Str, units: F64, holes: [Disc]) {
+  for hole in holes {
+    rim = hole.x + hole.radius
+    expect is_brown(color_in(tab, canvas, units, rim - rim_margin, hole.y))
+    expect is_pale_yellow(color_in(tab, canvas, units, rim + rim_margin, hole.y))
+  }
 }

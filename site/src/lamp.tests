@@ -1,22 +1,20 @@
 import test_tabs { BrowserTab, TestColor, css, wait }
 import ./helpers {
-  Device, advice, color_in, game_with_stack, heading, letter_of, mild, open_cheese, open_game,
-  pick_and_align, stack_slices,
+  Device, advice, board, color_in, game_with_stack, heading, letter_of, mild, open_cheese,
+  open_game, pick_and_align, prize, stack_slices,
 }
 import ./rules/bubble { Bubble }
 import ./rules/maker
 
 with test_tabs
 
-const lamp_canvas = css(".stage canvas")
-
 // How many points of a grid over the picture are red.
 fn red_points(tab: BrowserTab) -> Int {
-  size = tab.bounding_box(lamp_canvas).width
+  size = tab.bounding_box(board).width
   var count = 0
   for across in 2..=10 {
     for down in 4..=8 {
-      color = tab.color_at(lamp_canvas, size * F64(across) / 12.0, size * F64(down) / 12.0)
+      color = tab.color_at(board, size * F64(across) / 12.0, size * F64(down) / 12.0)
       if color.r > 150 and color.r > 2 * color.g { count += 1 }
     }
   }
@@ -81,7 +79,7 @@ test "mending starts at the wrong join, and the slices above it turn too" {
   tab.click("Turn left")
   expect tab.count(css(".fault")) == 0
   tab.click("Done")
-  expect heading(tab) == "The cheese is whole again!" and tab.has_text(css(".prize h2"), "Silver")
+  expect heading(tab) == "The cheese is whole again!" and prize(tab).starts_with("Silver")
 }
 
 test "a join of wax on wax is explained, though the red bubbles are elsewhere" {
@@ -103,7 +101,7 @@ fn open_one_turn_from_mended() -> BrowserTab {
 
 fn expect_silver_now_and_on_the_first_screen(tab: BrowserTab) {
   expect heading(tab) == "The cheese is whole again!"
-  expect tab.texts(css(".prize h2")) == ["Silver in 0:00"]
+  expect prize(tab) == "Silver in 0:00"
   tab.click("Put the Cheese Back")
   expect tab.texts(css(".note")) == ["Silver in 0:00"]
 }
@@ -112,7 +110,7 @@ test "a mended cheese wins its rosette when a reload lets go of the slice" {
   set_time_limit(2m)
   tab = open_one_turn_from_mended()
   tab.click("Turn right")
-  expect tab.count(css(".prize h2")) == 0
+  expect tab.count(css(".prize")) == 0
   tab.reload()
   expect_silver_now_and_on_the_first_screen(tab)
 }
@@ -132,7 +130,7 @@ test "a mended cheese wins in both tabs when it's let go, and the mender keeps U
   expect heading(watcher) == heading(mender)
   mender.click("Done")
   wait(1s)
-  expect watcher.texts(css(".prize h2")) == ["Silver in 0:01"]
+  expect prize(watcher) == "Silver in 0:01"
   watcher.click("Put the Cheese Back")
   mender.click("Undo")
   expect heading(mender) == "Slice {letter_of(mild, 4)} over slice {letter_of(mild, 3)}"
@@ -147,7 +145,7 @@ test "a mended cheese wins when it's opened in a second tab, and the mender keep
   mender.click("Turn right")
   expect_silver_now_and_on_the_first_screen(open_cheese(mild))
   wait(1s)
-  expect mender.texts(css(".prize h2")) == ["Silver in 0:00"] and mender.is_enabled("Undo")
+  expect prize(mender) == "Silver in 0:00" and mender.is_enabled("Undo")
 }
 
 test "a second tab doesn't finish the game when a held slice only passes the right notch" {
@@ -178,7 +176,7 @@ test "a wrong join stays marked for mending, even in a cheese that has won" {
   for button in ["Slice {letter_of(mild, 4)}", "Turn left", "Done", "Mend it"] { tab.click(button) }
   expect tab.count(css(".fault")) == 1
   for button in ["Turn right", "Done"] { tab.click(button) }
-  expect tab.texts(css(".prize h2")) == ["Gold in 0:00"]
+  expect prize(tab) == "Gold in 0:00"
 }
 
 // With less motion the cheese doesn't spin, and is seen from 20 degrees above.
@@ -187,7 +185,7 @@ fn color_of(tab: BrowserTab, bubble: Bubble) -> TestColor {
   angle = F64(bubble.angle).to_radians()
   x = F64(bubble.distance) * angle.cos()
   y = F64(bubble.distance) * angle.sin() * tilt.sin() + (300.0 - F64(bubble.height)) * tilt.cos()
-  color_in(tab, lamp_canvas, 2.16 * 1045.0.hypot(300.0), x, y)
+  color_in(tab, board, 2.16 * 1045.0.hypot(300.0), x, y)
 }
 
 // The glass alone has an opacity of about 150, and a bubble is nearly solid.
@@ -200,9 +198,9 @@ test "the lamp shows each bubble where it really is, until the cheese is dragged
   stack_slices(tab, mild, [0, 1, 2, 3, 4])
   count = maker.make(mild).bubbles.size
   expect bubbles_in_place(tab) == count
-  tab.point_at(lamp_canvas, 100.0, 250.0)
+  tab.point_at(board, 100.0, 250.0)
   tab.pointer_down()
-  tab.point_at(lamp_canvas, 400.0, 350.0)
+  tab.point_at(board, 400.0, 350.0)
   tab.pointer_up()
   wait(1s)
   expect bubbles_in_place(tab) < count
@@ -235,9 +233,9 @@ test "whichever way a drag moves the cheese, a key moves it back" {
 
   // A drag of 75 pixels is 30 degrees, or two presses.
   for (across, down, key) in [(75.0, 0.0, "left"), (-75.0, 0.0, "right"), (0.0, 75.0, "shift+up")] {
-    tab.point_at(lamp_canvas, 250.0, 250.0)
+    tab.point_at(board, 250.0, 250.0)
     tab.pointer_down()
-    tab.point_at(lamp_canvas, 250.0 + across, 250.0 + down)
+    tab.point_at(board, 250.0 + across, 250.0 + down)
     tab.pointer_up()
     dragged = bubble_colors(tab)
     for _ in 0..2 { tab.press(key) }

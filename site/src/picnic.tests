@@ -1,6 +1,6 @@
 import test_tabs { BrowserTab, css, wait }
 import ./helpers {
-  Device, game_with_stack, heading, laptop, mature, open_cheese, stack_letters, store_only,
+  Device, board, game_with_stack, heading, laptop, mature, open_cheese, stack_letters, store_only,
   touch_screen, vintage,
 }
 import ./rules/level { Label, Level }
@@ -9,11 +9,11 @@ import ./rules/piece { SliceId }
 with test_tabs
 
 fn expect_board_and_buttons_in_view(tab: BrowserTab, phone: Device) {
-  board = tab.bounding_box(css(".stage canvas"))
+  picture = tab.bounding_box(board)
   buttons = tab.bounding_boxes(css(".controls button"))
-  expect board.width >= 224.0 and board.height >= 224.0
-  expect buttons.size == 6 and not buttons.any(button => button.overlaps(board))
-  for box in buttons + [board] {
+  expect picture.width >= 224.0 and picture.height >= 224.0
+  expect buttons.size == 6 and not buttons.any(button => button.overlaps(picture))
+  for box in buttons + [picture] {
     expect box.x >= 0.0 and box.x + box.width <= F64(phone.width)
     expect box.y >= 0.0 and box.y + box.height <= F64(phone.height)
   }
@@ -187,7 +187,7 @@ test "on a phone, Start again takes nothing from the board, and can be scrolled 
   (phone, board_width) = each((touch_screen(320, 700), 287.0), (touch_screen(667, 375), 241.0))
   tab = open_cheese(vintage, on: phone)
   with_eleven_stacked(tab)
-  expect tab.bounding_box(css(".stage canvas")).width.round() == board_width
+  expect tab.bounding_box(board).width.round() == board_width
   expect_board_and_buttons_in_view(tab, phone)
   expect not tab.overflows_horizontally(css(".panel"))
   expect tab.bounding_box("Start again").height >= 44.0

@@ -2,12 +2,11 @@
 // E, I, D, F, A, H, G, B, C.
 import test_tabs { BrowserTab, css, wait }
 import ./helpers {
-  advice, heading, mature, mild, on_grass, open_cheese, pick_and_align, stack_letters, stack_slices,
+  advice, heading, mature, mild, on_grass, open_cheese, pick_and_align, prize, stack_letters,
+  stack_slices,
 }
 
 with test_tabs
-
-fn prize(tab: BrowserTab) -> Text { tab.texts(css(".prize h2")).join("") }
 
 // Turns what's in hand all the way round, and then on to the turn at which it fits.
 fn turn_to_the_only_fit(tab: BrowserTab) {

@@ -2,7 +2,7 @@ import json
 import test_tabs { css, wait }
 import ./helpers {
   advice, album_of, find_slice, game_with_stack, heading, mature, mild, open_cheese, pick_and_align,
-  saved_album, saved_text, stack_letters, stack_slices, store_album, store_more, store_only,
+  prize, saved_album, saved_text, stack_letters, stack_slices, store_album, store_more, store_only,
   store_text,
 }
 
@@ -73,7 +73,7 @@ test "a move in a tab that hasn't heard of a win doesn't erase it" {
   store_only(tab, won, is_heard: false)
   tab.click("Flip")
   tab.reload()
-  expect tab.texts(css(".prize h2")) == ["Gold in 0:00"]
+  expect prize(tab) == "Gold in 0:00"
 }
 
 test "opening a cheese doesn't judge it again over a win that it hasn't heard of" {
@@ -87,7 +87,7 @@ test "opening a cheese doesn't judge it again over a win that it hasn't heard of
   store_only(tab, won, is_heard: false)
   tab.click("Play Mild")
   expect saved_text(tab) == json.encode(album_of([won]))
-  expect tab.texts(css(".prize h2")) == ["Gold in 0:09"]
+  expect prize(tab) == "Gold in 0:09"
 }
 
 // The other tab stacks three slices, of this cheese or of another.
@@ -172,7 +172,7 @@ test "a game that the first version saved opens as it was left, and wins what it
   store_text(tab, first_versions_album)
   tab.visit("/?cheese=mild-7")
   expect stack_letters(tab) == "ADBCE" and advice(tab).starts_with("All 10 bubbles are round.")
-  expect tab.texts(css(".prize h2")) == ["Silver in 0:42"]
+  expect prize(tab) == "Silver in 0:42"
 }
 
 test "a damaged save gives a fresh game" {

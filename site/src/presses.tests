@@ -1,6 +1,6 @@
 // A page test's taps are never quick enough to pair up, so the scripts in test/ have those.
 import test_tabs { css }
-import ./helpers { Device, game_begun, heading, laptop, mature, open_game, saved_album }
+import ./helpers { Device, board, game_begun, heading, laptop, mature, open_game, saved_album }
 
 with test_tabs
 
@@ -12,7 +12,7 @@ test "a double click on a card opens its game as it was left, and one on the boa
   tab.double_click(css("#about-mature strong"))
   expect heading(tab) == "Slice D is on top" and saved_album(tab) == before
 
-  tab.double_click(css(".stage canvas"))
+  tab.double_click(board)
   expect heading(tab) == "Slice D over slice I"
   stack = saved_album(tab).game(mature)?.arrangement.stack() else []
   expect stack.map(piece => piece.is_flipped) == [false, false, true]

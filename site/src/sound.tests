@@ -1,8 +1,8 @@
 import random
 import test_tabs { BrowserTab, css, wait }
 import ./helpers {
-  game_begun, heading, letter_of, mature, mild, open_cheese, open_game, pick_and_align, saved_album,
-  stack_slices, touch_screen,
+  board, game_begun, heading, letter_of, mature, mild, open_cheese, open_game, pick_and_align,
+  saved_album, stack_slices, touch_screen,
 }
 
 // It knows each sound by ear, and not by the notes that the page has for it.
@@ -57,8 +57,6 @@ test "a wrong cheese gets the groan, and a whole one gets the fanfare" {
   tab.click("Done")
   expect Speaker.heard == [:tick, :fanfare]
 }
-
-const board = css(".stage canvas")
 
 fn slide_up_the_right(tab: BrowserTab) {
   size = tab.bounding_box(board).width

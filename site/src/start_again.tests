@@ -3,8 +3,9 @@
 import random
 import test_tabs { BrowserTab, TestColor, css, wait }
 import ./helpers {
-  album_of, color_in, expected_holes, find_slice, game_with_stack, heading, mature, mild, on_grass,
-  open_cheese, open_game, open_page, saved_album, stack_letters, stack_slices, store_more, vintage,
+  album_of, color_in, expect_holes, game_with_stack, grass_units, heading, is_pale_yellow,
+  letter_of, mature, mild, on_grass, open_cheese, open_game, open_page, picture_on_grass, prize,
+  saved_album, scattered_holes, stack_letters, stack_slices, store_more, vintage,
 }
 import ./rules/game { Game }
 import ./rules/level { Label }
@@ -12,7 +13,7 @@ import ./rules/level { Label }
 with test_tabs
 
 fn color_on_grass(tab: BrowserTab, letter: Str, x: F64, y: F64) -> TestColor {
-  color_in(tab, css(".grass [aria-label='Slice {letter}'] canvas"), 2100.0, x, y)
+  color_in(tab, picture_on_grass("Slice {letter}"), grass_units, x, y)
 }
 
 test "Start again is enabled only while some slice doesn't lie as it first did" {
@@ -30,7 +31,7 @@ test "Start again is enabled only while some slice doesn't lie as it first did" 
   wax = color_on_grass(tab, "A", 0.0, 700.0)
   expect wax.g < 100
   for button in ["Slice A", "Flip", "Put back"] { tab.click(button) }
-  expect color_on_grass(tab, "A", 0.0, 700.0).g > 190
+  expect is_pale_yellow(color_on_grass(tab, "A", 0.0, 700.0))
   tab.click("Start again")
   expect color_on_grass(tab, "A", 0.0, 700.0) == wax and tab.is_disabled("Start again")
 }
@@ -57,13 +58,8 @@ test "Start again scatters the stack, the piles and what's in hand, with their h
   expect_all_loose(tab)
   expect tab.address() == "/?cheese=mature-7"
   for slice in 0..9 {
-    (piece, letter) = find_slice(mature, slice)
-    cut = if piece.is_flipped { slice } else { slice + 1 }
-    for hole in expected_holes(mature, cut, turn: piece.turn, is_mirrored: piece.is_flipped) {
-      // The cheese is pale yellow, and a hole is brown.
-      expect color_on_grass(tab, letter, hole.x + hole.radius - 18.0, hole.y).g < 170
-      expect color_on_grass(tab, letter, hole.x + hole.radius + 18.0, hole.y).g > 190
-    }
+    picture = picture_on_grass("Slice {letter_of(mature, slice)}")
+    expect_holes(tab, picture, grass_units, scattered_holes(mature, slice))
   }
 }
 
@@ -134,7 +130,7 @@ test "a cheese that's started again can still win gold" {
   stack_slices(tab, mild, [0, 1, 2, 3])
   tab.click("Start again")
   stack_slices(tab, mild, [0, 1, 2, 3, 4])
-  expect tab.texts(css(".prize h2")) == ["Gold in 0:00"]
+  expect prize(tab) == "Gold in 0:00"
 }
 
 test "Start again is there under the lamp, and forgets no wrong join, hint or rosette" {
@@ -143,7 +139,8 @@ test "Start again is there under the lamp, and forgets no wrong join, hint or ro
   won = game_with_stack(mild, [0, 1, 2, 3, 4]).judged()
   var hinted = Game(mild)
   _ = hinted.take_hint()
-  (game, prize) = each((wrong, "Silver in 0:09"), (hinted, "Bronze in 0:09"), (won, "Gold in 0:00"))
+  (game, expected) =
+    each((wrong, "Silver in 0:09"), (hinted, "Bronze in 0:09"), (won, "Gold in 0:00"))
 
   tab = open_game(game)
   wait(4s)
@@ -151,7 +148,7 @@ test "Start again is there under the lamp, and forgets no wrong join, hint or ro
   expect heading(tab) == "Pick up a slice"
   wait(5s)
   stack_slices(tab, mild, [0, 1, 2, 3, 4])
-  expect tab.texts(css(".prize h2")) == [prize]
+  expect prize(tab) == expected
 }
 
 test "from any muddle, Start again gives the first scatter and one Undo gives the muddle back" {
