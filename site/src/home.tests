@@ -52,7 +52,7 @@ test "half-done cheeses that their card doesn't offer are listed, the latest fir
   expect listed(tab) == ["Vintage No. 8, 1 of 12 stacked", "Vintage No. 7, 3 of 12 stacked"]
   expect tab.count(css(".half-done")) == 1
   tab.click("Vintage No. 7, 3 of 12 stacked")
-  expect tab.is_visible("Vintage No. 7") and stack_letters(tab) == "CBA"
+  expect tab.is_visible("Vintage No. 7") and stack_letters(tab) == "ABC"
 }
 
 test "a game with a pile is half done, opens as it was left, and is followed by a second tab" {

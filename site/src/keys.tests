@@ -38,7 +38,7 @@ test "while a slice is being moved in the stack, the arrows move only that" {
   tab.press("down")
   tab.press("space")
   wait(1s)
-  expect stack_letters(tab) == "AB" and heading(tab) == "Slice A is on top"
+  expect stack_letters(tab) == "BA" and heading(tab) == "Slice A is on top"
 }
 
 test "the keys still work after a button has disabled itself, and a held arrow keeps turning" {

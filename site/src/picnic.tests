@@ -93,7 +93,7 @@ test "sideways, a finger scrolls down to the stack, whose slices can still be dr
 
   tab.drag("Move slice A", "Move slice B")
   wait(1s)
-  expect stack_letters(tab) == "CAB"
+  expect stack_letters(tab) == "BAC"
   expect_board_and_buttons_in_view(tab, phone)
 }
 

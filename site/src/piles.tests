@@ -54,7 +54,7 @@ test "a pile that's upside down takes one flip, and stacking it is one step to u
   tab.click("Stack it")
   expect prize(tab) == "Gold in 0:00"
   tab.click("Undo")
-  expect stack_letters(tab) == "CE" and heading(tab) == "Pile B-D-A over slice C"
+  expect stack_letters(tab) == "EC" and heading(tab) == "Pile B-D-A over slice C"
 }
 
 test "Set aside lifts from the stacked slice in hand, or else lifts the whole stack" {
@@ -63,7 +63,7 @@ test "Set aside lifts from the stacked slice in hand, or else lifts the whole st
   stack_slices(tab, mature, [0, 1, 2, 3, 4])
   tab.click("Slice D")
   tab.press("a")
-  expect stack_letters(tab) == "IE" and heading(tab) == "Slice I is on top"
+  expect stack_letters(tab) == "EI" and heading(tab) == "Slice I is on top"
   for name in ["Pile D-F-A", "Slice B", "Slice C", "Slice G", "Slice H", "Pile D-F-A"] {
     tab.press("down")
     expect heading(tab) == "{name} over slice I"
@@ -75,7 +75,7 @@ test "Set aside lifts from the stacked slice in hand, or else lifts the whole st
   }
 
   tab.click("Undo")
-  expect stack_letters(tab) == "AFDIE"
+  expect stack_letters(tab) == "EIDFA"
   for button in ["Slice A", "Set aside"] { tab.click(button) }
   expect on_grass(tab)[0] == "Slice A" and tab.count(css(".grass .count")) == 0
   for button in ["Slice B", "Set aside"] { tab.click(button) }
@@ -116,9 +116,9 @@ test "a hint takes just the rightly joined slices out of a pile" {
   expect on_grass(tab)[1] == "Pile G-H-F-D-B"
   stack_slices(tab, mature, [0, 1])
   tab.click("Hint")
-  expect stack_letters(tab) == "FDIE" and advice(tab) == "Slice D goes on slice I, like this."
+  expect stack_letters(tab) == "EIDF" and advice(tab) == "Slice D goes on slice I, like this."
   expect on_grass(tab) == ["Slice A", "Slice B", "Slice C", "", "", "", "Pile G-H", "", ""]
-  for stack in ["AFDIE", "GHAFDIE", "BGHAFDIE", "CBGHAFDIE"] {
+  for stack in ["EIDFA", "EIDFAHG", "EIDFAHGB", "EIDFAHGBC"] {
     tab.click("Hint")
     expect stack_letters(tab) == stack
   }

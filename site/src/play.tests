@@ -36,7 +36,7 @@ test "two tabs on one cheese share its stack, and neither can undo the other's m
   second.click("Slice B")
   second.click("Stack it")
   wait(1s)
-  expect stack_letters(first) == "BA"
+  expect stack_letters(first) == "AB"
     and heading(first) == "Slice B is on top"
     and first.is_disabled("Undo")
 }
@@ -171,7 +171,7 @@ test "a game that the first version saved opens as it was left, and wins what it
   tab = open_cheese(mature)
   store_text(tab, first_versions_album)
   tab.visit("/?cheese=mild-7")
-  expect stack_letters(tab) == "ADBCE" and advice(tab).starts_with("All 10 bubbles are round.")
+  expect stack_letters(tab) == "ECBDA" and advice(tab).starts_with("All 10 bubbles are round.")
   expect prize(tab) == "Silver in 0:42"
 }
 
@@ -226,7 +226,7 @@ test "an older save doesn't take back the moves that couldn't be saved" {
   tab.click("Hint")
   tab.set_storage_full(true)
   for button in ["Hint", "Hint", "Put the Cheese Back", "Play Mild", "Hint"] { tab.click(button) }
-  expect stack_letters(tab) == "DBCE"
+  expect stack_letters(tab) == "ECBD"
   tab.set_storage_full(false)
   tab.click("Hint")
   tab.reload()

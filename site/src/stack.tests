@@ -25,7 +25,7 @@ test "the stack is listed from the top down, and counted" {
     tab.click("Stack it")
   }
 
-  expect stack_letters(tab) == "DAC" and tab.is_visible("3 of 5")
+  expect tab.texts(css(".pile .letter")) == ["D", "A", "C"] and tab.is_visible("3 of 5")
 
   // These joins are wrong, but only the lamp may say so.
   expect tab.count(css(".fault")) == 0
@@ -36,17 +36,17 @@ test "a slice in the middle can be looked through, left where it is, or taken of
   tab.click("Slice A")
   expect heading(tab) == "Slice A over slice C"
   tab.click("Done")
-  expect stack_letters(tab) == "DAC"
+  expect stack_letters(tab) == "CAD"
   tab.click("Slice A")
   tab.click("Take off")
-  expect stack_letters(tab) == "DC" and tab.texts(css(".grass .letter")) == ["A", "B", "E"]
+  expect stack_letters(tab) == "CD" and tab.texts(css(".grass .letter")) == ["A", "B", "E"]
 }
 
 test "a slice can be dragged to another place in the stack" {
   tab = open_with_stack(["C", "A", "D", "B"])
   tab.drag("Move slice B", "Move slice A")
   wait(1s)
-  expect stack_letters(tab) == "DABC"
+  expect stack_letters(tab) == "CBAD"
   tab.click("Slice B")
   expect heading(tab) == "Slice B over slice C"
 }
@@ -90,7 +90,7 @@ test "a tap on a stacked slice's rim picks up that slice" {
   }
 
   tab.tap("Take off")
-  expect stack_letters(tab) == "CE"
+  expect stack_letters(tab) == "EC"
 }
 
 test "a click on a stacked slice's rim picks up that slice, and a drag from there moves it" {
@@ -111,7 +111,7 @@ test "a click on a stacked slice's rim picks up that slice, and a drag from ther
 
   tab.pointer_up()
   wait(1s)
-  expect stack_letters(tab) == "KHD"
+  expect stack_letters(tab) == "DHK"
 }
 
 test "each of eleven slices in a low window is picked up by its own rim" {
@@ -126,9 +126,9 @@ test "each of eleven slices in a low window is picked up by its own rim" {
 
 // The highest slice whose picture has any paint at this point. Near an outline, it's none.
 fn slice_seen_at(tab: BrowserTab, x: F64, y: F64) -> Text? {
-  (whole, letters) = (tab.bounding_box(whole_stack), stack_letters(tab))
+  (whole, top_first) = (tab.bounding_box(whole_stack), tab.texts(css(".slab .letter")))
   for at, picture in tab.bounding_boxes(css(".slab canvas")) {
-    letter = letters[at..at + 1]
+    letter = top_first[at]
     (across, down) = (whole.x + x - picture.x, whole.y + y - picture.y)
     painted = [down - 2.0, down + 2.0].count(near => {
       0.0 <= near < picture.height and tab.color_at(picture_of(letter), across, near).a > 0

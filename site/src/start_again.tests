@@ -68,7 +68,7 @@ test "one Undo brings back the stack, the piles and what was in hand, and Redo s
   tab = open_in_a_muddle()
   before = saved_album(tab)
   for button in ["Start again", "Undo"] { tab.click(button) }
-  expect stack_letters(tab) == "IE" and on_grass(tab)[0] == "Pile D-F-A"
+  expect stack_letters(tab) == "EI" and on_grass(tab)[0] == "Pile D-F-A"
   expect heading(tab) == "Slice G over slice I" and saved_album(tab) == before
   tab.click("Redo")
   expect_all_loose(tab)
@@ -179,7 +179,7 @@ test "Start again loses no save that it hasn't heard of, of this cheese or of an
   store_more(tab, [theirs], is_heard: false)
   tab.click("Start again")
   expect saved_album(tab).game(theirs.label) == theirs
-  expect stack_letters(tab) == if theirs.label == mild { "CBA" } else { "" }
+  expect stack_letters(tab) == if theirs.label == mild { "ABC" } else { "" }
   expect tab.is_disabled("Undo") == (theirs.label == mild)
 }
 

@@ -14,7 +14,7 @@ test "each hint says what it did, and five of them finish a mild cheese" {
   expect advice(tab) == "Slice {second} goes on slice {first}, like this."
   tab.click("Done")
   tab.click("Slice {second}")
-  expect stack_letters(tab) == second + first and advice(tab).ends_with("It fits!")
+  expect stack_letters(tab) == first + second and advice(tab).ends_with("It fits!")
   for _ in 0..3 { tab.click("Hint") }
   expect heading(tab) == "The cheese is whole again!" and tab.is_disabled("Hint")
 }
