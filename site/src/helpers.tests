@@ -1,5 +1,5 @@
 // What the page's tests share: ways to open a tab, to save games behind its back, to play as
-// someone who knows the answer, and to read what it shows.
+// someone who knows the answer, and to read what it shows and hear what it plays.
 import json
 import test_tabs { BrowserTab, TestColor, css, open_blank_tab }
 import ./rules/album { Album }
@@ -9,6 +9,7 @@ import ./rules/game { Game }
 import ./rules/level { Label }
 import ./rules/maker
 import ./rules/piece { Piece, SliceId }
+import ./sound { Note, Sound, Speaker }
 
 pub const mild = Label { level: :mild, batch: 7 }
 pub const mature = Label { level: :mature, batch: 7 }
@@ -139,7 +140,9 @@ pub fn game_begun(label: Label, count: Int) -> Game {
 }
 
 // The letters of the stack from the bottom up, as a pile is named. The page lists them top first.
-pub fn stack_letters(tab: BrowserTab) -> Text { tab.texts(css(".pile .letter")).reversed().join("") }
+pub fn stack_letters(tab: BrowserTab) -> Text {
+  tab.texts(css(".pile .letter")).reversed().join("")
+}
 
 // The name of what lies in each place on the grass, or "" if nothing does.
 pub fn on_grass(tab: BrowserTab) -> List<Text> {
@@ -210,5 +213,20 @@ pub fn expect_holes(tab: BrowserTab, canvas: Str, units: F64, holes: [Disc]) {
     rim = hole.x + hole.radius
     expect is_brown(color_in(tab, canvas, units, rim - rim_margin, hole.y))
     expect is_pale_yellow(color_in(tab, canvas, units, rim + rim_margin, hole.y))
+  }
+}
+
+// This stands in for the speaker. It knows each sound by ear, and not by the notes that the page
+// has for it.
+pub data Listener { heard: List<Sound> = [] }
+
+pub Listener is Speaker {
+  fn start(edit self, notes: [Note]) {
+    @heard.push(match notes {
+      [note] if note.to_hertz > note.from_hertz => :flip
+      [note] => if note.seconds < 0.1 { :tick } else { :thud }
+      [first, second, ..] => if second.from_hertz > first.from_hertz { :fanfare } else { :groan }
+      [] => panic("a sound has no notes")
+    })
   }
 }
