@@ -1,7 +1,7 @@
 import test_tabs { BrowserTab, TestColor, css, wait }
 import ./helpers {
   advice, board, board_units, color_in, expect_holes, expected_holes, game_with_stack, heading,
-  letter_of, mature, mild, open_cheese, pick_and_align, stack_slices, store_only,
+  laptop, letter_of, mature, mild, open_cheese, pick_and_align, stack_slices, store_only,
 }
 import ./rules/piece { SliceId }
 
@@ -27,6 +27,15 @@ test "the buttons wait for a slice to be picked up" {
   expect heading(tab) == "Slice D on the board"
   tab.click("Put back")
   expect heading(tab) == "Pick up a slice" and tab.count(css(".grass button")) == 5
+}
+
+test "the legend shows only while a slice is held over another" {
+  tab = open_cheese(mild, on: laptop)
+  expect not tab.is_visible(css(".legend"))
+  for button in ["Slice E", "Stack it", "Slice C", "Put back"] {
+    tab.click(button)
+    expect tab.is_visible(css(".legend")) == (button == "Slice C")
+  }
 }
 
 test "every hole lights up when the right slice lies the right way" {
@@ -231,6 +240,15 @@ test "with nothing in hand, a press on the board takes hold of the top slice" {
   expect heading(tab) == "Slice {letter_of(mild, 1)} over slice {letter_of(mild, 0)}"
   tab.click("Take off")
   expect heading(tab) == "Slice {letter_of(mild, 0)} is on top"
+}
+
+test "a double click on the bare board does nothing, and nor does the right button on a slice" {
+  tab = open_cheese(mild, on: laptop)
+  tab.double_click(board)
+  expect heading(tab) == "Pick up a slice" and tab.stored_keys(:local) == []
+  stack_slices(tab, mild, [0, 1])
+  tab.right_click(board)
+  expect heading(tab) == "Slice C is on top"
 }
 
 test "with nothing in hand, a mouse picks up the top slice and turns it in one drag" {

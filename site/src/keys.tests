@@ -1,5 +1,7 @@
 import test_tabs { wait }
-import ./helpers { advice, heading, letter_of, mild, open_cheese, stack_letters }
+import ./helpers {
+  advice, heading, laptop, letter_of, mild, open_cheese, stack_letters, stack_slices,
+}
 
 with test_tabs
 
@@ -11,6 +13,30 @@ test "the up and down keys go round the slices that are still on the grass" {
   expect heading(tab) == "Slice E over slice B"
   tab.press("b")
   expect heading(tab) == "Slice B is on top"
+}
+
+test "once every slice is stacked, the up and down keys go round the stack" {
+  set_time_limit(2m)
+  tab = open_cheese(mild, on: laptop)
+  stack_slices(tab, mild, [0, 1, 2, 3, 4])
+  expect heading(tab) == "The cheese is whole again!"
+  for (key, shown) in [
+    ("down", "Slice A over slice D"),
+    ("down", "Slice D over slice B"),
+    ("up", "Slice A over slice D"),
+    ("up", "Slice E on the board"),
+  ] {
+    tab.press(key)
+    expect heading(tab) == shown
+  }
+}
+
+test "holding the key H down gives only one hint" {
+  tab = open_cheese(mild, on: laptop)
+  tab.key_down("h")
+  for _ in 0..3 { tab.key_repeat("h") }
+  tab.key_up("h")
+  expect stack_letters(tab) == "E"
 }
 
 test "the keys turn, flip and undo" {

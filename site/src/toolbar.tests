@@ -1,7 +1,9 @@
-import test_tabs { css }
+import test_tabs { BrowserTab, css }
 import ./helpers {
-  advice, heading, letter_of, mild, open_cheese, pick_and_align, stack_letters, stack_slices,
+  advice, heading, laptop, letter_of, mild, open_cheese, pick_and_align, saved_album, stack_letters,
+  stack_slices,
 }
+import ./rules/maker
 
 with test_tabs
 
@@ -17,6 +19,19 @@ test "each hint says what it did, and five of them finish a mild cheese" {
   expect stack_letters(tab) == first + second and advice(tab).ends_with("It fits!")
   for _ in 0..3 { tab.click("Hint") }
   expect heading(tab) == "The cheese is whole again!" and tab.is_disabled("Hint")
+}
+
+test "a hint's words outlast a press on the slice in hand, but not Undo or Redo" {
+  tab = open_cheese(mild, on: laptop)
+  for _ in 0..2 { tab.click("Hint") }
+  expect advice(tab) == "Slice C goes on slice E, like this."
+  tab.click("Slice C")
+  expect advice(tab) == "Slice C goes on slice E, like this."
+  tab.click("Undo")
+  expect heading(tab) == "Slice E on the board"
+  expect advice(tab) == "This one goes at the bottom. Flip it if you like, so that holes face up."
+  tab.click("Redo")
+  expect heading(tab) == "Slice C over slice E" and advice(tab) == "All 7 holes meet. It fits!"
 }
 
 test "one hint mends a cheese whose bottom slice is a notch out" {
@@ -59,6 +74,32 @@ test "a run of turns is undone at once, but no further than the move before it" 
   expect not advice(tab).ends_with("It fits!")
   tab.click("Undo")
   expect advice(tab).ends_with("It fits!")
+}
+
+// How many notches slices A and B of Mild No. 7 have been turned to the right.
+fn turns_of_a_and_b(tab: BrowserTab) -> (Int, Int) {
+  pieces = saved_album(tab).game(mild)?.arrangement.pieces else panic("it wasn't saved")
+  scattered = maker.scatter(mild).pieces
+  (pieces[0].turn - scattered[0].turn, pieces[1].turn - scattered[1].turn)
+}
+
+test "a pick-up ends a run of turns, and so does Undo" {
+  tab = open_cheese(mild, on: laptop)
+  for slice in ["Slice A", "Slice B"] {
+    for button in [slice, "Turn right", "Turn right"] { tab.click(button) }
+  }
+
+  expect turns_of_a_and_b(tab) == (2, 2)
+  tab.click("Undo")
+  expect turns_of_a_and_b(tab) == (2, 0) and heading(tab) == "Slice B on the board"
+  expect tab.is_enabled("Redo")
+  tab.click("Turn left")
+  expect turns_of_a_and_b(tab) == (2, -1) and tab.is_disabled("Redo")
+  tab.click("Undo")
+  expect turns_of_a_and_b(tab) == (2, 0) and heading(tab) == "Slice B on the board"
+  tab.click("Undo")
+  expect turns_of_a_and_b(tab) == (0, 0) and heading(tab) == "Slice A on the board"
+  expect tab.is_disabled("Undo")
 }
 
 test "looking at a slice and putting it back leaves nothing to undo" {
