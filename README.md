@@ -9,6 +9,10 @@ It's a web page that draws on 2D canvases, written in Stet. Stet's pages are exp
     stet prove             # proves the claims
     stet release           # writes the site to site/dist
 
+## An open question
+
+A tab drops a move if another tab has just played on with the same cheese. If that tab left the slices as they were, as when it only judged them, the dropped move still counts for Undo and Redo, unless it was a hint or Start again. Should a dropped move never count?
+
 ## How to play
 
 1. Choose a cheese, of 5, 7, 9 or 12 slices. In the two smaller ones, a hole lights up when it meets its partner.

@@ -114,6 +114,40 @@ test "no kind of move loses a save that it hasn't heard of, and the page shows w
   }
 }
 
+// The other tab takes a hint and undoes it, which leaves the slices as they were. Before the move,
+// there's one step to undo and one to redo. README.md has an open question about this.
+test "a move that's dropped with no slice moved counts for Undo, unless it's a hint or a fresh start" {
+  set_time_limit(2m)
+  tab = open_cheese(mild)
+  for (button, undo_steps, can_redo) in [
+    ("Turn left", 2, false),
+    ("Stack it", 2, false),
+    ("Put back", 1, true),
+    ("Undo", 0, true),
+    ("Redo", 2, false),
+    ("Hint", 1, true),
+    ("Start again", 1, true),
+  ] {
+    store_text(tab, none)
+    tab.reload()
+    for key in ["down", "left", "f", "ctrl+z"] { tab.press(key) }
+    ours = saved_album(tab).game(mild) else panic("it wasn't saved")
+    var theirs = copy ours
+    _ = theirs.take_hint()
+    theirs.rearrange(ours.arrangement)
+    store_only(tab, theirs, is_heard: false)
+    tab.click(button)
+    expect saved_album(tab).game(mild) == theirs and heading(tab) == "Slice A on the board"
+    expect tab.is_enabled("Redo") == can_redo
+    for _ in 0..undo_steps {
+      expect tab.is_enabled("Undo")
+      tab.press("ctrl+z")
+    }
+
+    expect tab.is_disabled("Undo")
+  }
+}
+
 test "picking up a slice loses no save that it hasn't heard of" {
   set_time_limit(2m)
   tab = open_cheese(mild)
