@@ -15,7 +15,7 @@ A tab drops a move if another tab has just played on with the same cheese. If th
 
 ## How to play
 
-1. Choose a cheese, of 5, 7, 9 or 12 slices. In the two smaller ones, a hole lights up when it meets its partner.
+1. Choose a cheese, of 5, 7, 9 or 12 slices. In the two smaller ones, a hole lights up when it meets its match.
 2. Click a slice to hold it over the stack. You see through it to the holes below, which are blue.
 3. Drag to turn it, and flip it, until each dark ring on its underside fits a blue hole. Then stack it. A slice turns in 24 notches. With nothing in hand, a finger that slides over the board only scrolls the page, as it does elsewhere. A tap or a click there picks up the top slice, and a mouse can turn it in the same drag.
 4. Click any part of a slice that shows in the stack to change it, or drag it or its handle to move it. A finger has to rest on a slice before dragging it. Turning a slice carries those above it too. If you began in the middle, turn the stack over to build on its other end.
@@ -28,7 +28,7 @@ Right first time wins gold, mended wins silver, and a hint makes it bronze. A hi
 
 Each pick-up and each move adds to the clock, and saves it. It adds the time since the last of them in any tab, or since this tab opened the cheese if that's later, up to two minutes. The time between the last of them and leaving or reloading is a break, and isn't counted. A tab that hears late of another's play, as a frozen one does, counts from when it hears. Pressing the slice or the pile that's already in hand isn't a pick-up, and a pick-up is no step for Undo.
 
-There are 999 cheeses of each size, and each has its own address to share. That opens the saved game if there is one, so a cheese that has won opens finished, unless it has since been taken apart or started again. The browser keeps 24 games, which always include the latest of each size, and the best result for each size. A game is half done if it has no rosette, and has a slice stacked or a pile. Playing a 25th drops one of the others, with no warning: the oldest that isn't half done, or if they all are, the oldest. A size's card carries on its latest game, unless that has won. Every other half-done game is listed under the cards, the one played last first. Both say how many slices are in piles, if any are. Picking up a slice counts as playing, except in a cheese that has won.
+There are 999 cheeses of each level, and each has its own address to share. That opens the saved game if there is one, so a cheese that has won opens finished, unless it has since been taken apart or started again. The browser keeps 24 games, which always include the latest of each level, and the best result for each level. A game is half done if it has no rosette, and has a slice stacked or a pile. Playing a 25th drops one of the others, with no warning: the oldest that isn't half done, or if they all are, the oldest. A level's card carries on its latest game, unless that has won. Every other half-done game is listed under the cards, the one played last first. Both say how many slices are in piles, if any are. Picking up a slice counts as playing, except in a cheese that has won.
 
 Start again is saved like any move, and the first screen then treats it as any game with nothing stacked. There's one exception, so that it never costs another cheese its game. If play in another tab has pushed this game out of the 24, the fresh start isn't saved until the next pick-up or move. A reload still opens it scattered.
 
@@ -71,8 +71,8 @@ The proofs cover the rules in site/src/rules/, and not the page that uses them. 
 - A whole cheese under the lamp has won its rosette, however the lamp came on, and any other stack under it is remembered as wrong. Only a solved stack wins. It's bronze if a hint was taken, and otherwise silver if the lamp had shown a wrong join, and otherwise gold. No move forgets a hint or a wrong join, or changes a rosette or its time.
 - Until the rosette is won, the clock adds each stretch of play, up to two minutes at a time, for its first 46 days. Measuring those stretches is only tested.
 - Saving a game counts its win toward the best result, and never loses, worsens or makes up a best result.
-- Saving a game drops or changes no other, unless it would be the 25th. Even then, it never drops the one that another size's card offers. It drops a half-done game only if each game that's kept is half done too, or is the latest of its size. It's only tested that just one game is dropped, and that it's the oldest of those that may go.
-- Every saved game that's half done is offered on the first screen, by its size's card or by the list, and not by both. The list has nothing else. It's only tested that a card offers the latest game, and that the list has the latest first.
+- Saving a game drops or changes no other, unless it would be the 25th. Even then, it never drops the one that another level's card offers. It drops a half-done game only if each game that's kept is half done too, or is the latest of its level. It's only tested that just one game is dropped, and that it's the oldest of those that may go.
+- Every saved game that's half done is offered on the first screen, by its level's card or by the list, and not by both. The list has nothing else. It's only tested that a card offers the latest game, and that the list has the latest first.
 - When a tab follows another, it takes that tab's game unchanged. Whether and when it follows is only tested.
 
 **Checked as it runs**

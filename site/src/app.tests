@@ -113,7 +113,7 @@ test "on a phone, choosing a slice in the stack brings the board back into view"
   for _ in 0..2 { tab.click("Hint") }
   tab.click("Turn the stack over")
   expect tab.bounding_box(board).y < 0.0
-  tab.click(css(".pile li:last-child .slab"))
+  tab.click(css(".slabs li:last-child .slab"))
   wait(1s)
   expect tab.bounding_box(board).y > 0.0
 }

@@ -8,7 +8,7 @@ import ./paint/pen { fresh_pen, keep_painted }
 import ./paint/slice { is_rind }
 import ./play { letter, name_of }
 import ./rules/arrangement { Spot }
-import ./rules/bubble { stray_count }
+import ./rules/bubble { unmatched_count }
 import ./rules/piece { Piece }
 import ./screen { prefers_stillness }
 
@@ -61,7 +61,7 @@ fn describe_join(below: Piece, held: Piece) -> Text {
   }
 
   holes = play.cheese.holes(below.top())
-  met = holes.size - stray_count(holes, underside)
+  met = holes.size - unmatched_count(holes, underside)
   if met == holes.size {
     "All {met} holes meet. It fits!"
   } else {

@@ -141,7 +141,7 @@ pub fn game_begun(label: Label, count: Int) -> Game {
 
 // The letters of the stack from the bottom up, as a pile is named. The page lists them top first.
 pub fn stack_letters(tab: BrowserTab) -> Text {
-  tab.texts(css(".pile .letter")).reversed().join("")
+  tab.texts(css(".slabs .letter")).reversed().join("")
 }
 
 // The name of what lies in each place on the grass, or "" if nothing does.

@@ -1,4 +1,4 @@
-// The first screen, where a kind of cheese is chosen.
+// The first screen, where a level is chosen.
 import browser
 import ./paint/hill { accident_seconds, hill_width, paint_accident }
 import ./paint/pen { fresh_pen, keep_painted }

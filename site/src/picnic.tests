@@ -85,11 +85,11 @@ test "sideways, a finger scrolls down to the stack, whose slices can still be dr
   phone = touch_screen(667, 375)
   tab = open_cheese(mature, on: phone)
   store_only(tab, game_with_stack(mature, [0, 1, 2]))
-  before = tab.bounding_box(css(".pile"))
+  before = tab.bounding_box(css(".slabs"))
   tab.finger_down("Slice H", 30.0, 30.0)
   tab.finger_move("Slice H", 30.0, -60.0)
   tab.finger_up()
-  expect tab.bounding_box(css(".pile")).y < before.y - 50.0
+  expect tab.bounding_box(css(".slabs")).y < before.y - 50.0
 
   tab.drag("Move slice A", "Move slice B")
   wait(1s)

@@ -226,18 +226,18 @@ test "a damaged game doesn't cost the best results" {
 
 test "whichever game or result is damaged, all of the others outlast the next save" {
   set_time_limit(2m)
-  sound_album = album_of([
+  undamaged = album_of([
     game_with_stack(Label { level: :nutty, batch: 1 }, [0, 1, 2, 3, 4, 5, 6]).judged(),
     game_with_stack(Label { level: :mild, batch: 1 }, [0, 1, 2, 3, 4]).judged(),
   ])
 
-  records = sound_album.games.map(game => json.encode(game))
-    + sound_album.bests.map(best => json.encode(best))
+  records =
+    undamaged.games.map(game => json.encode(game)) + undamaged.bests.map(best => json.encode(best))
 
   tab = open_cheese(mature)
   for record in records {
     for damaged in ["null", "\{}", record.replace(`"level":"`, `"level":"blue `)] {
-      text = json.encode(sound_album).replace(record, damaged)
+      text = json.encode(undamaged).replace(record, damaged)
       store_text(tab, text)
       tab.reload()
       tab.press("h")

@@ -40,7 +40,7 @@ test "with nothing in hand, no slide over any part of a game changes it or makes
   tab = open_game(game_begun(mature, stacked).judged(), on: touch_screen(width, height))
   before = (saved_album(tab), heading(tab))
   var draw = random.new(width)
-  regions = [".caption", ".controls", ".pile", ".buttons"].map(selector => css(selector))
+  regions = [".caption", ".controls", ".slabs", ".buttons"].map(selector => css(selector))
   for part in regions + [board, board, board, "Slice C", "New cheese"] {
     box = tab.bounding_box(part)
     (x, y) = (box.width * (0.2 + 0.6 * draw.float()), box.height * (0.2 + 0.6 * draw.float()))

@@ -14,7 +14,7 @@ header { display: flex; align-items: baseline; justify-content: space-between }
 header > * { margin: 0 }
 h2 { color: inherit; font: 700 1.2rem var(--font-heading) }
 
-.pile {
+.slabs {
   --row: clamp(1.5rem, (100cqh - 4.5rem) / var(--slices), var(--slab) * 0.3);
   --slab: min(100cqw - 4rem, 13rem);
   display: flex;
@@ -26,9 +26,9 @@ h2 { color: inherit; font: 700 1.2rem var(--font-heading) }
   isolation: isolate;
 }
 
-.pile :global(.sortable) { gap: 0; min-height: 0; margin: 0; padding: 0 }
-.pile :global(.sortable-row) { gap: 0; min-height: 0; height: var(--row); padding: 0; border: 0; background: none }
-.pile :global(.sortable-handle) { width: 2rem; min-width: 0; height: min(100%, 2rem); min-height: 0; margin: 0 }
+.slabs :global(.sortable) { gap: 0; min-height: 0; margin: 0; padding: 0 }
+.slabs :global(.sortable-row) { gap: 0; min-height: 0; height: var(--row); padding: 0; border: 0; background: none }
+.slabs :global(.sortable-handle) { width: 2rem; min-width: 0; height: min(100%, 2rem); min-height: 0; margin: 0 }
 
 /* A slice's picture is taller than its row, and overlaps the one below as a real slice would. */
 .slab { position: relative; display: flex; flex: 1; align-items: center; justify-content: end; height: 100%; min-height: 0; padding: 0 }
@@ -70,6 +70,6 @@ h2 { color: inherit; font: 700 1.2rem var(--font-heading) }
 /* On a phone the stack is only as tall as its slices, so that they aren't far to scroll to. */
 @media (width < 56rem), (width < 64rem) and (height < 30rem) and (orientation: landscape) {
   .panel { justify-self: center; width: min(100%, 26rem) }
-  .pile { --row: min(2.4rem, var(--slab) * 0.3); flex: none; height: calc(max(var(--stacked), 1) * 2.4rem + 4.5rem); min-height: 0 }
+  .slabs { --row: min(2.4rem, var(--slab) * 0.3); flex: none; height: calc(max(var(--stacked), 1) * 2.4rem + 4.5rem); min-height: 0 }
   .missing { display: none }
 }

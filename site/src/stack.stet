@@ -18,7 +18,7 @@ pub view Stack() {
       <p>"{@top_first.size} of {play.arrangement.slice_count()}"</p>
     </header>
     <div
-      class="pile"
+      class="slabs"
       style.--slices={play.arrangement.slice_count()}
       style.--stacked={@top_first.size}
     >

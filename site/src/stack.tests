@@ -25,7 +25,7 @@ test "the stack is listed from the top down, and counted" {
     tab.click("Stack it")
   }
 
-  expect tab.texts(css(".pile .letter")) == ["D", "A", "C"] and tab.is_visible("3 of 5")
+  expect tab.texts(css(".slabs .letter")) == ["D", "A", "C"] and tab.is_visible("3 of 5")
 
   // These joins are wrong, but only the lamp may say so.
   expect tab.count(css(".fault")) == 0
@@ -60,7 +60,7 @@ test "a stack that began in the middle can be turned over and built on at its ot
   expect advice(tab).ends_with("It fits!")
 }
 
-const whole_stack = css(".pile")
+const whole_stack = css(".slabs")
 
 fn picture_of(letter: Str) -> Text { css(".slab[aria-label='Slice {letter}'] canvas") }
 

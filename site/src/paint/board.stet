@@ -89,10 +89,10 @@ fn paint_neighbor(pen: Pen, cheese: Cheese, level: Level, neighbor: Piece, held:
   fill_circle(pen, paste)
   underside = cheese.holes(held.underside())
   for hole in cheese.holes(neighbor.top()) {
-    is_lit = level.has_lights and hole.has_partner(underside)
+    shows_match = level.has_lights and hole.has_match(underside)
     circle = Circle.of(hole)
-    if is_lit { paint_ring(pen, circle, "rgb(53 181 88 / 0.3)", 70.0) }
-    (light, dark) = if is_lit { (light_green, green) } else { (light_blue, blue) }
+    if shows_match { paint_ring(pen, circle, "rgb(53 181 88 / 0.3)", 70.0) }
+    (light, dark) = if shows_match { (light_green, green) } else { (light_blue, blue) }
     pen.fill_style = round_gradient(pen, circle, 0.4, light, dark)
     fill_circle(pen, circle)
   }

@@ -1,4 +1,4 @@
-// What's kept between visits: the latest games, and the best result for each kind of cheese.
+// What's kept between visits: the latest games, and the best result for each level.
 import json { Json, RawJson }
 import ./game { Game, Rosette }
 import ./level { Label, Level }
@@ -17,7 +17,7 @@ UnreadAlbum is Json
 
 // A game or a result that can't be read is left out, and doesn't take the others with it.
 pub fn read_album(text: Str) -> Album? {
-  if json.try_decode<Album>(text) is some(sound) { return sound }
+  if json.try_decode<Album>(text) is some(undamaged) { return undamaged }
   unread = try json.try_decode<UnreadAlbum>(text)
   Album {
     games: unread.games.filter_map(game => json.try_decode<Game>(game.text())),
@@ -29,7 +29,7 @@ pub fn Album.game(self, label: Label) -> Game? { @games.first_where(game => game
 
 pub fn Album.best(self, level: Level) -> Best? { @bests.first_where(best => best.level == level) }
 
-// The latest game of this kind, unless it was finished.
+// The latest game of this level, unless it was finished.
 pub fn Album.unfinished(self, level: Level) -> Game? {
   latest = try latest_of(@games, level)
   if latest.rosette is none { latest } else { none }
@@ -37,7 +37,7 @@ pub fn Album.unfinished(self, level: Level) -> Game? {
 
 // The half-done games that `unfinished` doesn't offer.
 pub fn Album.earlier_games(self) -> List<Game> {
-  // Every game that's begun and has no rosette is offered, by its kind or here but not by both.
+  // Every game that's begun and has no rosette is offered, by its level or here but not by both.
   claim every game in @games {
     if is_worth_keeping(game) { result.has(game) != (@unfinished(game.label.level) == game) }
   }
@@ -74,7 +74,7 @@ pub fn Album.keep(edit self, played: Game) {
   claim @game(played.label) == played
   claim @games.size <= 24
 
-  // A game that the first screen offers to carry on is never lost to one of another kind.
+  // A game that the first screen offers to carry on is never lost to one of another level.
   claim every level: Level {
     level == played.label.level or @unfinished(level) == (old self).unfinished(level)
   }
@@ -131,7 +131,7 @@ pub fn Album.keep(edit self, played: Game) {
   @bests.push(result)
 }
 
-// The oldest games go first, but half-done ones after all others, and never the latest of a kind.
+// The oldest games go first, but half-done ones after all others, and never the latest of a level.
 fn make_room(edit games: List<Game>) {
   claim games.size <= max_games and games.first() == (old games).first()
   claim every level: Level { latest_of(games, level) == latest_of(old games, level) }
@@ -157,11 +157,11 @@ fn drop_one(edit games: List<Game>) {
 
   place = oldest_spare(games, may_be_half_done: false)
     else oldest_spare(games, may_be_half_done: true)
-    else panic("there's room for a game of each kind")
+    else panic("there's room for a game of each level")
   _ = games.remove(place)
 }
 
-// The place of the oldest game that has a later one of its kind.
+// The place of the oldest game that has a later one of its level.
 fn oldest_spare(games: [Game], may_be_half_done: Bool) -> Int? {
   claim if result is none { has_nothing_to_spare(games) }
 

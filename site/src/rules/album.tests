@@ -40,7 +40,7 @@ test "only the latest games are kept, each once, but a best result outlasts its 
   expect album.best(:mild)?.played_ms == 5000
 }
 
-test "a game is offered to carry on only until it, or a later one of its kind, is won" {
+test "a game is offered to carry on only until it, or a later one of its level, is won" {
   var album = Album {}
   album.keep(Game(mild(1)))
   expect album.unfinished(:mild)?.label == mild(1) and album.unfinished(:nutty) is none
@@ -77,7 +77,7 @@ fn game_at(label: Label, progress: Progress) -> Game {
 
 // The model lists its games from the oldest. Each seed has its own share of half-done games, so
 // that some albums are full of them. Most games are Milds, so the others' latest grow old.
-test "a full album drops the oldest that isn't half done, or else the oldest, but no kind's latest" {
+test "a full album drops the oldest that isn't half done, or else the oldest, but no level's latest" {
   seed = each(0..=10)
   var draw = random.new(seed), album = Album {}, model = List<(Label, Progress)>()
   for _ in 0..150 {

@@ -175,7 +175,7 @@ pub fn Arrangement.set_aside(edit self, place: Size) {
 pub fn Arrangement.lift_block(edit self, spot: Spot) {
   require 0 <= spot < @pieces.size
   claim @pieces == old @pieces
-  claim not @stacked.has(spot) and @is_sound(@handful(spot))
+  claim not @stacked.has(spot) and @is_rightly_joined(@handful(spot))
   claim @keeps_joins_of(old self)
   claim every other in @stacked { (old @stacked).has(other) }
   claim every other in 0..@pieces.size {
@@ -184,7 +184,7 @@ pub fn Arrangement.lift_block(edit self, spot: Spot) {
       or @handful(other) == (old self).handful(other)
   }
 
-  claim if (old @stacked).first() == spot { @handful(spot).size == (old self).sound_count() }
+  claim if (old @stacked).first() == spot { @handful(spot).size == (old self).base_size() }
 
   if @stacked.has(spot) {
     (start, end) = @find_block(@stacked, spot)
@@ -238,7 +238,9 @@ fn Arrangement.find_block(self, spots: [Spot], spot: Spot) -> (Int, Int) {
   require spots.has(spot) and every other in spots { 0 <= other < @pieces.size }
   spec from = result.0
   spec to = result.1
-  claim 0 <= from < to <= spots.size and spots[from..to].has(spot) and @is_sound(spots[from..to])
+  claim 0 <= from < to <= spots.size
+    and spots[from..to].has(spot)
+    and @is_rightly_joined(spots[from..to])
   claim from == 0 or not @fits_on(spots[from - 1], spots[from])
   claim to == spots.size or not @fits_on(spots[to - 1], spots[to])
 
@@ -358,12 +360,12 @@ pub spec fn Arrangement.fits_on(self, lower: Spot, upper: Spot) -> Bool {
 }
 
 // Each of these slices fits the one before it.
-pub spec fn Arrangement.is_sound(self, spots: [Spot]) -> Bool {
+pub spec fn Arrangement.is_rightly_joined(self, spots: [Spot]) -> Bool {
   every at in 1..spots.size { @fits_on(spots[at - 1], spots[at]) }
 }
 
-// How many slices at the bottom of the stack are joined rightly.
-pub spec fn Arrangement.sound_count(self) -> Int {
+// The stack's base is the slices at its bottom that are joined rightly.
+pub spec fn Arrangement.base_size(self) -> Int {
   claim 0 <= result <= @pieces.size and (result == @pieces.size) == @is_solved()
 
   proof pigeonhole_in_range(@stacked, spot => spot, 0, @pieces.size)

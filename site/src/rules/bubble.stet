@@ -78,11 +78,11 @@ pub fn degrees_apart(a: Angle, b: Angle) -> Int {
   min(apart, 360 - apart)
 }
 
-pub fn Hole.has_partner(self, others: [Hole]) -> Bool { others.any(other => @looks_like(other)) }
+pub fn Hole.has_match(self, others: [Hole]) -> Bool { others.any(other => @looks_like(other)) }
 
-// How many of these holes plainly have no partner among the others.
-pub fn stray_count(holes: [Hole], others: [Hole]) -> Int {
+// How many of these holes plainly have no match among the others.
+pub fn unmatched_count(holes: [Hole], others: [Hole]) -> Int {
   claim result == holes.count(hole => others.all(other => not hole.looks_like(other)))
 
-  holes.count(hole => not hole.has_partner(others))
+  holes.count(hole => not hole.has_match(others))
 }

@@ -1,13 +1,13 @@
 // A cheese that's fit to be a puzzle.
-import ./bubble { Bubble, Hole, cut_height, holes_in, stray_count }
+import ./bubble { Bubble, Hole, cut_height, holes_in, unmatched_count }
 import ./piece { Cut, Face, Piece, SliceCount, fits, max_slices, notches }
-import ./symmetry { sizes_stay, strays_move_together }
+import ./symmetry { sizes_stay, unmatched_count_stays }
 
 // The two sides of every cut share at least this many holes.
 pub const min_shared_holes = 5
 
 // Any wrong face that's laid on a cut leaves at least this many of its holes plainly unmatched.
-pub const min_stray_holes = 3
+pub const min_unmatched_holes = 3
 
 pub type Cheese { pub readonly slice_count: SliceCount, pub readonly bubbles: List<Bubble> }
   claim every bubble in @bubbles { is_between_the_ends(bubble, @slice_count) }
@@ -33,7 +33,7 @@ spec fn fixes_its_join(bubbles: [Bubble], cut: Cut) -> Bool {
   face = Face { cut }
   holes_in(bubbles, face).size >= min_shared_holes and every other: Face {
     other == face
-      or stray_count(holes_in(bubbles, face), holes_in(bubbles, other)) >= min_stray_holes
+      or unmatched_count(holes_in(bubbles, face), holes_in(bubbles, other)) >= min_unmatched_holes
   }
 }
 
@@ -44,7 +44,7 @@ fn check_cut(bubbles: [Bubble], cut: Cut) -> Bool {
   holes = holes_in(bubbles, face)
   if holes.size < min_shared_holes { return false }
   for other in every_face() {
-    if other != face and stray_count(holes, holes_in(bubbles, other)) < min_stray_holes {
+    if other != face and unmatched_count(holes, holes_in(bubbles, other)) < min_unmatched_holes {
       return false
     }
   }
@@ -76,13 +76,13 @@ pub proof fn holes_tell_the_truth(cheese: Cheese, lower: Piece, upper: Piece) {
   spec above = cheese.holes(upper.underside())
   claim if fits(lower, upper) { below == above and below.size >= 5 }
   claim if not fits(lower, upper) and 0 < lower.top().cut < cheese.slice_count {
-    stray_count(below, above) >= 3
+    unmatched_count(below, above) >= 3
   }
 
   // The check only tried the lower face lying as it was cut, so the pair is moved back to there.
   face = lower.top()
   other = upper.underside()
-  strays_move_together(cheese.bubbles, cheese.bubbles, face, other)
+  unmatched_count_stays(cheese.bubbles, cheese.bubbles, face, other)
   sizes_stay(cheese.bubbles, face)
 }
 

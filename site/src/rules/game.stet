@@ -114,7 +114,7 @@ pub fn Game.is_same_but_for_time(self, other: Game) -> Bool {
   self == Game { ..other, played_ms: @played_ms }
 }
 
-// Holds the stack up to the light, if every slice is in it.
+// Holds the stack up to the lamp, if every slice is in it.
 pub fn Game.judge(edit self) {
   spec had_won = old @rosette is not none
   claim self == Game { ..old self, has_been_wrong: @has_been_wrong, rosette: @rosette }

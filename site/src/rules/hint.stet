@@ -12,9 +12,9 @@ pub fn give_hint(edit arrangement: Arrangement) -> Hint? {
   claim arrangement.keeps_joins_of(old arrangement)
 
   // Each hint joins more slices rightly at the bottom of the stack, until all of them are.
-  spec sound = (old arrangement).sound_count()
-  claim (result is none) == (sound == arrangement.slice_count())
-  claim result is none or sound < arrangement.sound_count() <= arrangement.slice_count()
+  spec joined = (old arrangement).base_size()
+  claim (result is none) == (joined == arrangement.slice_count())
+  claim result is none or joined < arrangement.base_size() <= arrangement.slice_count()
 
   if arrangement.is_solved() { return none }
   bottom =
@@ -50,8 +50,9 @@ fn lift_base(edit arrangement: Arrangement, bottom: Spot) {
   require arrangement.stacked.first() == bottom and not arrangement.is_solved()
   claim arrangement.keeps_joins_of(old arrangement)
   claim arrangement.pieces.size == (old arrangement).pieces.size
-  claim not arrangement.stacked.has(bottom) and arrangement.is_sound(arrangement.handful(bottom))
-  claim arrangement.handful(bottom).size == (old arrangement).sound_count()
+  claim not arrangement.stacked.has(bottom)
+    and arrangement.is_rightly_joined(arrangement.handful(bottom))
+  claim arrangement.handful(bottom).size == (old arrangement).base_size()
   claim 0 < arrangement.pieces[top_of(arrangement, bottom)].top().cut < arrangement.pieces.size
 
   arrangement.lift_block(bottom)
@@ -134,10 +135,11 @@ fn set_in(edit arrangement: Arrangement, wanted: Piece) -> Spot {
 fn align(edit arrangement: Arrangement, spot: Spot, wanted: Piece) {
   require 0 <= spot < arrangement.pieces.size and arrangement.pieces[spot].slice == wanted.slice
   proved require not arrangement.stacked.has(spot)
-    and arrangement.is_sound(arrangement.handful(spot))
+    and arrangement.is_rightly_joined(arrangement.handful(spot))
   spec before = old arrangement
   claim arrangement.stacked == before.stacked and arrangement.pieces.size == before.pieces.size
-  claim arrangement.pieces[spot] == wanted and arrangement.is_sound(arrangement.handful(spot))
+  claim arrangement.pieces[spot] == wanted
+    and arrangement.is_rightly_joined(arrangement.handful(spot))
   claim arrangement.keeps_joins_of(before)
   claim every other in 0..before.pieces.size {
     before.handful(spot).has(other)

@@ -23,7 +23,7 @@ fn after_moves(label: Label, moves: [Move]) -> Arrangement {
   arrangement
 }
 
-fn sound_slices(arrangement: Arrangement) -> Int {
+fn joined_at_bottom(arrangement: Arrangement) -> Int {
   wrong_joins(arrangement.stack()).first() else arrangement.stacked.size
 }
 
@@ -33,9 +33,9 @@ test "from any muddle, each hint gets further, and they finish the cheese" (
 ) {
   var arrangement = after_moves(label, moves)
   while not arrangement.is_solved() {
-    before = sound_slices(arrangement)
+    before = joined_at_bottom(arrangement)
     hint = give_hint(edit arrangement) else panic("there was no hint")
-    expect sound_slices(arrangement) > before
+    expect joined_at_bottom(arrangement) > before
     if hint is :join(upper, lower) { expect arrangement.neighbor_below(upper) == lower }
   }
 
@@ -202,15 +202,15 @@ fn Model.flip(edit self, slice: Int) {
 }
 
 fn Model.hint(edit self, count: Int) {
-  var sound = min(1, @stack.size)
-  while sound < @stack.size and fits(@stack[sound - 1], @stack[sound]) { sound += 1 }
-  if sound == count { return }
-  var built = @stack[..sound].list()
+  var joined = min(1, @stack.size)
+  while joined < @stack.size and fits(@stack[joined - 1], @stack[joined]) { joined += 1 }
+  if joined == count { return }
+  var built = @stack[..joined].list()
   if built.last() is some(top) and top.top().cut % count == 0 { built = on_its_head(built) }
   next = if built.last() is some(top) { one_up(top) } else { Piece { slice: 0 } }
 
   is_stacked = @place_of(next.slice) is not none
-  source = if is_stacked { @stack[sound..].list() } else { @take_pile(next.slice) }
+  source = if is_stacked { @stack[joined..].list() } else { @take_pile(next.slice) }
   var start = source.find_where(piece => piece.slice == next.slice) else panic("it's lost")
   var end = start + 1
   while start > 0 and fits(source[start - 1], source[start]) { start -= 1 }
@@ -221,7 +221,7 @@ fn Model.hint(edit self, count: Int) {
   if is_stacked {
     @stack = built + source[..start] + source[end..]
   } else {
-    @stack = built + @stack[sound..]
+    @stack = built + @stack[joined..]
     @grass += [source[..start].list(), source[end..].list()]
   }
 }

@@ -1,8 +1,8 @@
-// The kinds of cheese, from the easiest to the hardest, and the label that names a single cheese.
+// The levels, from the easiest to the hardest, and the label that names a single cheese.
 import json { Json }
 import ./piece { SliceCount }
 
-// `has_lights` says whether a hole lights up when it meets its partner.
+// `has_lights` says whether a hole lights up when it meets its match.
 pub table Level | title: Str | slice_count: SliceCount | has_lights: Bool {
   mild          | "Mild"     | 5                       | true
   nutty         | "Nutty"    | 7                       | true

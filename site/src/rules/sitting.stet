@@ -40,7 +40,7 @@ pub fn Sitting.follow(edit self, latest: Game) {
   @game = latest
 }
 
-// The light comes on whenever the last slice is let go.
+// The lamp comes on whenever the last slice is let go.
 pub fn Sitting.is_lit(self) -> Bool {
   claim result
     == (@held is none and @game.arrangement.stacked.size == @game.label.level.slice_count)

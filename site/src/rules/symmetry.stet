@@ -1,6 +1,6 @@
 // Lemmas that say that two faces match no better and no worse when they're turned or flipped
 // together. They let a cheese be checked with each cut lying just one way.
-import ./bubble { Angle, Bubble, degrees_apart, holes_in, seen_angle, stray_count }
+import ./bubble { Angle, Bubble, degrees_apart, holes_in, seen_angle, unmatched_count }
 import ./piece { Face, notches }
 
 // How `other` lies, once both faces have been moved so that `face` lies as it was cut.
@@ -20,36 +20,36 @@ pub proof fn sizes_stay(bubbles: [Bubble], face: Face) {
 }
 
 // It's an induction on `some_bubbles`, which callers give as all of the bubbles.
-pub proof fn strays_move_together(
+pub proof fn unmatched_count_stays(
   some_bubbles: [Bubble],
   bubbles: [Bubble],
   face: Face,
   other: Face,
 ) {
-  claim stray_count(holes_in(some_bubbles, face), holes_in(bubbles, other)) == stray_count(
+  claim unmatched_count(holes_in(some_bubbles, face), holes_in(bubbles, other)) == unmatched_count(
     holes_in(some_bubbles, Face { cut: face.cut }),
     holes_in(bubbles, relative(other, face)),
   )
 
   if some_bubbles.size > 0 {
     last = some_bubbles.size - 1
-    strays_move_together(some_bubbles[..last], bubbles, face, other)
-    partners_move_together(some_bubbles[last], bubbles, face, other)
+    unmatched_count_stays(some_bubbles[..last], bubbles, face, other)
+    matches_move_together(some_bubbles[last], bubbles, face, other)
   }
 }
 
-spec fn has_partner(bubble: Bubble, face: Face, bubbles: [Bubble], other: Face) -> Bool {
+spec fn has_match(bubble: Bubble, face: Face, bubbles: [Bubble], other: Face) -> Bool {
   hole = bubble.hole_in(face) else return false
-  hole.has_partner(holes_in(bubbles, other))
+  hole.has_match(holes_in(bubbles, other))
 }
 
-proof fn partners_move_together(bubble: Bubble, bubbles: [Bubble], face: Face, other: Face) {
-  claim has_partner(bubble, face, bubbles, other)
-    == has_partner(bubble, Face { cut: face.cut }, bubbles, relative(other, face))
+proof fn matches_move_together(bubble: Bubble, bubbles: [Bubble], face: Face, other: Face) {
+  claim has_match(bubble, face, bubbles, other)
+    == has_match(bubble, Face { cut: face.cut }, bubbles, relative(other, face))
 
   if bubbles.size > 0 {
     last = bubbles.size - 1
-    partners_move_together(bubble, bubbles[..last], face, other)
+    matches_move_together(bubble, bubbles[..last], face, other)
     angles_move_together(bubble.angle, bubbles[last].angle, face, other)
   }
 }
