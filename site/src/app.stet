@@ -1,6 +1,7 @@
 import site
 import widgets/toasts
 import widgets/tooltips
+import ./address
 import ./home { Home }
 import ./keys
 import ./picnic { Picnic }
@@ -14,14 +15,14 @@ const config = site.Config { base: "./" }
 with Speaker = BrowserSpeaker {}
 
 view Page() {
-  live is_playing = play.wanted == play.label
+  live is_playing = address.wanted == play.label
 
   <div
     class="light"
     on.mount={presses.stop_strays()}
     on.keydown={if @is_playing { keys.press(event) }}
   >
-    if play.wanted is none {
+    if address.wanted is none {
       <Home/>
     } else if @is_playing {
       <Picnic key={play.label}/>

@@ -3,10 +3,11 @@ import browser
 import icons { Icon }
 import ./grip { Grip }
 import ./motion { Handful, Motion, Scene }
+import ./names { letter, name_of }
 import ./paint/board { board_width, paint_board }
 import ./paint/pen { fresh_pen, keep_painted }
 import ./paint/slice { is_rind }
-import ./play { letter, name_of }
+import ./play
 import ./rules/arrangement { Spot }
 import ./rules/bubble { unmatched_count }
 import ./rules/piece { Piece }

@@ -3,6 +3,7 @@ import ./helpers {
   advice, board, board_units, color_in, expect_holes, expected_holes, game_with_stack, heading,
   laptop, letter_of, mature, mild, open_cheese, pick_and_align, stack_slices, store_only,
 }
+import ./names
 import ./rules/piece { SliceId }
 
 with test_tabs
@@ -143,13 +144,13 @@ test "wherever wax is in the way, the page advises turning the stack over only i
     spot = game.arrangement.pieces.find_where(piece => piece.slice == 0) else panic("it's lost")
     store_only(tab, game)
     tab.reload()
-    tab.click("Slice {play.letter(spot)}")
+    tab.click("Slice {names.letter(spot)}")
     expect advice(tab).starts_with("Nothing fits on wax.")
     was_advised = advice(tab).contains("turn the stack over")
     tab.click("Turn the stack over")
 
     // It has helped if the wax is now on the plate.
-    tab.click("Slice {play.letter(slices.find(4) else panic("it's lost"))}")
+    tab.click("Slice {names.letter(slices.find(4) else panic("it's lost"))}")
     expect was_advised == advice(tab).starts_with("This one goes at the bottom.")
   }
 }

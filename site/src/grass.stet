@@ -1,5 +1,6 @@
 // The slices and piles that are lying on the grass.
 import browser
+import ./names { letter, name_of }
 import ./paint/pen { fresh_pen, keep_painted }
 import ./paint/slice { paint_slice, rind, wax_of }
 import ./play
@@ -25,7 +26,7 @@ view Lying(spot: Spot) {
     class="plain"
     class.thick={spots.size > 1}
     style.--wax={wax_of(play.label.level).dark}
-    aria-label={play.name_of(spots)}
+    aria-label={name_of(spots)}
     aria-describedby={if is_marked { "fault-{spot}" } else { none }}
     aria-pressed={play.in_hand.has(spot)}
     on.click={play.pick_up(spot)}
@@ -39,7 +40,7 @@ view Lying(spot: Spot) {
     if spots.size > 1 {
       <span class="count">"×{spots.size}"</span>
     } else {
-      <span class="letter">{play.letter(spot)}</span>
+      <span class="letter">{letter(spot)}</span>
     }
     if is_marked {
       <span id="fault-{spot}" class="fault" role="img" aria-label="This pile has a wrong join">

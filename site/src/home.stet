@@ -1,13 +1,14 @@
 // The first screen, where a level is chosen.
 import browser
+import ./address
 import ./paint/hill { accident_seconds, hill_width, paint_accident }
 import ./paint/pen { fresh_pen, keep_painted }
 import ./paint/wheel { paint_wheel }
-import ./play
 import ./rosette { Ribbon }
 import ./rules/game { Game, minutes_and_seconds }
 import ./rules/level { Label, Level }
 import ./rules/maker
+import ./saving
 import ./screen { prefers_stillness }
 
 pub view Home() {
@@ -68,7 +69,7 @@ view LevelCard(level: Level) {
     class="plain level"
     aria-label="Play {level.title}"
     aria-describedby="about-{level.name}"
-    on.click={play.start_or_resume(level)}
+    on.click={address.start_or_resume(level)}
   >
     <canvas
       width="320"
@@ -81,11 +82,11 @@ view LevelCard(level: Level) {
       <small>
         if level.has_lights { "Matches light up" } else { "By eye alone" }
       </small>
-      if play.album.unfinished(level) is some(game) {
+      if saving.album.unfinished(level) is some(game) {
         <span class="note">
           "Carry on: {game.arrangement.stacked.size} stacked{in_piles(game)}"
         </span>
-      } else if play.album.best(level) is some(best) {
+      } else if saving.album.best(level) is some(best) {
         <span class="note">
           <Ribbon rosette={best.rosette}/>
           "{best.rosette.title} in {minutes_and_seconds(best.played_ms)}"
@@ -96,7 +97,7 @@ view LevelCard(level: Level) {
 }
 
 view HalfDone() {
-  live games = play.album.earlier_games()
+  live games = saving.album.earlier_games()
 
   if not @games.is_empty() {
     <h2>"Or carry on with an earlier one"</h2>
@@ -104,7 +105,7 @@ view HalfDone() {
       for game in @games key game.label {
         (stacked, slices) = (game.arrangement.stacked.size, game.arrangement.slice_count())
         <li>
-          <button on.click={play.visit(game.label)}>
+          <button on.click={address.visit(game.label)}>
             "{game.label.title()}, {stacked} of {slices} stacked{in_piles(game)}"
           </button>
         </li>

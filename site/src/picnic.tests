@@ -3,6 +3,7 @@ import ./helpers {
   Device, board, game_with_stack, heading, laptop, mature, open_cheese, stack_letters, store_only,
   touch_screen, vintage,
 }
+import ./names
 import ./rules/level { Label, Level }
 import ./rules/piece { SliceId }
 
@@ -56,7 +57,7 @@ test "sideways, every way to pick up a slice of any cheese leaves the board in v
   level = each(Level.all)
   label = Label { level, batch: 999 }
   slices = List.filled_by(level.slice_count, slice => SliceId(slice))
-  last = "Slice {play.letter(level.slice_count - 1)}"
+  last = "Slice {names.letter(level.slice_count - 1)}"
 
   // B lies on wax, which gets the longest advice.
   begun = game_with_stack(label, slices.reversed()[..2])

@@ -1,15 +1,14 @@
 // The game that's being played, and what the player can do to it.
-import router
-import storage
 import extra/undo
-import ./rules/album { Album, read_album }
+import ./clock
 import ./rules/arrangement { Arrangement, Spot }
 import ./rules/game { Game }
 import ./rules/hint { Hint }
-import ./rules/level { Label, Level, max_batch }
+import ./rules/level { Label }
 import ./rules/maker
 import ./rules/piece { wrong_joins }
 import ./rules/sitting { Sitting }
+import ./saving
 import ./sound
 
 // What Undo brings back. A hint that was taken or a wrong join that was seen isn't part of it.
@@ -31,15 +30,6 @@ pub var last_hint: Hint? = none
 
 pub var history = undo.History<Position>.new()
 var is_turning = false
-
-// Each moment before this has been counted, here or in another tab, or was part of a break.
-var clock_start = Clock.now()
-
-live saved = storage.slot("album", Album {}, from_text: read_album, on.outside_change: catch_up())
-pub live album = @saved.value
-
-// The cheese that the address names. Without one, the page shows its first screen.
-pub live wanted = Label.from_code(router.query("cheese") else "")
 
 pub live label = @current.label
 pub live cheese = maker.make(@label)
@@ -65,53 +55,23 @@ pub live marked_spots: List<Spot> = if @is_lit or @current.has_been_wrong {
   []
 }
 
-task follow_address {
-  restart on @wanted
+pub fn open(named: Label) {
+  saving.catch_up()
+  opened = saving.album.game(named) else Game(named)
+  @sitting = Sitting(opened, none)
+  clock.restart()
+  forget_moves()
 
-  named = @wanted else return
-  @saved.read_again()
-  open(@album.game(named) else Game(named))
+  // Opening a full stack turns the lamp on, which may have judged it.
+  if @current != opened { saving.save(@current) }
 }
-
-// Back from another site may bring the page out of the browser's cache, without opening it again.
-task end_break {
-  loop {
-    await Window.wait_for(["pageshow"])
-    @clock_start = Clock.now()
-  }
-}
-
-pub fn start_or_resume(level: Level) {
-  if @album.unfinished(level) is some(unfinished) {
-    visit(unfinished.label)
-  } else {
-    start_new(level)
-  }
-}
-
-// The batch is chosen at random from those that aren't open and have no saved game.
-pub fn start_new(level: Level) {
-  loop {
-    fresh = Label { level, batch: 1 + Random.below(max_batch) }
-    if fresh != @label and @album.game(fresh) is none { return visit(fresh) }
-  }
-}
-
-pub fn visit(chosen: Label) { router.push("?cheese={chosen.code()}") }
 
 // If another tab has played on with this cheese, this one follows, and so won't undo its work.
-fn catch_up() {
-  latest = @album.game(@label) else return
+pub fn follow_other_tab() {
+  latest = saving.album.game(@label) else return
   if latest.arrangement != @arrangement { forget_moves() }
-  if latest != @current { @clock_start = Clock.now() }
+  if latest != @current { clock.restart() }
   @sitting.follow(latest)
-}
-
-fn open(opened: Game) {
-  @sitting = Sitting(opened, none)
-  @clock_start = Clock.now()
-  forget_moves()
-  if @current != opened { save() }
 }
 
 fn forget_moves() {
@@ -120,23 +80,15 @@ fn forget_moves() {
   @is_turning = false
 }
 
-// The slices go by the letters of their spots, which say nothing about their order.
-pub fn letter(spot: Spot) -> Text { "{Char(u8('A' + spot))}" }
-
-// The name of a slice, or of a pile whose spots are given from the bottom up.
-pub fn name_of(spots: [Spot]) -> Text {
-  if spots is [spot] { "Slice {letter(spot)}" } else { "Pile {spots.map(letter).join("-")}" }
-}
-
 pub fn pick_up(spot: Spot) {
   if @in_hand.has(spot) { return }
-  @saved.read_again()
-  @sitting = Sitting(clocked(@current), spot)
+  saving.catch_up()
+  @sitting = Sitting(clock.counted(@current), spot)
   @last_hint = none
   @is_turning = false
 
   // Looking through a cheese that has won doesn't make it the latest game.
-  if @current.rosette is none { save() }
+  if @current.rosette is none { saving.save(@current) }
 }
 
 // Turns that follow one another are a single step to undo.
@@ -242,7 +194,7 @@ fn go_to(position_after: Position, is_turn: Bool = false) {
 // Picking up a slice there only adds to the time, so it overtakes nothing.
 fn was_overtaken() -> Bool {
   known = copy @current
-  @saved.read_again()
+  saving.catch_up()
   not @current.is_same_but_for_time(known)
 }
 
@@ -257,7 +209,7 @@ fn finish_move(
   was_lit = @is_lit
   if moved.arrangement.stacked != @arrangement.stacked { sound.make(:thud) }
 
-  @sitting = Sitting(clocked(moved), now_held)
+  @sitting = Sitting(clock.counted(moved), now_held)
   @last_hint = hint
   @is_turning = is_turn
   if @is_lit and not was_lit {
@@ -265,18 +217,5 @@ fn finish_move(
   }
 
   // A fresh start never pushes out another cheese's game. With no save, it opens scattered anyway.
-  if not is_fresh_start or @album.has_room_for(@label) { save() }
-}
-
-// Adds the time that hasn't been counted yet, and starts the clock afresh.
-fn clocked(take game: Game) -> Game {
-  now = Clock.now()
-  game.pass_time((now - @clock_start).ms())
-  @clock_start = now
-  game
-}
-
-fn save() {
-  played = copy @current
-  @saved.change(it => it.keep(played))
+  if not is_fresh_start or saving.album.has_room_for(@label) { saving.save(@current) }
 }

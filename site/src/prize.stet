@@ -2,6 +2,7 @@
 import browser
 import icons { Icon }
 import widgets/toasts
+import ./address
 import ./play
 import ./rosette { Ribbon }
 import ./rules/game { Rosette, minutes_and_seconds }
@@ -18,11 +19,11 @@ pub view Prize(rosette: Rosette) {
     </hgroup>
     <div class="choices">
       if Level.all.get(Int(@level) + 1) is some(harder) {
-        <button class="primary" on.click={play.start_or_resume(harder)}>
+        <button class="primary" on.click={address.start_or_resume(harder)}>
           "On to {harder.title}"
         </button>
       }
-      <button on.click={play.start_new(@level)}>"Another {@level.title}"</button>
+      <button on.click={address.start_new(@level)}>"Another {@level.title}"</button>
       <button on.click={await copy_link()}>
         <Icon name={icons.link}/>"Copy a link to this one"
       </button>

@@ -2,10 +2,11 @@
 import browser
 import icons { Icon }
 import extra/sortable { Sortable }
+import ./names { letter }
 import ./paint/pen { fresh_pen, keep_painted }
 import ./paint/slab { paint_slab }
 import ./paint/slice { rind }
-import ./play { letter }
+import ./play
 import ./rules/arrangement { Spot }
 import ./rules/piece { Piece }
 

@@ -1,5 +1,6 @@
 // The bar along the top of a game.
 import icons { Icon }
+import ./address
 import ./help { Help }
 import ./play
 import ./sound
@@ -45,7 +46,7 @@ pub view Toolbar() {
         class="icon"
         aria-label="New cheese"
         data-tip="New cheese"
-        on.click={play.start_new(play.label.level)}
+        on.click={address.start_new(play.label.level)}
       >
         <Icon name={icons.dices}/>
       </button>
