@@ -90,7 +90,7 @@ fn drag(event: PointerEvent) {
   @grip = moved
   if steps == 0 { return }
   @has_last_press_turned = true
-  play.turn(steps)
+  play.make(:turn(steps))
 }
 
 fn let_go(event: PointerEvent) {
@@ -146,7 +146,7 @@ pub view Bench() {
         on.pointermove={drag(event)}
         on.pointerup={let_go(event)}
         on.pointercancel={let_go(event)}
-        on.dblclick={if not @has_last_press_turned { play.flip() }}
+        on.dblclick={if not @has_last_press_turned { play.make(:flip) }}
       ></canvas>
     </div>
     <Legend/>
@@ -172,7 +172,7 @@ view Controls() {
       data-tip="Turn left"
       data-tip-keys="←"
       disabled={@is_empty_handed}
-      on.click={play.turn(-1)}
+      on.click={play.make(:turn(-1))}
     >
       <Icon name={icons.rotate_ccw}/>
     </button>
@@ -182,18 +182,18 @@ view Controls() {
       data-tip="Turn right"
       data-tip-keys="→"
       disabled={@is_empty_handed}
-      on.click={play.turn(1)}
+      on.click={play.make(:turn(1))}
     >
       <Icon name={icons.rotate_cw}/>
     </button>
-    <button disabled={@is_empty_handed} on.click={play.flip()}>
+    <button disabled={@is_empty_handed} on.click={play.make(:flip)}>
       <Icon name={icons.flip_horizontal_2}/>"Flip"
     </button>
-    <button class="two-words" disabled={@is_empty_handed} on.click={play.put_back()}>
+    <button class="two-words" disabled={@is_empty_handed} on.click={play.make(:put_back)}>
       if play.is_held_stacked { "Take off" } else { "Put back" }
     </button>
     <SetAside/>
-    <button class="primary" disabled={@is_empty_handed} on.click={play.lay_down()}>
+    <button class="primary" disabled={@is_empty_handed} on.click={play.make(:lay_down)}>
       if play.is_held_stacked { "Done" } else { "Stack it" }
     </button>
   </div>
@@ -202,8 +202,8 @@ view Controls() {
 pub view SetAside() {
   <button
     class="two-words"
-    disabled={play.arrangement.stacked.is_empty()}
-    on.click={play.set_aside()}
+    disabled={not play.can_make(:set_aside)}
+    on.click={play.make(:set_aside)}
   >
     "Set aside"
   </button>

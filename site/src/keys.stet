@@ -47,22 +47,22 @@ pub fn press(event: KeyEvent) {
     :next => pick_along(1)
     :turn_left => turn(-1)
     :turn_right => turn(1)
-    :flip => play.flip()
-    :lay_down => play.lay_down()
-    :put_back => play.put_back()
-    :set_aside => if not event.repeat { play.set_aside() }
-    :turn_over => play.turn_over()
+    :flip => play.make(:flip)
+    :lay_down => play.make(:lay_down)
+    :put_back => play.make(:put_back)
+    :set_aside => if not event.repeat { play.make(:set_aside) }
+    :turn_over => play.make(:turn_over)
     :tip_forward => look_around(0.0, degrees_a_press)
     :tip_back => look_around(0.0, -degrees_a_press)
-    :hint => if not event.repeat { play.take_hint() }
-    :undo => play.step_back()
-    :redo => play.step_forward()
+    :hint => if not event.repeat { play.make(:hint) }
+    :undo => play.make(:undo)
+    :redo => play.make(:redo)
   }
 }
 
 // Under the lamp nothing is in hand, so it's the whole cheese that turns.
 fn turn(steps: Int) {
-  if play.is_lit { look_around(F64(steps) * degrees_a_press, 0.0) } else { play.turn(steps) }
+  if play.is_lit { look_around(F64(steps) * degrees_a_press, 0.0) } else { play.make(:turn(steps)) }
 }
 
 // Goes round the slices and piles on the grass, or once there are none, down the stack.

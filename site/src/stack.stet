@@ -29,17 +29,17 @@ pub view Stack() {
         id={spot => spot}
         name={spot => "slice {letter(spot)}"}
         label="Slices, from the top down"
-        on.move={play.move(value.id, Size(@top_first.size - 1 - value.to.index))}
+        on.move={play.make(:reorder(value.id, Size(@top_first.size - 1 - value.to.index)))}
       >
         view row(spot) { <StackedSlice spot={spot}/> }
       </Sortable>
       <div class="plate"></div>
     </div>
     <div class="buttons">
-      <button disabled={@top_first.is_empty()} on.click={play.turn_over()}>
+      <button disabled={@top_first.is_empty()} on.click={play.make(:turn_over)}>
         <Icon name={icons.arrow_down_up}/>"Turn the stack over"
       </button>
-      <button disabled={not play.current.can_start_again()} on.click={play.start_again()}>
+      <button disabled={not play.current.can_start_again()} on.click={play.make(:start_again)}>
         "Start again"
       </button>
     </div>

@@ -20,7 +20,7 @@ pub view Toolbar() {
         data-tip="Makes one join for you, but makes the prize bronze"
         data-tip-keys="H"
         disabled={play.arrangement.is_solved()}
-        on.click={play.take_hint()}
+        on.click={play.make(:hint)}
       >
         <Icon name={icons.lightbulb}/><span class="words">"Hint"</span>
       </button>
@@ -28,8 +28,8 @@ pub view Toolbar() {
         class="icon"
         aria-label="Undo"
         data-tip="Undo"
-        disabled={not play.history.can_undo()}
-        on.click={play.step_back()}
+        disabled={not play.can_make(:undo)}
+        on.click={play.make(:undo)}
       >
         <Icon name={icons.undo_2}/>
       </button>
@@ -37,8 +37,8 @@ pub view Toolbar() {
         class="icon"
         aria-label="Redo"
         data-tip="Redo"
-        disabled={not play.history.can_redo()}
-        on.click={play.step_forward()}
+        disabled={not play.can_make(:redo)}
+        on.click={play.make(:redo)}
       >
         <Icon name={icons.redo_2}/>
       </button>
