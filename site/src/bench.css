@@ -16,8 +16,6 @@
 .legend .underside { border: 2.5px solid var(--ink) }
 .legend .top { border: 1px solid #d9a441; background: #fbe6ae }
 
-canvas { box-shadow: 0 8px 12px rgb(20 50 10 / 0.45) }
-
 @media (width < 64rem) and (height < 30rem) and (orientation: landscape) {
   .legend { grid-column: 1 / -1; justify-self: center; gap: 0.75rem; padding-block: 0.1rem; font-size: 0.72rem }
 }

@@ -1,7 +1,7 @@
 // Takes the bench's place once every slice is stacked, and shows what's inside the cheese.
 import browser
 import icons { Icon }
-import ./bench { SetAside }
+import ./controls { SetAside }
 import ./paint/camera { Camera }
 import ./paint/glass { glass_width, paint_glass }
 import ./paint/pen { fresh_pen }

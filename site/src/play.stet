@@ -6,7 +6,7 @@ import ./rules/arrangement { Spot }
 import ./rules/game { Game }
 import ./rules/level { Label }
 import ./rules/maker
-import ./rules/piece { wrong_joins }
+import ./rules/piece { Piece, wrong_joins }
 import ./rules/sitting { Sitting }
 import ./saving
 import ./sound
@@ -38,6 +38,8 @@ pub live below = if @held is some(spot) {
 } else {
   @arrangement.stacked.last()
 }
+
+pub fn piece_at(spot: Spot?) -> Piece? { @arrangement.pieces[try spot] }
 
 pub live is_lit = @sitting.is_lit()
 

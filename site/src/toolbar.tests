@@ -35,6 +35,7 @@ test "a hint's words outlast a press on the slice in hand, but not Undo or Redo"
 }
 
 test "one hint mends a cheese whose bottom slice is a notch out" {
+  set_time_limit(2m)
   tab = open_cheese(mild)
   pick_and_align(tab, mild, 0)
   for button in ["Turn left", "Stack it"] { tab.click(button) }

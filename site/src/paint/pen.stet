@@ -26,8 +26,8 @@ pub fn fresh_pen(canvas: HTMLCanvasElement, width: F64) -> Pen? {
   pen
 }
 
-// Paints a still picture now, and again whenever the browser's graphics have been reset, which
-// leaves every canvas blank.
+// Paints now, and again whenever the browser's graphics have been reset, which leaves every canvas
+// blank. Any canvas needs this unless it's painted in every frame for as long as it shows.
 pub fn keep_painted(canvas: HTMLCanvasElement, paint: later nonblocking fn()) {
   paint()
   canvas.on_contextrestored(_ => paint())

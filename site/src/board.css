@@ -1,0 +1,1 @@
+canvas { box-shadow: 0 8px 12px rgb(20 50 10 / 0.45) }
