@@ -32,8 +32,8 @@ h2 { color: inherit; font: 700 1.2rem var(--font-heading) }
 
 /* A slice's picture is taller than its row, and overlaps the one below as a real slice would. */
 .slab { position: relative; display: flex; flex: 1; align-items: center; justify-content: end; height: 100%; min-height: 0; padding: 0 }
-/* Its corners are rounded to the slice's outline, so a press goes to the slice that shows there. */
-.slab canvas { position: absolute; left: calc(50cqw - 2rem - var(--slab) / 2); width: var(--slab); max-width: none; border-radius: 50% / 38% }
+/* stack.stet gives the picture its shape and its corners, which decide the slice that a press takes. */
+.slab canvas { position: absolute; left: calc(50cqw - 2rem - var(--slab) / 2); width: var(--slab); max-width: none }
 .slab[aria-pressed=true] canvas { filter: drop-shadow(0 0 3px #2277dd) drop-shadow(0 0 2px #2277dd) }
 .slab[aria-pressed=true] .letter { background: #1c64bd; color: white }
 

@@ -4,11 +4,25 @@ import icons { Icon }
 import extra/sortable { Sortable }
 import ./names { letter }
 import ./paint/pen { fresh_pen, keep_painted }
-import ./paint/slab { paint_slab }
+import ./paint/slab { curve_height, paint_slab }
 import ./paint/slice { rind }
 import ./play
 import ./rules/arrangement { Spot }
 import ./rules/piece { Piece }
+
+// A slice's picture, in pixels and in the cheese's own units. Its slab has to fill it.
+const picture_width = 420
+const picture_height = 160
+const units_across = 2.0 * rind.radius + 10.0
+const units_down = units_across * F64(picture_height) / F64(picture_width)
+const squash = 0.28
+const depth = 190.0
+
+expect (2.0 * curve_height(squash) + depth).is_near(units_down, 0.02 * units_down)
+
+// The pictures overlap, and a press passes through a rounded corner. So their corners are rounded
+// to the slab's outline, by this share of their height, and a press goes to the slice that shows.
+const corner_percent = (100.0 * curve_height(squash) / units_down).round()
 
 pub view Stack() {
   live top_first = play.arrangement.stacked.reversed()
@@ -58,8 +72,9 @@ view StackedSlice(spot: Spot) {
   >
     <canvas
       key={piece}
-      width="420"
-      height="160"
+      width={picture_width}
+      height={picture_height}
+      style.border-radius="50% / {corner_percent}%"
       style.z-index={place + 1}
       on.mount={keep_painted(element, () => paint(element, piece))}
     ></canvas>
@@ -81,8 +96,7 @@ fn choose(spot: Spot) {
 }
 
 fn paint(canvas: HTMLCanvasElement, piece: Piece) {
-  pen = fresh_pen(canvas, 2.0 * rind.radius + 10.0) else return
-  depth = 190.0
+  pen = fresh_pen(canvas, units_across) else return
   pen.translate(0, -depth / 2.0)
-  paint_slab(pen, play.cheese, play.label.level, piece, 0.28, depth)
+  paint_slab(pen, play.cheese, play.label.level, piece, squash, depth)
 }

@@ -7,6 +7,11 @@ import ../rules/piece { Piece }
 import ./pen { Pen, isolated }
 import ./slice { paint_slice, rind, wax_of }
 
+const outline_width = 18.0
+
+// The height of the curve at the front of a slab's outline.
+pub fn curve_height(squash: F64) -> F64 { rind.radius * squash + outline_width / 2.0 }
+
 // `squash` is how much shorter the top looks than it's wide, and `depth` is the height of the edge.
 // The middle of the top is at the pen's origin.
 pub fn paint_slab(pen: Pen, cheese: Cheese, level: Level, piece: Piece, squash: F64, depth: F64) {
@@ -27,7 +32,7 @@ pub fn paint_edge(pen: Pen, level: Level, squash: F64, depth: F64) {
   trace_edge(pen, squash, depth)
   pen.fill()
   pen.stroke_style = "rgb(0 0 0 / 0.25)"
-  pen.line_width = 18
+  pen.line_width = outline_width
   pen.stroke()
 }
 
