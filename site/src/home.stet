@@ -9,7 +9,7 @@ import ./rules/game { Game, minutes_and_seconds }
 import ./rules/level { Label, Level }
 import ./rules/maker
 import ./saving
-import ./screen { prefers_stillness }
+import ./screen { FrameTimer, prefers_stillness }
 
 pub view Home() {
   <main class="home">
@@ -51,12 +51,10 @@ fn play_accident(canvas: HTMLCanvasElement) {
   label = Label { level: :mild, batch: 1 }
   (cheese, pieces) = (maker.make(label), maker.scatter(label).pieces)
   var seconds = if prefers_stillness() { accident_seconds } else { 0.0 }
-  var last_frame: F64? = none
+  var timer = FrameTimer {}
   while seconds < accident_seconds {
     paint_accident(fresh_pen(canvas, hill_width) else return, cheese, pieces, seconds)
-    now = await Window.next_frame()
-    seconds += min(now - (last_frame else now), 250.0) / 1000.0
-    last_frame = now
+    seconds += timer.advance(await Window.next_frame())
   }
 
   keep_painted(canvas, () => {

@@ -7,7 +7,7 @@ import ./paint/glass { glass_width, paint_glass }
 import ./paint/pen { fresh_pen }
 import ./play
 import ./rules/bubble { slice_thickness }
-import ./screen { prefers_stillness }
+import ./screen { FrameTimer, prefers_stillness }
 
 const degrees_a_second = 14.0
 const degrees_a_pixel = 0.4
@@ -30,16 +30,14 @@ pub view Lamp() {
 
   fn animate(canvas: HTMLCanvasElement) {
     @camera = Camera { focus: F64(play.cheese.slice_count * slice_thickness) / 2.0 }
-    var last_frame: F64? = none
+    var timer = FrameTimer {}
     loop {
       if prefers_stillness() { @seconds = solid_seconds + clearing_seconds }
       clarity = ((@seconds - solid_seconds) / clearing_seconds).clamp(0.0, 1.0)
       pen = fresh_pen(canvas, glass_width(@stack.size)) else return
       paint_glass(pen, play.cheese, play.label.level, @stack, @camera, clarity)
 
-      now = await Window.next_frame()
-      passed = min(now - (last_frame else now), 250.0) / 1000.0
-      last_frame = now
+      passed = timer.advance(await Window.next_frame())
       @seconds += passed
       if not @is_dragged and not prefers_stillness() {
         @camera = @camera.moved(passed * degrees_a_second, 0.0)
