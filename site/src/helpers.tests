@@ -125,7 +125,7 @@ pub fn game_with_stack(label: Label, slices: [SliceId]) -> Game {
 }
 
 // A game whose first slices have been stacked rightly, each under the letter that it began with.
-pub fn game_begun(label: Label, count: Int) -> Game {
+pub fn game_rightly_stacked(label: Label, count: Int) -> Game {
   var game = Game(label)
   var arrangement = copy game.arrangement
   for slice in 0..count {

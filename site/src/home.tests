@@ -102,7 +102,7 @@ test "the slices of every pile are counted, and the longest line fits a small ph
   }
 }
 
-// A full album, whose games are untouched, begun, stacked wrongly or won.
+// A full album, whose games are untouched, half done, stacked wrongly or won.
 fn drawn_album(seed: Int) -> Album {
   var draw = random.new(seed), album = Album {}
   for batch in 976..=999 {

@@ -60,12 +60,12 @@ test "sideways, every way to pick up a slice of any cheese leaves the board in v
   last = "Slice {names.letter(level.slice_count - 1)}"
 
   // B lies on wax, which gets the longest advice.
-  begun = game_with_stack(label, slices.reversed()[..2])
+  on_wax = game_with_stack(label, slices.reversed()[..2])
   wrong = game_with_stack(label, slices.reversed())
   tab = open_cheese(label, on: sideways_phones[0])
   for phone in sideways_phones {
     tab.resize(phone.width, phone.height)
-    store_only(tab, begun)
+    store_only(tab, on_wax)
     for slice in ["Slice C", last, "Slice A", "Slice B"] {
       tab.tap(slice)
       expect_board_and_buttons_in_view(tab, phone)

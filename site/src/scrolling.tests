@@ -2,7 +2,7 @@
 import random
 import test_tabs { BrowserTab, css, wait }
 import ./helpers {
-  Listener, board, game_begun, heading, mature, open_game, saved_album, touch_screen,
+  Listener, board, game_rightly_stacked, heading, mature, open_game, saved_album, touch_screen,
 }
 import ./sound { Speaker }
 
@@ -17,7 +17,7 @@ fn slide_up_the_right(tab: BrowserTab) {
 
 test "with nothing in hand, a finger on the board scrolls in silence, and a tap still picks up" {
   set_time_limit(2m)
-  tab = open_game(game_begun(mature, 3), on: touch_screen(390, 664))
+  tab = open_game(game_rightly_stacked(mature, 3), on: touch_screen(390, 664))
   (before, top) = (saved_album(tab), tab.bounding_box(board).y)
   slide_up_the_right(tab)
   expect heading(tab) == "Slice D is on top" and saved_album(tab) == before
@@ -37,7 +37,7 @@ test "with nothing in hand, a finger on the board scrolls in silence, and a tap 
 test "with nothing in hand, no slide over any part of a game changes it or makes a sound" {
   set_time_limit(3m)
   (stacked, width, height) = each((3, 390, 664), (8, 667, 375), (9, 320, 700))
-  tab = open_game(game_begun(mature, stacked).judged(), on: touch_screen(width, height))
+  tab = open_game(game_rightly_stacked(mature, stacked).judged(), on: touch_screen(width, height))
   before = (saved_album(tab), heading(tab))
   var draw = random.new(width)
   regions = [".caption", ".controls", ".slabs", ".buttons"].map(selector => css(selector))

@@ -1,7 +1,7 @@
 import random
 import test_tabs { BrowserTab, css, wait }
 import ./helpers {
-  Device, advice, game_begun, heading, laptop, letter_of, mild, open_cheese, open_game,
+  Device, advice, game_rightly_stacked, heading, laptop, letter_of, mild, open_cheese, open_game,
   pick_and_align, stack_letters, stack_slices, touch_screen, vintage,
 }
 
@@ -83,7 +83,7 @@ fn press_at(tab: BrowserTab, point: (F64, F64), is_touch: Bool = false) {
 
 test "a tap on a stacked slice's rim picks up that slice" {
   set_time_limit(2m)
-  tab = open_game(game_begun(mild, 3), on: touch_screen(390, 844))
+  tab = open_game(game_rightly_stacked(mild, 3), on: touch_screen(390, 844))
   for (letter, place) in [("E", "on the board"), ("C", "over slice E"), ("B", "over slice C")] {
     press_at(tab, rim_of(tab, letter), is_touch: true)
     expect heading(tab) == "Slice {letter} {place}"
@@ -95,7 +95,7 @@ test "a tap on a stacked slice's rim picks up that slice" {
 
 test "a click on a stacked slice's rim picks up that slice, and a drag from there moves it" {
   set_time_limit(2m)
-  tab = open_game(game_begun(vintage, 3), on: laptop)
+  tab = open_game(game_rightly_stacked(vintage, 3), on: laptop)
   press_at(tab, rim_of(tab, "H"))
   expect heading(tab) == "Slice H on the board"
   press_at(tab, rim_of(tab, "D"))
@@ -116,7 +116,7 @@ test "a click on a stacked slice's rim picks up that slice, and a drag from ther
 
 test "each of eleven slices in a low window is picked up by its own rim" {
   set_time_limit(2m)
-  tab = open_game(game_begun(vintage, 11), on: Device { width: 1366, height: 625 })
+  tab = open_game(game_rightly_stacked(vintage, 11), on: Device { width: 1366, height: 625 })
   for slice in 0..11 {
     letter = letter_of(vintage, slice)
     press_at(tab, rim_of(tab, letter))
@@ -145,9 +145,9 @@ fn slice_seen_at(tab: BrowserTab, x: F64, y: F64) -> Text? {
 test "wherever a stacked slice can be seen, a press picks up that slice" {
   set_time_limit(3m)
   (game, device) = each(
-    (game_begun(mild, 4), touch_screen(390, 844)),
-    (game_begun(vintage, 11), Device { width: 1366, height: 625 }),
-    (game_begun(vintage, 5), Device { width: 1920, height: 950 }),
+    (game_rightly_stacked(mild, 4), touch_screen(390, 844)),
+    (game_rightly_stacked(vintage, 11), Device { width: 1366, height: 625 }),
+    (game_rightly_stacked(vintage, 5), Device { width: 1920, height: 950 }),
   )
   tab = open_game(game, on: device)
   (whole, pictures) = (tab.bounding_box(whole_stack), tab.bounding_boxes(css(".slab canvas")))

@@ -37,27 +37,21 @@ pub fn Album.unfinished(self, level: Level) -> Game? {
 
 // The half-done games that `unfinished` doesn't offer.
 pub fn Album.earlier_games(self) -> List<Game> {
-  // Every game that's begun and has no rosette is offered, by its level or here but not by both.
+  // Every half-done game is offered, by its level's card or here, but not by both.
   claim every game in @games {
-    if is_worth_keeping(game) { result.has(game) != (@unfinished(game.label.level) == game) }
+    if counts_as_half_done(game) { result.has(game) != (@unfinished(game.label.level) == game) }
   }
 
   // Nothing else is here, and the one that was played last comes first.
-  claim every game in result { is_worth_keeping(game) }
+  claim every game in result { counts_as_half_done(game) }
   claim result == @games.filter(game => result.has(game))
 
   @games.filter(game => game.is_half_done() and @unfinished(game.label.level) != game)
 }
 
-// This is what "half done" means. It's written apart from the code's own test, which it checks.
-spec fn is_worth_keeping(game: Game) -> Bool {
+// This is what "half done" means. It's written apart from `Game.is_half_done`, which it checks.
+spec fn counts_as_half_done(game: Game) -> Bool {
   game.rosette is none and (game.arrangement.stacked.size > 0 or game.arrangement.piles.size > 0)
-}
-
-spec fn has_nothing_to_spare(games: [Game]) -> Bool {
-  every game in games {
-    is_worth_keeping(game) or latest_of(games, game.label.level) == game
-  }
 }
 
 fn latest_of(games: [Game], level: Level) -> Game? {
@@ -88,8 +82,8 @@ pub fn Album.keep(edit self, played: Game) {
 
   // A half-done game is never dropped while one that isn't half done could go in its place.
   claim every game in old @games {
-    if game.label != played.label and is_worth_keeping(game) and not @games.has(game) {
-      has_nothing_to_spare(@games)
+    if game.label != played.label and counts_as_half_done(game) and not @games.has(game) {
+      only_half_done_can_go(@games)
     }
   }
 
@@ -110,6 +104,15 @@ pub fn Album.keep(edit self, played: Game) {
         and best.played_ms == played.played_ms)
   }
 
+  @keep_game(played)
+  @keep_best(played)
+}
+
+fn Album.keep_game(edit self, played: Game) {
+  claim every level: Level {
+    level == played.label.level or latest_of(@games, level) == latest_of(old @games, level)
+  }
+
   // The proof needs to be told that only making room can touch another game.
   @games.retain(game => game.label != played.label)
   prove (old self).has_room_for(played.label) == (@games.size < max_games)
@@ -119,58 +122,56 @@ pub fn Album.keep(edit self, played: Game) {
   }
 
   make_room(edit @games)
-
-  result = Best {
-    level: played.label.level,
-    rosette: played.rosette else return,
-    played_ms: played.played_ms,
-  }
-
-  if @best(result.level) is some(best) and not result.beats(best) { return }
-  @bests.retain(other => other.level != result.level)
-  @bests.push(result)
 }
 
-// The oldest games go first, but half-done ones after all others, and never the latest of a level.
 fn make_room(edit games: List<Game>) {
   claim games.size <= max_games and games.first() == (old games).first()
   claim every level: Level { latest_of(games, level) == latest_of(old games, level) }
   claim if old games.size <= max_games { games == old games }
-  claim has_nothing_to_spare(games)
-    or every game in old games { games.has(game) or not is_worth_keeping(game) }
+  claim only_half_done_can_go(games) or keeps_half_done(games, old games)
 
   while games.size > max_games {
     invariant every level: Level { latest_of(games, level) == latest_of(old games, level) }
-    invariant has_nothing_to_spare(games)
-      or every game in old games { games.has(game) or not is_worth_keeping(game) }
+    invariant only_half_done_can_go(games) or keeps_half_done(games, old games)
 
-    drop_one(edit games)
+    _ = games.remove(place_to_drop(games))
   }
 }
 
-fn drop_one(edit games: List<Game>) {
-  claim games.size == old games.size - 1 and games.first() == (old games).first()
-  claim every level: Level { latest_of(games, level) == latest_of(old games, level) }
-  claim if has_nothing_to_spare(old games) { has_nothing_to_spare(games) }
-  claim has_nothing_to_spare(old games)
-    or every game in old games { games.has(game) or not is_worth_keeping(game) }
+// The game that goes is the oldest that isn't half done, or else the oldest. But the latest of
+// each level always stays.
+fn place_to_drop(games: [Game]) -> Int {
+  claim 0 < result < games.size
+  claim any later in 0..result { games[later].label.level == games[result].label.level }
+  claim only_half_done_can_go(games) or not counts_as_half_done(games[result])
 
-  place = oldest_spare(games, may_be_half_done: false)
-    else oldest_spare(games, may_be_half_done: true)
+  can_go = List
+    .filled_by(games.size, at => at)
+    .filter(at => games[..at].any(later => later.label.level == games[at].label.level))
+  can_go.last_where(at => not games[at].is_half_done())
+    else can_go.last()
     else panic("there's room for a game of each level")
-  _ = games.remove(place)
 }
 
-// The place of the oldest game that has a later one of its level.
-fn oldest_spare(games: [Game], may_be_half_done: Bool) -> Int? {
-  claim if result is none { has_nothing_to_spare(games) }
-
-  for at in reverse 0..games.size {
-    if games[at].is_half_done() and not may_be_half_done { continue }
-    if games[..at].any(later => later.label.level == games[at].label.level) { return at }
+// Each of these games is half done, or has to stay as the latest of its level. Only then may a
+// half-done game be dropped, since no other could go in its place.
+spec fn only_half_done_can_go(games: [Game]) -> Bool {
+  every game in games {
+    counts_as_half_done(game) or latest_of(games, game.label.level) == game
   }
+}
 
-  none
+spec fn keeps_half_done(games: [Game], before: [Game]) -> Bool {
+  every game in before { games.has(game) or not counts_as_half_done(game) }
+}
+
+// A game that has won takes the place of its level's best result, if it beats it.
+fn Album.keep_best(edit self, played: Game) {
+  rosette = played.rosette else return
+  won = Best { level: played.label.level, rosette, played_ms: played.played_ms }
+  if @best(won.level) is some(best) and not won.beats(best) { return }
+  @bests.retain(other => other.level != won.level)
+  @bests.push(won)
 }
 
 spec fn Album.has_at_least(self, level: Level, rosette: Rosette, played_ms: u32) -> Bool {
