@@ -1,6 +1,7 @@
 import test_tabs { BrowserTab, css, wait }
 import ./helpers {
-  board, heading, mild, open_cheese, open_page, prize, stack_letters, stack_slices, touch_screen,
+  advice, board, heading, mild, open_cheese, open_page, prize, stack_letters, stack_slices,
+  touch_screen,
 }
 import ./rules/level { Label }
 
@@ -20,6 +21,23 @@ test "an address that names no cheese shows the first screen" {
     "Mature 9 slices By eye alone",
     "Vintage 12 slices By eye alone",
   ]
+}
+
+test "the first join in README.md goes as it says" {
+  tab = open_page("/?cheese=mild-7")
+  expect tab.is_visible("Mild No. 7") and heading(tab) == "Pick up a slice"
+  tab.click("Slice E")
+  expect heading(tab) == "Slice E on the board"
+  tab.click("Stack it")
+  expect heading(tab) == "Slice E is on top"
+  tab.click("Slice C")
+  expect heading(tab) == "Slice C over slice E"
+  expect advice(tab) == "0 of 7 holes meet. Drag to turn it, flip it, or try another."
+  tab.click("Flip")
+  for _ in 0..9 { tab.press("left") }
+  expect advice(tab) == "All 7 holes meet. It fits!"
+  tab.click("Stack it")
+  expect heading(tab) == "Slice C is on top" and tab.is_visible("2 of 5")
 }
 
 test "a cheese that's left half done can be carried on from the first screen" {
