@@ -52,10 +52,11 @@ async function setUp(tab, album, scene) {
   })
 }
 
-// A new cheese's number is left out, since it's drawn at random, and so is the clock.
+// The clock is left out. So is the number of any cheese but the two that are saved, since it's drawn
+// at random.
 const look = tab => tab.run(() => ({
   screen: {
-    address: location.search.replace(/-(?![78]$)\d+$/, "-new"),
+    address: location.search.replace(/-\d+$(?<!mature-[78])/, "-new"),
     visits: history.length,
     isLit: !!document.querySelector(".night"),
     showsHelp: !!document.querySelector("dialog[open]"),
